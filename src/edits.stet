@@ -1,0 +1,35 @@
+// The edits that devices exchange. An edit never changes once it's made.
+import ./grid { Cell, Extent, Frame }
+
+// A Lamport timestamp. An edit's time is later than that of every edit that its maker held, and the
+// device's name breaks ties, so all devices put all edits in one order.
+pub data EditId { time: Int, device: Text }
+
+pub EditId is Ordered
+
+pub EditId is Shown {
+  fn text(self) -> Text { "{@device}.{@time}" }
+}
+
+// Motifs and placements go by the edit that made them, since two members may choose the same name.
+pub data MotifId { origin: EditId }
+pub data PlacementId { origin: EditId }
+
+// A chart symbol, and the edit that supplied it.
+pub data Stitch { symbol: Char, source: EditId }
+
+// A placement, and the motif that it showed when a member acted on it. Detaching ends a link, which
+// is how an edit that was meant for the original is kept away from the copy.
+pub data Link { placement: PlacementId, motif: MotifId }
+
+pub type Action =
+  | create(name: Text, extent: Extent, symbols: Map<Cell, Char>)
+  | set(motif: MotifId, cell: Cell, symbol: Char)
+  | place(name: Text, motif: MotifId, parent: MotifId, frame: Frame)
+  | remove(PlacementId)
+  // The cell is one of the placement's parent. Without a symbol, this clears an override.
+  | override(link: Link, cell: Cell, symbol: Char?)
+  // The stitches travel with the edit, so that the copy doesn't depend on what else has arrived.
+  | detach(link: Link, name: Text, stitches: Map<Cell, Stitch>)
+
+pub data Edit { id: EditId, action: Action }

@@ -1,0 +1,79 @@
+// The edits that one device holds, in the order that all devices agree on.
+import ./edits { Edit, EditId }
+
+pub type History { pub readonly edits: List<Edit> = [] }
+  claim @edits.strictly_sorted((a, b) => a.id < b.id)
+
+pub fn History.new() -> History {
+  claim result.edits.is_empty()
+
+  History {}
+}
+
+pub spec fn History.holds(self, change: Edit) -> Bool {
+  any held in @edits { identical(held, change) }
+}
+
+// Returns where the edit with this id is, or where it belongs.
+fn History.position(self, id: EditId) -> Int {
+  claim 0 <= result <= @edits.size
+  claim every i in 0..@edits.size { (@edits[i].id < id) == (i < result) }
+
+  @edits.partition_point(held => held.id < id)
+}
+
+pub fn History.find(self, id: EditId) -> read Edit? {
+  held = try @edits.get(@position(id))
+  if held.id == id { held } else { none }
+}
+
+// Returns false, and changes nothing, if the edit has arrived before.
+pub fn History.add(edit self, change: Edit) -> Bool {
+  claim result == every held in old @edits { held.id != change.id }
+  claim if result { @holds(change) } else { identical(self, old self) }
+
+  // No edit is lost, and none is made up.
+  claim every held in old @edits { @holds(held) }
+  claim every held in @edits { identical(held, change) or (old self).holds(held) }
+
+  at = @position(change.id)
+  if at < @edits.size and @edits[at].id == change.id { return false }
+  @edits.insert(at, change)
+  true
+}
+
+pub fn History.next_id(self, device: Str) -> EditId {
+  // A new edit comes after all that its maker has seen, so none of those can overrule it.
+  claim every held in @edits { held.id < result }
+
+  latest = @edits.last()?.id.time else 0
+  EditId { time: latest + 1, device }
+}
+
+// It makes no difference in what order edits arrived, or how often.
+pub proof fn same_edits_give_same_history(a: History, b: History) {
+  require every held in a.edits { b.holds(held) }
+  require every held in b.edits { a.holds(held) }
+  claim identical(a.edits, b.edits)
+
+  same_members_sorted(a.edits, b.edits, (x, y) => x.id < y.id)
+}
+
+// The time of the latest edit held from each device. A device's edits are always taken in oldest
+// first, so this says exactly which ones are held.
+pub type Seen { latest: Map<Text, Int> = Map() }
+
+pub fn Seen.new() -> Seen { Seen {} }
+
+pub fn Seen.has(self, id: EditId) -> Bool {
+  @latest.get(id.device) is some(time) and id.time <= time
+}
+
+pub fn Seen.add(edit self, id: EditId) {
+  if not @has(id) { @latest[id.device] = id.time }
+}
+
+// Returns the edits that another device lacks, oldest first.
+pub fn History.missing_from(self, seen: Seen) -> List<Edit> {
+  @edits.filter(held => not seen.has(held.id))
+}
