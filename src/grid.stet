@@ -31,6 +31,8 @@ pub data Frame {
   is_flipped: Bool = false,   // top to bottom
 }
 
+pub fn Frame.upright(self) -> Frame { Frame { ..self, is_mirrored: false, is_flipped: false } }
+
 pub fn Frame.covers(self, outer: Cell) -> Bool {
   @row <= outer.row < @row + @extent.rows and @column <= outer.column < @column + @extent.columns
 }

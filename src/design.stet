@@ -1,0 +1,121 @@
+// The merge rules. A design is what a history comes to when its edits are applied in order, so it
+// depends on nothing but which edits are held.
+import ./edits { Edit, EditId, Link, MotifId, PlacementId, Stitch }
+import ./grid { Cell, Extent, Frame }
+
+const blank: Char = '.'
+
+pub data Motif {
+  id: MotifId,
+  name: Text,
+  extent: Extent,
+  stitches: Map<Cell, Stitch>,
+  copied_from: PlacementId? = none,
+}
+
+// Returns the motif's own stitch, whatever may be placed over it.
+pub fn Motif.stitch(self, cell: Cell) -> Stitch {
+  @stitches.get(cell) else Stitch { symbol: blank, source: @id.origin }
+}
+
+pub data Placement {
+  id: PlacementId,
+  name: Text,
+  motif: MotifId,
+  parent: MotifId,
+  frame: Frame,
+  overrides: Map<Cell, Stitch> = Map(),  // by the parent's cells
+  is_removed: Bool = false,
+}
+
+pub fn Placement.link(self) -> Link { Link { placement: @id, motif: @motif } }
+
+pub type Design {
+  pub readonly motifs: Map<MotifId, Motif> = Map(),
+  pub readonly placements: Map<PlacementId, Placement> = Map(),  // oldest first
+  // Overrides and detaches that missed their placement, because someone who hadn't seen them
+  // detached it.
+  pub readonly set_aside: List<EditId> = [],
+}
+
+// An edit can only name what its maker held, so all that it names comes earlier in `changes`.
+pub fn Design.of(changes: [Edit]) -> Design {
+  var design = Design {}
+  for change in changes { design.apply(change) }
+  design
+}
+
+spec fn is_addressed_to(change: Edit, motif: MotifId) -> Bool {
+  change.id == motif.origin or (change.action is :set(target, _, _) and target == motif)
+}
+
+pub fn Design.apply(edit self, change: Edit) {
+  // A stitch edit is stored in its motif, and leaves every override as it was.
+  claim if change.action is :set(motif, cell, symbol) {
+    @motifs[motif].stitch(cell) == Stitch { symbol, source: change.id }
+      and identical(@placements, old @placements)
+  }
+
+  // A copy starts with the stitches that its maker sent, whatever this device holds.
+  claim if change.action is :detach(_, _, stitches) {
+    identical(@motifs[MotifId { origin: change.id }].stitches, stitches)
+  }
+
+  // No motif, and so no copy, is changed by an edit that was meant for anything else.
+  claim every id, motif in old @motifs {
+    is_addressed_to(change, id) or (@motifs.has(id) and identical(@motifs[id], motif))
+  }
+
+  source = change.id
+  match change.action {
+    :create(name, extent, symbols) => {
+      id = MotifId { origin: source }
+      var stitches = Map<Cell, Stitch>()
+      for cell, symbol in symbols { stitches[cell] = Stitch { symbol, source } }
+      @motifs[id] = Motif { id, name, extent, stitches }
+    }
+    :set(motif, cell, symbol) => @motifs[motif].stitches[cell] = Stitch { symbol, source }
+    :place(name, motif, parent, frame) => {
+      id = PlacementId { origin: source }
+      @placements[id] = Placement { id, name, motif, parent, frame }
+    }
+    :remove(placement) => @placements[placement].is_removed = true
+    :override(link, cell, symbol) => @override(source, link, cell, symbol)
+    :detach(link, name, stitches) => @detach(source, link, name, stitches)
+  }
+}
+
+fn Design.override(edit self, source: EditId, link: Link, cell: Cell, wanted: Char?) {
+  edit placement = @placements[link.placement]
+  if placement.link() != link {
+    if wanted is not none { @set_aside.push(source) }
+  } else if wanted is some(symbol) {
+    placement.overrides[cell] = Stitch { symbol, source }
+  } else {
+    _ = placement.overrides.swap_remove(cell)
+  }
+}
+
+fn Design.detach(edit self, source: EditId, link: Link, name: Str, stitches: Map<Cell, Stitch>) {
+  edit placement = @placements[link.placement]
+  id = MotifId { origin: source }
+  extent = placement.frame.extent
+
+  // The copy is made even if another one has already taken the placement.
+  @motifs[id] = Motif { id, name, extent, stitches, copied_from: link.placement }
+  if placement.link() != link {
+    @set_aside.push(source)
+    return
+  }
+
+  // The copy was taken as it looked, so its mirroring and overrides are already in its stitches.
+  placement.motif = id
+  placement.frame = placement.frame.upright()
+  for cell, override in placement.overrides {
+    if stitches.get(placement.frame.inner_cell(cell)) != override {
+      @set_aside.push(override.source)
+    }
+  }
+
+  placement.overrides.clear()
+}
