@@ -37,6 +37,25 @@ pub fn Frame.covers(self, outer: Cell) -> Bool {
   @row <= outer.row < @row + @extent.rows and @column <= outer.column < @column + @extent.columns
 }
 
+pub fn Frame.cells(self) -> List<Cell> {
+  claim every cell: Cell { result.has(cell) == @covers(cell) }
+
+  var cells = List<Cell>()
+  for row in @row..@row + @extent.rows {
+    invariant every cell: Cell { cells.has(cell) == (@covers(cell) and cell.row < row) }
+
+    for column in @column..@column + @extent.columns {
+      invariant every cell: Cell {
+        cells.has(cell) == (@covers(cell) and (cell.row, cell.column) < (row, column))
+      }
+
+      cells.push(Cell { row, column })
+    }
+  }
+
+  cells
+}
+
 // Returns true if any of the frame falls on an outer grid of this size.
 pub fn Frame.touches(self, outer: Extent) -> Bool {
   claim result == any cell: Cell { outer.has(cell) and @covers(cell) }

@@ -68,6 +68,8 @@ pub fn Layout.admit(edit self, placement: Placement) {
 
 // Where placements overlap, the latest is on top.
 pub fn Layout.top_layer(self, parent: MotifId, cell: Cell) -> read Layer? {
+  from self
+
   claim (result is none) == every layer in @layers_in(parent) { not layer.frame.covers(cell) }
   claim if result is some(layer) { @layers_in(parent).has(layer) and layer.frame.covers(cell) }
 

@@ -1,0 +1,103 @@
+// Expands motifs into the stitches that are knitted, and traces each to the edit that supplied it.
+import ./design { Design, Placement }
+import ./edits { MotifId, PlacementId, Stitch }
+import ./grid { Cell }
+import ./history { History, same_edits_give_same_history }
+import ./layout { Layout }
+
+pub type Chart { pub readonly design: Design, pub readonly layout: Layout }
+
+pub fn Chart.of(history: History) -> Chart {
+  design = Design.of(history.edits)
+  layout = Layout.of(design)
+  Chart { design, layout }
+}
+
+// Devices that hold the same edits show the same stitches and suspend the same placements.
+pub proof fn same_edits_give_same_chart(a: History, b: History) {
+  require every held in a.edits { b.holds(held) }
+  require every held in b.edits { a.holds(held) }
+  claim identical(Chart.of(a), Chart.of(b))
+
+  same_edits_give_same_history(a, b)
+}
+
+// The rule for linked placements. Each shows what its motif shows, except where it's overridden.
+spec fn Chart.shown(self, motif: MotifId, cell: Cell) -> Stitch? {
+  decreases @layout.nesting.height(motif)
+
+  layer = @layout.top_layer(motif, cell) else return @design.motifs.get(motif)?.stitch(cell)
+  placement = try @design.placements.get(layer.placement)
+  if placement.overrides.get(cell) is some(override) { return override }
+  @shown(layer.motif, layer.frame.inner_cell(cell))
+}
+
+// A step from a motif into one that's placed in it.
+pub data Step { placement: PlacementId, motif: MotifId, cell: Cell }
+
+// What holds a stitch, at the end of a trace.
+pub type Holder = motif(MotifId) | override(PlacementId)
+
+pub data Trace { stitch: Stitch, steps: List<Step>, holder: Holder }
+
+pub fn Chart.trace_of(self, top: MotifId, top_cell: Cell) -> Trace {
+  claim result.stitch == @shown(top, top_cell)
+  claim terminates
+
+  var motif = top, cell = top_cell, steps = List<Step>()
+  while @layout.top_layer(motif, cell) is some(layer) {
+    invariant @shown(motif, cell) == @shown(top, top_cell)
+    decreases @layout.nesting.height(motif)
+
+    if @design.placements[layer.placement].overrides.get(cell) is some(stitch) {
+      return Trace { stitch, steps, holder: :override(layer.placement) }
+    }
+
+    cell = layer.frame.inner_cell(cell)
+    motif = layer.motif
+    steps.push(Step { placement: layer.placement, motif, cell })
+  }
+
+  Trace { stitch: @design.motifs[motif].stitch(cell), steps, holder: :motif(motif) }
+}
+
+pub fn Chart.stitch(self, motif: MotifId, cell: Cell) -> Stitch {
+  claim result == @shown(motif, cell)
+
+  @trace_of(motif, cell).stitch
+}
+
+// What a placement shows at a cell of its parent, if nothing else covers it.
+spec fn Chart.shown_by(self, placement: Placement, cell: Cell) -> Stitch? {
+  if not placement.frame.covers(cell) { return none }
+  placement.overrides.get(cell) else @shown(placement.motif, placement.frame.inner_cell(cell))
+}
+
+// Laid upright in the placement's frame, these stitches are just the ones that it shows.
+pub spec fn Chart.is_snapshot(self, placement: Placement, stitches: Map<Cell, Stitch>) -> Bool {
+  every cell: Cell {
+    if placement.frame.covers(cell) {
+      stitches.get(placement.frame.upright().inner_cell(cell)) == @shown_by(placement, cell)
+    }
+  }
+}
+
+// Returns a placement's stitches as they look now, mirrored and overridden, for a detached copy.
+// That includes any that another placement covers, or that hang over the parent's edge.
+pub fn Chart.snapshot(self, placement: Placement) -> Map<Cell, Stitch> {
+  claim @is_snapshot(placement, result)
+
+  frame = placement.frame
+  var stitches = Map<Cell, Stitch>()
+  cells = frame.cells()
+  for at, cell in cells {
+    invariant every done in cells[..at] {
+      stitches.get(frame.upright().inner_cell(done)) == @shown_by(placement, done)
+    }
+
+    stitches[frame.upright().inner_cell(cell)] =
+      placement.overrides.get(cell) else @stitch(placement.motif, frame.inner_cell(cell))
+  }
+
+  stitches
+}

@@ -1,0 +1,71 @@
+import ./edits { Action, Edit, EditId, Link }
+import ./grid { Coordinate, Extent, Frame, Length }
+
+fn at(time: Int) -> EditId { EditId { time, device: "aino" } }
+fn column(number: Int) -> Cell { Cell { row: 1, column: number } }
+fn strip(columns: Length) -> Extent { Extent { rows: 1, columns } }
+
+fn frame_at(start: Coordinate, columns: Length, is_mirrored: Bool = false) -> Frame {
+  Frame { row: 1, column: start, extent: strip(columns), is_mirrored }
+}
+
+const pair = MotifId { origin: at(1) }
+const band = MotifId { origin: at(2) }
+const cuff = MotifId { origin: at(3) }
+const mirrored = PlacementId { origin: at(5) }
+const edging = PlacementId { origin: at(6) }
+
+// A pair is placed twice in a band, which hangs over the edge of a cuff. These actions follow,
+// starting at time 7.
+fn after(actions: [Action]) -> Chart {
+  start: List<Action> = [
+    :create("pair", strip(2), Map.of_pairs([(column(1), Char('a')), (column(2), Char('b'))])),
+    :create("band", strip(4), Map()),
+    :create("cuff", strip(4), Map()),
+    :place("plain", pair, band, frame_at(1, 2)),
+    :place("mirrored", pair, band, frame_at(3, 2, is_mirrored: true)),
+    :place("edging", band, cuff, frame_at(2, 4)),
+  ]
+  var history = History()
+  for action in start + actions {
+    _ = history.add(Edit { id: history.next_id("aino"), action })
+  }
+
+  Chart.of(history)
+}
+
+// Column 1 comes first here.
+fn Chart.symbols(self, motif: MotifId) -> Text {
+  [1, 2, 3, 4].map(number => "{@stitch(motif, column(number)).symbol}").join("")
+}
+
+test "a motif edit reaches mirrored and nested placements" {
+  expect after([]).symbols(band) == "abba"
+  chart = after([:set(pair, column(2), 'x')])
+  expect chart.symbols(band) == "axxa"
+  expect chart.symbols(cuff) == ".axx"
+  expect chart.trace_of(cuff, column(4)) == Trace {
+    stitch: Stitch { symbol: 'x', source: at(7) },
+    steps: [
+      Step { placement: edging, motif: band, cell: column(3) },
+      Step { placement: mirrored, motif: pair, cell: column(2) },
+    ],
+    holder: :motif(pair),
+  }
+}
+
+test "an override stops a motif edit at one stitch of one placement" {
+  link = Link { placement: edging, motif: band }
+  chart = after([:override(link, column(4), 'o'), :set(pair, column(2), 'x')])
+  expect chart.symbols(band) == "axxa"
+  expect chart.symbols(cuff) == ".axo"
+  expect chart.trace_of(cuff, column(4)).holder == :override(edging)
+}
+
+test "a snapshot is mirrored and overridden, and remembers where its stitches came from" {
+  chart = after([:override(Link { placement: mirrored, motif: pair }, column(4), 'o')])
+  expect chart.snapshot(chart.design.placements[mirrored]) == Map.of_pairs([
+    (column(1), Stitch { symbol: 'b', source: at(1) }),
+    (column(2), Stitch { symbol: 'o', source: at(7) }),
+  ])
+}
