@@ -1,0 +1,35 @@
+import ./grid { Cell, Extent }
+
+fn create(name: Str) -> Request { :create(name, Extent { rows: 1, columns: 1 }, Map()) }
+fn set(name: Str) -> Request { :set(name, Cell { row: 1, column: 1 }, 'x') }
+
+fn Device.answer(edit self, asker: Device) -> Message {
+  :reply(message) = @receive(asker.announcement()) else panic("expected a reply")
+  message
+}
+
+test "an answer brings what's missing, and a repeat of it does nothing" {
+  var aino = Device.start("aino", []), eero = Device.start("eero", [])
+  star = aino.make(create("star"))
+  answer = aino.answer(eero)
+  expect eero.receive(answer) == :save([star])
+  expect eero.receive(answer) == :nothing
+  expect aino.receive(eero.announcement()) == :nothing
+}
+
+test "an edit travels with those that it depends on, whoever made them" {
+  var aino = Device.start("aino", []), liisa = Device.start("liisa", [])
+  star = aino.make(create("star"))
+  late = aino.answer(liisa)
+  var eero = Device.start("eero", [star])
+  stitch = eero.make(set("star"))
+  expect liisa.receive(eero.answer(liisa)) == :save([star, stitch])
+  expect liisa.receive(late) == :nothing
+}
+
+test "a restarted device never uses an edit's id again" {
+  var aino = Device.start("aino", [])
+  star = aino.make(create("star"))
+  aino = Device.start("aino", [star])
+  expect "{aino.make(set("star")).id}" == "aino.2"
+}
