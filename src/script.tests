@@ -1,0 +1,55 @@
+fn command(line: Str) -> Command { parse("devices aino eero liisa\n{line}").lines[0].command }
+
+fn mistake(line: Str) -> Text {
+  _ = command(line) catch e { return e.message }
+  "accepted"
+}
+
+test "a motif is read from its bottom right corner" {
+  :request("aino", :create("tähti", extent, symbols)) =
+    command("aino: motif ta\u{308}hti ab• de#") else panic("expected a motif")
+  expect "{extent}" == "2x3"
+  expect symbols[Cell { row: 1, column: 1 }] == '#'
+  expect symbols[Cell { row: 2, column: 3 }] == 'a'
+}
+
+test "placements, faults and splits are read with all their parts" {
+  placing = Placing {
+    name: "left",
+    motif: "star",
+    parent: "yoke",
+    row: 2,
+    column: -1,
+    is_flipped: true,
+  }
+
+  expect command("eero: place star in yoke at 2,-1 as left flipped")
+    == :request("eero", :place(placing))
+  expect command("faults delay 4 loss 1% crash 3% repeat 2%")
+    == :faults(Faults { loss: 1, repeat: 2, crash: 3, delay: 4 })
+  expect command("faults") == :faults(Faults {})
+  expect command("split aino liisa | eero") == :split([["aino", "liisa"], ["eero"]])
+}
+
+test "a script begins with its devices, and comments count as lines" {
+  expect parse("# Nothing yet\n") fails ScriptError { line_number: 1, .. }
+  expect parse("# A sock\n\nsettle") fails ScriptError { line_number: 3, .. }
+  expect parse("devices aino aino") fails ScriptError { line_number: 1, .. }
+  expect parse("devices aino\r\n  # Wait\r\nsettle\r\n").lines[0].number == 3
+}
+
+test mistake {
+  "matti: log"                            => "expected one of the devices, not 'matti'"
+  "aino: detach left"                     => "expected 'detach PLACEMENT as NAME', not 'detach left'"
+  "aino: motif star xx x"                 => "the rows differ in length"
+  "aino: motif a@b x"                     => "expected a name made of letters, digits, - and _, not 'a@b'"
+  "aino: blank yoke 0x5"                  => "expected a size such as 9x24, not '0x5'"
+  "aino: set star 1,1 xx"                 => "expected one stitch, not 'xx'"
+  "aino: set star 1,1 編"                 => "expected stitches that are each one column wide, not '編'"
+  "aino: clear left 1,2147483648"         => "expected a row and a column such as 2,5, not '1,2147483648'"
+  "aino: place a in b at 1,1 as c turned" => "expected mirrored or flipped, not 'turned'"
+  "faults loss 101%"                      => "expected a chance from 0% to 100%, not '101%'"
+  "faults loss"                           => "expected loss N%, repeat N%, crash N% or delay TICKS, not 'loss'"
+  "split aino | aino"                     => "a device is named twice"
+  "tick -1"                               => "expected a number of ticks, not '-1'"
+}
