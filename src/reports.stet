@@ -1,0 +1,136 @@
+// What a member can look at: a chart, the trace of a stitch, the placements and the log.
+import unicode
+import ./chart { Chart }
+import ./design { Design, Motif, Placement }
+import ./device { Device }
+import ./edits { Edit, EditId }
+import ./grid { Cell, Frame }
+import ./history { History }
+import ./names { motif_label, placement_label }
+import ./requests { check_inside, find_motif }
+import ./script { Query }
+
+pub fn answer(device: Device, query: Query) -> Text {
+  chart = device.chart()
+  match query {
+    :chart(name) => draw(chart, find_motif(chart.design, name))
+    :trace(name, cell) => explain(chart, device.history, find_motif(chart.design, name), cell)
+    :status => status(chart, device.history)
+    :log => device.history.edits.map(change => "{describe(chart.design, change)}\n").join("")
+  }
+}
+
+// Rows are numbered on the right. Columns are numbered below, and read downward from 10 on.
+fn draw(chart: Chart, motif: Motif) -> Text {
+  var text = ""
+  for row in reverse 1..=motif.extent.rows {
+    for column in reverse 1..=motif.extent.columns {
+      text.add("{chart.stitch(motif.id, Cell { row, column }).symbol} ")
+    }
+
+    text.add("| {row}\n")
+  }
+
+  text + column_numbers(motif.extent.columns)
+}
+
+fn column_numbers(columns: Int) -> Text {
+  height = "{columns}".size
+  numbers = List.filled_by(columns, i => "{columns - i}".pad_start(height))
+  var text = "{"--".repeat(columns)}+\n"
+  for digit in 0..height {
+    line = numbers.map(number => number[digit..digit + 1]).join(" ")
+    text.add("{line.trim_end()}\n")
+  }
+
+  text
+}
+
+fn explain(chart: Chart, history: History, motif: Motif, cell: Cell) -> Text {
+  check_inside(motif, cell)
+  design = chart.design
+  found = chart.trace_of(motif.id, cell)
+  var text = "{motif_label(design, motif.id)} {cell} is {found.stitch.symbol}\n"
+  for step in found.steps {
+    name = placement_label(design, step.placement)
+    text.add("  {name} shows {motif_label(design, step.motif)} {step.cell}\n")
+  }
+
+  match found.holder {
+    :override(placement) => text.add("  {placement_label(design, placement)} overrides it\n")
+    // Only a copy has stitches that are older than itself.
+    :motif(holder) => if found.stitch.source < holder.origin {
+      text.add("  copied by {describe_id(design, history, holder.origin)}\n")
+    }
+  }
+
+  text + "  supplied by {describe_id(design, history, found.stitch.source)}\n"
+}
+
+fn status(chart: Chart, history: History) -> Text {
+  design = chart.design
+  var rows = List<List<Text>>()
+  for id, motif in design.motifs {
+    kind = if motif.copied_from is none { "motif" } else { "copy" }
+    rows.push([kind, motif_label(design, id), "{motif.extent}"])
+  }
+
+  for id, placement in design.placements {
+    if placement.is_removed { continue }
+    what = "{motif_label(design, placement.motif)} in {motif_label(design, placement.parent)}"
+    where_and_how = "{corner(placement.frame)}{orientation(placement.frame)}"
+    rows.push([state(chart, placement), placement_label(design, id), "{what} at {where_and_how}"])
+  }
+
+  for id in design.set_aside.sorted() {
+    rows.push(["set aside", "{id}", command_of(design, held_edit(history, id))])
+  }
+
+  unicode.format_table(rows, [])
+}
+
+fn state(chart: Chart, placement: Placement) -> Text {
+  if chart.layout.suspended.has(placement.id) { return "suspended" }
+  if chart.design.motifs[placement.motif].copied_from == placement.id {
+    "detached"
+  } else {
+    "linked"
+  }
+}
+
+fn corner(frame: Frame) -> Cell { Cell { row: frame.row, column: frame.column } }
+
+fn orientation(frame: Frame) -> Text {
+  var words = ""
+  if frame.is_mirrored { words.add(" mirrored") }
+  if frame.is_flipped { words.add(" flipped") }
+  words
+}
+
+fn held_edit(history: History, id: EditId) -> read Edit {
+  history.find(id) else panic("a chart only names edits that its device holds")
+}
+
+fn describe_id(design: Design, history: History, id: EditId) -> Text {
+  describe(design, held_edit(history, id))
+}
+
+fn describe(design: Design, change: Edit) -> Text { "{change.id}: {command_of(design, change)}" }
+
+// Words an edit as a script would, except that a new motif's stitches are left out.
+fn command_of(design: Design, change: Edit) -> Text {
+  match change.action {
+    :create(name, extent, symbols) =>
+      "{if symbols.is_empty() { "blank" } else { "motif" }} {name} {extent}"
+    :set(motif, cell, symbol) => "set {motif_label(design, motif)} {cell} {symbol}"
+    :place(name, motif, parent, frame) => {
+      what = "{motif_label(design, motif)} in {motif_label(design, parent)}"
+      "place {what} at {corner(frame)} as {name}{orientation(frame)}"
+    }
+    :remove(placement) => "remove {placement_label(design, placement)}"
+    :override(link, cell, some(symbol)) =>
+      "override {placement_label(design, link.placement)} {cell} {symbol}"
+    :override(link, cell, none) => "clear {placement_label(design, link.placement)} {cell}"
+    :detach(link, name, _) => "detach {placement_label(design, link.placement)} as {name}"
+  }
+}
