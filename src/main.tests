@@ -1,0 +1,65 @@
+// These tests run the real main on a simulated machine.
+import server/scenarios { CommandResult, run_command, write_file }
+
+const dot = "devices aino eero\naino: motif dot x.\nsettle\neero: chart dot\n"
+
+fn with_tool(scene: fn()) {
+  scenarios.run(main, autostart: false, files: [("dot", dot)], scene)
+}
+
+test "a script prints each line and what came of it" with scenarios {
+  stdout = """
+    aino: motif dot x.  [aino.1]
+    settle  [tick 3, sent 8, lost 0, repeated 0, crashes 0]
+    eero: chart dot
+        x . | 1
+        ----+
+        2 1
+
+    """
+  with_tool(() => {
+    expect run_command("dot") == CommandResult { stdout }
+    expect run_command("-", input: "\u{feff}{dot}") == CommandResult { stdout }
+  })
+}
+
+test "with extra lines, only those are printed" with scenarios {
+  stdout = "eero: trace dot 1,2\n    dot 1,2 is x\n      supplied by aino.1: motif dot 1x2\n"
+  with_tool(() => {
+    expect run_command("dot 'eero: trace dot 1,2'") == CommandResult { stdout }
+  })
+}
+
+test "a refused line is reported, and the script goes on" with scenarios {
+  with_tool(() => {
+    expect run_command("dot 'eero: trace dot 2,1' 'crash eero' 'eero: log'") == CommandResult {
+      exit_code: 1,
+      stdout: "crash eero\n",
+      stderr: "motifs: extra line 1: eero: trace dot 2,1: 2,1 is outside dot\n"
+        + "motifs: extra line 3: eero: log: that device is down\n",
+    }
+  })
+}
+
+test "nothing is played unless the whole script can be read" with scenarios {
+  with_tool(() => {
+    write_file("latin1", [u8(0xe4)])
+    write_file("typo", "{dot}tick tock")
+    for (file, message) in [
+      ("missing", "\"missing\": no such file or folder"),
+      ("latin1", "the script isn't UTF-8"),
+      ("typo", "line 5: expected a number of ticks, not 'tock'"),
+    ] {
+      expect run_command(file) == CommandResult { exit_code: 2, stderr: "motifs: {message}\n" }
+    }
+  })
+}
+
+test "the seed decides the faults" with scenarios {
+  stormy = "dot 'faults loss 50% repeat 20% crash 10% delay 3' 'tick 100' --seed"
+  with_tool(() => {
+    first = run_command("{stormy} 1")
+    expect run_command("{stormy} 1") == first
+    expect run_command("{stormy} 2").stdout != first.stdout
+  })
+}
