@@ -1,0 +1,85 @@
+// Members who act at the same time, under many different runs of faults.
+import ./script
+
+const yoke: [u8] = embed "../examples/yoke.knit"
+const looped: [u8] = embed "../examples/loop.knit"
+
+// Plays a script, and returns the answer to a query, which has to be the same on every device.
+fn agreed(source: Str, seed: Int, query: Str) -> Text {
+  parsed = script.parse("{source}\nheal\nsettle")
+  var group = Group(parsed.devices, seed)
+  for line in parsed.lines { expect run_line(edit group, line) is :done(_) }
+  :query(_, asked) = script.parse("devices a\na: {query}").lines[0].command else panic("no query")
+  answers = parsed.devices.map(name => reports.answer(group.device(name), asked))
+  for answer in answers { expect answer == answers[0] }
+  answers[0].trim_end()
+}
+
+const apart = """
+  devices aino eero liisa
+  faults loss 40% repeat 20% delay 4 crash 10%
+  aino: motif pair ab
+  aino: blank cuff 1x4
+  aino: place pair in cuff at 1,3 as left
+  aino: place pair in cuff at 1,1 as right mirrored
+  settle
+  split aino | eero | liisa
+  """
+
+test "an edit, an override and a detach each reach the right star of the yoke" (seed: Int) {
+  expect agreed(yoke.utf8_lossy(), seed, "chart yoke").lines()[3]
+    == ". x x . x x . . . x . . . x x O x x . . . x . . . x x @ x x . | 4"
+}
+
+test "a suspended placement is shown once its loop is broken" (seed: Int) {
+  expect agreed(looped.utf8_lossy(), seed, "chart marja").starts_with("o ~ ~ o | 2\n~ ~ ~ o | 1")
+}
+
+test "three members close a loop between them, and all suspend the same placement" (seed: Int) {
+  source = """
+    {apart}
+    aino: motif dot o
+    heal
+    settle
+    liisa: place cuff in dot at 1,1 as by-liisa
+    eero: place dot in pair at 1,1 as by-eero
+    aino: place pair in cuff at 1,2 as by-aino
+    """
+  suspended = agreed(source, seed, "status").lines().filter(line => line.starts_with("suspended"))
+  expect suspended == ["suspended  by-liisa  cuff in dot at 1,1"]
+}
+
+test "a copy keeps out an unseen override and a rival copy, and both are reported" (seed: Int) {
+  source = """
+    {apart}
+    aino: override right 1,1 o
+    eero: detach right as eeros
+    liisa: set pair 1,1 x
+    liisa: detach right as liisas
+    """
+  expect agreed(source, seed, "chart cuff").starts_with("a x b a |")
+  expect agreed(source, seed, "chart liisas").starts_with("x a |")
+  expect agreed(source, seed, "status").ends_with("""
+    detached   right    eeros in cuff at 1,1
+    set aside  aino.5   override right 1,1 o
+    set aside  liisa.6  detach right as liisas
+    """)
+}
+
+test "a copy and its original can be edited apart" (seed: Int) {
+  source = "{apart}\neero: detach left as own\neero: set own 1,1 y\naino: set pair 1,2 x"
+  expect agreed(source, seed, "chart cuff").starts_with("a y b x |")
+}
+
+test "two placements that were given one name are both kept" (seed: Int) {
+  source = """
+    {apart}
+    aino: place pair in cuff at 1,0 as edge
+    eero: place pair in cuff at 1,4 as edge
+    heal
+    settle
+    liisa: override edge@aino.5 1,1 o
+    """
+  expect agreed(source, seed, "chart cuff").starts_with("b b b o |")
+  expect agreed(source, seed, "trace cuff 1,4").contains("edge@eero.5 shows pair 1,1")
+}
