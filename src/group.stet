@@ -69,6 +69,11 @@ pub fn Group.restart(edit self, name: Str) {
   machine.power = :running(Device.start(name, machine.disk.edits))
 }
 
+// Brings back a device that crashed by chance, without waiting for it.
+pub fn Group.wake(edit self, name: Str) {
+  if @machines[name].power is :rebooting(_) { @restart(name) }
+}
+
 fn Group.reboot(edit self, name: Str) {
   @crashes += 1
   @machines[name].power = :rebooting(@network.now + 1 + @rng.below(max_reboot_ticks))
@@ -128,7 +133,5 @@ pub fn Group.settle(edit self) {
     @tick()
   }
 
-  for name in copy @names {
-    if @machines[name].power is :rebooting(_) { @restart(name) }
-  }
+  for name in copy @names { @wake(name) }
 }

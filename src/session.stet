@@ -19,6 +19,7 @@ pub fn run_line(edit group: Group, line: Line) -> Outcome {
 
 // Returns the line itself, followed by what came of it.
 fn carry_out(edit group: Group, line: Line) -> Text {
+  if line.command is :request(device, _) | :query(device, _) { group.wake(device) }
   match line.command {
     :request(device, request) => {
       change = group.make(device, request)

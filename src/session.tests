@@ -83,3 +83,8 @@ test "two placements that were given one name are both kept" (seed: Int) {
   expect agreed(source, seed, "chart cuff").starts_with("b b b o |")
   expect agreed(source, seed, "trace cuff 1,4").contains("edge@eero.5 shows pair 1,1")
 }
+
+test "a member can use a device that has just crashed by chance" (seed: Int) {
+  source = "{apart}\nfaults crash 100%\ntick 1\naino: set pair 1,1 x\neero: status"
+  expect agreed(source, seed, "chart cuff").starts_with("a x x a |")
+}
