@@ -1,0 +1,181 @@
+// Members act at random while their network and devices fail. After each step, every running device
+// has to show what the model does for the edits that it holds.
+import random
+import ./device { Device }
+import ./grid { Cell }
+import ./group { Group }
+import ./model { Deed, Mark, Model, Placed }
+import ./script
+import ./session
+
+const members: List<Text> = ["aino", "eero", "liisa"]
+
+data Made { id: Text, order: (Int, Text), deed: Deed, depends_on: Set<Text> }
+
+type Run {
+  group: Group,
+  rng: random.Rng,
+  made: List<Made> = [],
+  once_held: Map<Text, Set<Text>> = Map(),
+  sights: Set<Text> = Set(),  // the kinds of thing that have happened
+}
+
+fn held_by(device: Device) -> Set<Text> {
+  Set.of(device.history.edits.map(change => "{change.id}"))
+}
+
+fn Run.known(self, held: Set<Text>) -> List<Made> {
+  @made.filter(made => held.has(made.id)).sorted_by(made => made.order)
+}
+
+fn Run.play(edit self, line: Str) -> Bool {
+  parsed = script.parse("devices {members.join(" ")}\n{line}")
+  session.run_line(edit @group, parsed.lines[0]) is :done(_)
+}
+
+fn letter(edit rng: random.Rng) -> Char { Char(u8(97 + rng.below(26))) }
+
+fn new_motif(edit rng: random.Rng, name: Str, source: Str) -> (Text, Deed) {
+  (rows, columns) = (1 + rng.below(3), 1 + rng.below(4))
+  grid = List.filled_by(rows, _ => List.filled_by(columns, _ => Mark {
+    symbol: letter(edit rng),
+    source,
+  }))
+
+  words = grid.reversed().map(marks => marks.reversed().map(mark => "{mark.symbol}").join(""))
+  ("motif {name} {words.join(" ")}", :created(name, grid))
+}
+
+fn new_placement(edit rng: random.Rng, name: Str, motifs: [Text]) -> (Text, Deed)? {
+  (motif, parent) = (try rng.choice(motifs), try rng.choice(motifs))
+  (row, column) = (rng.below(3) - 1, rng.below(4) - 1)
+  (is_mirrored, is_flipped) = (rng.chance(0.5), rng.chance(0.5))
+  var line = "place {motif} in {parent} at {row + 1},{column + 1} as {name}"
+  if is_mirrored { line.add(" mirrored") }
+  if is_flipped { line.add(" flipped") }
+  (line, :placed(Placed { name, motif, parent, row, column, is_mirrored, is_flipped }))
+}
+
+// Returns a line of script and what it means. Few motifs and placements are in play at a time, so
+// that members often pick the same ones.
+fn choose(edit rng: random.Rng, known: Model, name: Str, source: Str) -> (Text, Deed)? {
+  all = known.motifs()
+  if all.size < 3 { return new_motif(edit rng, name, source) }
+  motifs = all.first_items(3) + all.last_items(1)
+  mark = Mark { symbol: letter(edit rng), source }
+  (row, column) = (rng.below(2), rng.below(2))
+  cell = "{row + 1},{column + 1}"
+  kind = rng.below(16)
+  if kind < 4 { return new_placement(edit rng, name, motifs) }
+  if kind < 7 {
+    motif = try rng.choice(motifs)
+    return ("set {motif} {cell} {mark.symbol}", :set(motif, row, column, mark))
+  }
+
+  placed = try rng.choice(known.placements().first_items(3))
+  (target, showing) = (placed.name, placed.motif)
+  match kind {
+    7..=10 =>
+      ("override {target} {cell} {mark.symbol}", :overrode(target, showing, row, column, mark))
+    11 | 12 => ("clear {target} {cell}", :overrode(target, showing, row, column, none))
+    13 => ("remove {target}", :removed(target))
+    else => {
+      seen = known.look(placed, known.shown())
+      ("detach {target} as {name}", :detached(target, showing, name, seen))
+    }
+  }
+}
+
+fn Run.act(edit self, member: Str) {
+  held = held_by(@group.device(member)) catch _ { return }
+  known = @known(held)
+  time = (known.last()?.order.0 else 0) + 1
+  id = "{member}.{time}"
+  (line, deed) = choose(
+    edit @rng,
+    Model { deeds: known.map(made => made.deed) },
+    "{member}-{time}",
+    id,
+  ) else return
+  if @play("{member}: {line}") {
+    @made.push(Made { id, order: (time, member), deed, depends_on: held })
+    @sights.add(line.cut(' ').0)
+  }
+}
+
+fn Run.step(edit self) {
+  member = members[@rng.below(members.size)]
+  line: Text = match @rng.below(30) {
+    0 => "split {member}"
+    1 => "heal"
+    2 => "crash {member}"
+    3 | 4 => "restart {member}"
+    5 => "settle"
+    6..=8 => "tick 3"
+    else => return @act(member)
+  }
+
+  expect @play(line)
+}
+
+fn Run.check(edit self, member: Str) {
+  device = @group.device(member) catch _ { return }
+  held = held_by(device)
+  earlier = @once_held.get(member) else Set()
+  expect held.has_all(earlier)
+  if held == earlier { return }
+  @once_held[member] = held
+  known = @known(held)
+  expect known.size == held.size
+  expect known.all(made => held.has_all(made.depends_on))
+
+  expected = Model { deeds: known.map(made => made.deed) }
+  shown = expected.shown()
+  chart = device.chart()
+  suspended = chart.layout.suspended.map(id => chart.design.placements[id].name)
+  expect suspended
+    == expected.placements().filter(placed => not shown.has(placed)).map(placed => placed.name)
+  expect chart.design.motifs.map((_, motif) => motif.name) == expected.motifs()
+  for id, motif in chart.design.motifs {
+    grid = List.filled_by(motif.extent.rows, row => List.filled_by(motif.extent.columns, column => {
+      stitch = chart.stitch(id, Cell { row: row + 1, column: column + 1 })
+      Mark { symbol: stitch.symbol, source: "{stitch.source}" }
+    }))
+
+    expect grid == expected.expand(motif.name, shown)
+  }
+
+  if not suspended.is_empty() { @sights.add("a suspension") }
+  for id in chart.design.set_aside {
+    is_detach = device.history.find(id)?.action is some(:detach(_, _, _))
+    @sights.add(if is_detach { "a rival copy" } else { "an unseen override" })
+  }
+}
+
+fn simulate_run(seed: Int, steps: Int) -> Set<Text> {
+  var run = Run { group: Group(members, seed), rng: random.new(seed) }
+  expect run.play("faults loss 30% repeat 20% delay 4 crash 10%")
+  for _ in 0..steps {
+    run.step()
+    for member in members { run.check(member) }
+  }
+
+  for member in members { expect run.play("restart {member}") }
+  expect run.play("heal") and run.play("settle")
+  for member in members {
+    run.check(member)
+    expect held_by(run.group.device(member)).size == run.made.size
+  }
+
+  run.sights
+}
+
+test "every device agrees with the model at every step" (seed: Int) { _ = simulate_run(seed, 80) }
+
+test "longer runs agree too, and meet every kind of edit and conflict" {
+  set_time_limit(120s)
+  var sights = Set<Text>()
+  for seed in 0..20 { sights.add_all(simulate_run(seed, 250)) }
+  expect sights.keys().sorted().join(", ")
+    == "a rival copy, a suspension, an unseen override, clear, detach, motif, override, place, remove, set"
+}
