@@ -1,0 +1,46 @@
+#!/bin/sh
+# Runs the built program on a whole sweater, and on a long loop of nested motifs.
+set -e
+
+# Eight members tile a 400x400 body with 1,600 placements, and make 2,000 stitch edits that turn
+# every stitch of every motif into an x. One placement was detached first, and one stitch overridden.
+awk 'BEGIN {
+  print "devices d0 d1 d2 d3 d4 d5 d6 d7"
+  print "faults loss 30% repeat 10% delay 3 crash 2%"
+  print "d0: blank body 400x400"
+  for (i = 0; i < 20; i++) print "d0: blank m" i " 10x10"
+  print "settle"
+  for (i = 0; i < 1600; i++) {
+    printf "d%d: place m%d in body at %d,%d as p%d\n", i % 8, i % 20, int(i / 40) * 10 + 1, i % 40 * 10 + 1, i
+    if (i % 10 == 0) print "tick 1"
+  }
+  print "settle\nd1: detach p7 as own\nd2: override p0 1,1 o"
+  for (i = 0; i < 2000; i++) {
+    printf "d%d: set m%d %d,%d x\n", i % 8, int(i / 100), int(i / 10) % 10 + 1, i % 10 + 1
+    if (i % 10 == 0) print "tick 1"
+  }
+  print "settle"
+}' > sweater
+"$PROGRAM" sweater 'd5: chart body' > printed
+count() { grep '|' printed | tr -cd "$1" | wc -c; }
+test "$(count .)" -eq 100
+test "$(count o)" -eq 1
+test "$(count x)" -eq 159899
+
+# Each of 300 motifs is placed twice in the next, while another member puts the last in the first.
+awk 'BEGIN {
+  print "devices aino eero"
+  for (i = 1; i <= 300; i++) print "aino: motif m" i " .."
+  print "settle\nsplit aino\neero: place m300 in m1 at 1,2 as back\neero: set m1 1,1 x"
+  for (i = 1; i < 300; i++) {
+    printf "aino: place m%d in m%d at 1,1 as a%d\n", i, i + 1, i
+    printf "aino: place m%d in m%d at 1,2 as b%d\n", i, i + 1, i
+  }
+  print "heal\nsettle"
+}' > loop
+for device in aino eero; do
+  "$PROGRAM" - "$device: status" "$device: trace m299 1,2" < loop > printed
+  test "$(awk '$1 == "suspended" { printf "%s ", $2 }' printed)" = 'a299 b299 '
+  test "$(grep -c ' shows ' printed)" -eq 298
+  grep -q 'supplied by eero.302: set m1 1,1 x' printed
+done
