@@ -45,6 +45,10 @@ pub fn Design.of(changes: [Edit]) -> Design {
   design
 }
 
+spec fn Design.has_link(self, link: Link) -> Bool {
+  @placements.get(link.placement)?.link() == link
+}
+
 spec fn is_addressed_to(change: Edit, motif: MotifId) -> Bool {
   change.id == motif.origin or (change.action is :set(target, _, _) and target == motif)
 }
@@ -59,6 +63,19 @@ pub fn Design.apply(edit self, change: Edit) {
   // A copy starts with the stitches that its maker sent, whatever this device holds.
   claim if change.action is :detach(_, _, stitches) {
     identical(@motifs[MotifId { origin: change.id }].stitches, stitches)
+  }
+
+  // The first detach of a link leaves the placement showing the copy just as it is.
+  claim if change.action is :detach(link, _, _) and (old self).has_link(link) {
+    detached = @placements[link.placement]
+    detached.motif.origin == change.id
+      and detached.overrides.is_empty()
+      and detached.frame == (old @placements)[link.placement].frame.upright()
+  }
+
+  // After that, no override or detach that was meant for the original reaches the placement.
+  claim if change.action is :override(link, _, _) | :detach(link, _, _) {
+    (old self).has_link(link) or identical(@placements, old @placements)
   }
 
   // No motif, and so no copy, is changed by an edit that was meant for anything else.
