@@ -42,8 +42,6 @@ pub fn Frame.cells(self) -> List<Cell> {
 
   var cells = List<Cell>()
   for row in @row..@row + @extent.rows {
-    invariant every cell: Cell { cells.has(cell) == (@covers(cell) and cell.row < row) }
-
     for column in @column..@column + @extent.columns {
       invariant every cell: Cell {
         cells.has(cell) == (@covers(cell) and (cell.row, cell.column) < (row, column))

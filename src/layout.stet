@@ -42,10 +42,6 @@ pub fn Layout.of(design: Design) -> Layout {
 
   var layout = Layout {}
   for _, placement in design.placements {
-    invariant every id, other in design.placements {
-      _rest.has(id) or other.is_removed or layout.accounts_for(other)
-    }
-
     if not placement.is_removed { layout.admit(placement) }
   }
 
