@@ -13,3 +13,16 @@
 4. Devices that hold the same edits show the same charts and suspend the same placements, in whatever order the edits came.
 5. No edit that a device has shown is lost, whatever crashes, and it reaches every device that can be reached.
 6. A trace names the edit that really supplied the stitch on the chart.
+
+## Other rules
+- Edits are ordered by Lamport time and then by device name. "Earlier" and "later" mean that order, and not the order of a script's lines.
+- Of two edits to one stitch, or two overrides or clears of it, the later wins. An override beats a motif edit, whichever is later, and an outer placement's override beats an inner one's.
+- A placement hides all that's under it, and the later one is on top. A device refuses to set or override a stitch that's hidden there. One that's hidden by a merge is kept.
+- A device refuses a placement that it can see would make a loop. If a merge makes one, the loop's latest placement is suspended, and it's shown again once the loop is broken.
+- A suspended placement shows nothing, and can't be overridden or detached.
+- A copy is flat: nested motifs, mirroring and overrides become its own stitches, including any that were hidden or over the edge. It can be placed, overridden and detached like any motif.
+- Removing a placement is final, and beats an override or a detach made at the same time. That detach's copy is still made. Motifs can't be removed or resized, and placements can't be moved.
+- If two members choose one name at once, both things are kept, and each has to be called by its full name, such as `star@aino.3`.
+- A device that crashes by chance is back within four ticks, or as soon as its member uses it. It may have saved only the first of the edits that it was receiving.
+- `settle` is refused if devices differ while the loss is 100%.
+- Sizes, positions and numbers of ticks have to fit in 32 bits.
