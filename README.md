@@ -62,7 +62,7 @@ Each action replays its device's history, so long scripts slow down: 11,600 edit
 
 ## What's only tested
 - That edits survive crashes, reach every device, and never arrive ahead of one that they depend on. An edit that named an unknown motif would stop the program, and the proofs say nothing of that case.
-- Which way a mirror turns, which placement is on top, which one of a loop is suspended, and how overrides are set and cleared.
+- Which way a mirror turns, which placement is on top, which one of a loop is suspended, and how overrides are set and cleared. What an edit does is proved one edit at a time, so it is also only tested that a replay applies each one, in order.
 - Names, refusals, reading scripts and printing.
 
 The first two are tested by random sessions under faults, in which every device is compared with a separate model after each step.
