@@ -2,8 +2,9 @@
 // program follows one stitch, and searches the edits where the program replays them. Its names are
 // never shared, and its rows and columns count from 0.
 
-// `source` is an edit's id, as the program prints it.
-pub data Mark { symbol: Char, source: Text }
+// `source` is an edit's id, as the program prints it. `route` is how the stitch got to its grid, as
+// the lines of a trace.
+pub data Mark { symbol: Char, source: Text, route: List<Text> = [] }
 pub type Grid = List<List<Mark>>
 
 pub data Placed {
@@ -24,8 +25,15 @@ pub type Deed =
   | overrode(placement: Text, showing: Text, row: Int, column: Int, Mark?)
   | detached(placement: Text, showing: Text, name: Text, seen: Grid)
 
+// `words` is the edit as a log has it, and `depends_on` is all that its maker held.
+pub data Made { id: Text, order: (Int, Text), words: Text, deed: Deed, depends_on: Set<Text> }
+
 // What one device knows, in the agreed order.
-pub data Model { deeds: List<Deed> }
+pub data Model { made: List<Made>, deeds: List<Deed> }
+
+pub fn Model.new(made: [Made]) -> Model { Model { made, deeds: made.map(one => one.deed) } }
+
+fn Made.logged(self) -> Text { "{@id}: {@words}" }
 
 pub fn Model.motifs(self) -> List<Text> {
   @deeds.filter_map(deed => match deed {
@@ -75,9 +83,13 @@ pub fn Model.shown(self) -> List<Placed> {
 
 pub fn Model.expand(self, motif: Str, shown: [Placed]) -> Grid {
   var grid: Grid = []
-  for deed in @deeds {
-    match deed {
-      :created(name, start) | :detached(_, _, name, start) if name == motif => grid = start
+  for made in @made {
+    match made.deed {
+      :created(name, start) if name == motif => grid = start
+      :detached(_, _, name, seen) if name == motif => {
+        route: List<Text> = ["copied by {made.logged()}"]
+        grid = seen.map(marks => marks.map(mark => Mark { ..mark, route }))
+      }
       :set(name, row, column, mark) if name == motif => grid[row][column] = mark
       else => {}
     }
@@ -97,6 +109,13 @@ pub fn Model.expand(self, motif: Str, shown: [Placed]) -> Grid {
 
 pub fn Model.look(self, placed: Placed, shown: [Placed]) -> Grid {
   var grid = @expand(placed.motif, shown)
+  for row in 0..grid.size {
+    for column in 0..grid[row].size {
+      step = "{placed.name} shows {placed.motif} {row + 1},{column + 1}"
+      grid[row][column].route.insert(0, step)
+    }
+  }
+
   if placed.is_flipped { grid.reverse() }
   if placed.is_mirrored { grid = grid.map(marks => marks.reversed()) }
   linked = grid
@@ -104,9 +123,16 @@ pub fn Model.look(self, placed: Placed, shown: [Placed]) -> Grid {
     :overrode(name, showing, row, column, mark) = deed else continue
     if name == placed.name and showing == placed.motif {
       (up, left) = (row - placed.row, column - placed.column)
-      grid[up][left] = mark else linked[up][left]
+      overridden = mark.map(stitch => Mark { ..stitch, route: ["{name} overrides it"] })
+      grid[up][left] = overridden else linked[up][left]
     }
   }
 
   grid
+}
+
+// Returns what a trace prints after its first line.
+pub fn Model.account_of(self, mark: Mark) -> Text {
+  supplier = @made.first_where(made => made.id == mark.source) else panic("nobody supplied it")
+  (mark.route + ["supplied by {supplier.logged()}"]).map(line => "  {line}\n").join("")
 }

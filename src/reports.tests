@@ -51,6 +51,33 @@ test "a trace leads to a motif's creation, a stitch edit, an override or a copy"
     """
 }
 
+const sleeve = """
+  {cuff}
+  blank sleeve 3x12
+  place cuff in sleeve at 1,2 as edge mirrored
+  """
+
+test "a trace goes from the outside in, and names the placement that holds an override" {
+  expect printed("{sleeve}\ntrace sleeve 2,8\ntrace sleeve 2,11") == """
+    sleeve 2,8 is o
+      edge shows cuff 2,5
+      middle shows leaf 1,1
+      supplied by aino.6: set leaf 1,1 o
+    sleeve 2,11 is v
+      edge shows cuff 2,2
+      right overrides it
+      supplied by aino.7: override right 2,2 v
+    """
+}
+
+test "a stitch that was set on a copy wasn't copied" {
+  expect printed("{cuff}\nset sprig 1,3 s\ntrace cuff 2,11") == """
+    cuff 2,11 is s
+      left shows sprig 1,3
+      supplied by aino.9: set sprig 1,3 s
+    """
+}
+
 test "the status lists motifs, and the placements that haven't been removed" {
   expect printed("{cuff}\nremove right\nstatus") == """
     motif     leaf    2x3

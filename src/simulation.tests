@@ -4,13 +4,12 @@ import random
 import ./device { Device }
 import ./grid { Cell }
 import ./group { Group }
-import ./model { Deed, Mark, Model, Placed }
+import ./model { Deed, Grid, Made, Mark, Model, Placed }
+import ./reports
 import ./script
 import ./session
 
 const members: List<Text> = ["aino", "eero", "liisa"]
-
-data Made { id: Text, order: (Int, Text), deed: Deed, depends_on: Set<Text> }
 
 type Run {
   group: Group,
@@ -91,14 +90,14 @@ fn Run.act(edit self, member: Str) {
   known = @known(held)
   time = (known.last()?.order.0 else 0) + 1
   id = "{member}.{time}"
-  (line, deed) = choose(
-    edit @rng,
-    Model { deeds: known.map(made => made.deed) },
-    "{member}-{time}",
-    id,
-  ) else return
+  (line, deed) = choose(edit @rng, Model(known), "{member}-{time}", id) else return
   if @play("{member}: {line}") {
-    @made.push(Made { id, order: (time, member), deed, depends_on: held })
+    words = match deed {
+      :created(name, grid) => "motif {name} {grid.size}x{grid[0].size}"
+      else => line
+    }
+
+    @made.push(Made { id, order: (time, member), words, deed, depends_on: held })
     @sights.add(line.cut(' ').0)
   }
 }
@@ -119,7 +118,7 @@ fn Run.step(edit self) {
 }
 
 fn Run.check(edit self, member: Str) {
-  device = @group.device(member) catch _ { return }
+  device = copy (@group.device(member) catch _ { return })
   held = held_by(device)
   earlier = @once_held.get(member) else Set()
   expect held.has_all(earlier)
@@ -129,7 +128,7 @@ fn Run.check(edit self, member: Str) {
   expect known.size == held.size
   expect known.all(made => held.has_all(made.depends_on))
 
-  expected = Model { deeds: known.map(made => made.deed) }
+  expected = Model(known)
   shown = expected.shown()
   chart = device.chart()
   suspended = chart.layout.suspended.map(id => chart.design.placements[id].name)
@@ -142,13 +141,34 @@ fn Run.check(edit self, member: Str) {
       Mark { symbol: stitch.symbol, source: "{stitch.source}" }
     }))
 
-    expect grid == expected.expand(motif.name, shown)
+    painted = expected.expand(motif.name, shown)
+    expect grid == painted.map(marks => marks.map(mark => Mark { ..mark, route: [] }))
+  }
+
+  // Each query replays the history, so only one motif is traced at a time.
+  if @rng.choice(expected.motifs()) is some(motif) {
+    @check_traces(device, expected, motif, expected.expand(motif, shown))
   }
 
   if not suspended.is_empty() { @sights.add("a suspension") }
   for id in chart.design.set_aside {
     is_detach = device.history.find(id)?.action is some(:detach(_, _, _))
     @sights.add(if is_detach { "a rival copy" } else { "an unseen override" })
+  }
+}
+
+fn Run.check_traces(edit self, device: Device, expected: Model, motif: Str, grid: Grid) {
+  for up, marks in grid {
+    for left, mark in marks {
+      cell = Cell { row: up + 1, column: left + 1 }
+      expect reports.answer(device, :trace(motif, cell))
+        == "{motif} {cell} is {mark.symbol}\n{expected.account_of(mark)}"
+      if mark.route is [_, .., last] and last.ends_with("overrides it") {
+        @sights.add("a nested override")
+      }
+
+      if mark.route.count(line => line.contains(" shows ")) > 1 { @sights.add("a deep trace") }
+    }
   }
 }
 
@@ -176,6 +196,18 @@ test "longer runs agree too, and meet every kind of edit and conflict" {
   set_time_limit(120s)
   var sights = Set<Text>()
   for seed in 0..20 { sights.add_all(simulate_run(seed, 250)) }
-  expect sights.keys().sorted().join(", ")
-    == "a rival copy, a suspension, an unseen override, clear, detach, motif, override, place, remove, set"
+  expect sights.keys().sorted() == [
+    "a deep trace",
+    "a nested override",
+    "a rival copy",
+    "a suspension",
+    "an unseen override",
+    "clear",
+    "detach",
+    "motif",
+    "override",
+    "place",
+    "remove",
+    "set",
+  ]
 }
