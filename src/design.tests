@@ -58,6 +58,16 @@ test "overrides that a copy's maker didn't see are set aside" {
   expect design.set_aside == [at(4), at(6)]
 }
 
+test "an unseen override is set aside even if the copy has the same symbol there" {
+  expect after([:override(link, corner, 'x'), detach_seeing(stitch('x', 1))]).set_aside == [at(4)]
+}
+
+test "an unseen clear isn't listed, and nor is an override that it took away before the detach" {
+  clear = Action.override(link, corner, none)
+  design = after([:override(link, corner, 'a'), clear, detach_seeing(stitch('x', 1)), clear])
+  expect design.set_aside.is_empty()
+}
+
 test "an override that a copy's maker saw becomes part of the copy" {
   design = after([:override(link, corner, 'a'), detach_seeing(stitch('a', 4))])
   expect design.made_at(5) == stitch('a', 4)

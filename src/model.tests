@@ -136,3 +136,73 @@ pub fn Model.account_of(self, mark: Mark) -> Text {
   supplier = @made.first_where(made => made.id == mark.source) else panic("nobody supplied it")
   (mark.route + ["supplied by {supplier.logged()}"]).map(line => "  {line}\n").join("")
 }
+
+// Returns the detach that ended a placement's link to a motif or a copy.
+fn Model.first_detach(self, placement: Str, motif: Str) -> Made? {
+  @made.first_where(
+    made => made.deed is :detached(target, showing, _, _)
+      and target == placement
+      and showing == motif
+  )
+}
+
+// Whether the placement showed this motif at some time. It never shows a copy that lost to a rival.
+fn Model.has_shown(self, placement: Str, motif: Str) -> Bool {
+  @made.any(made => match made.deed {
+    :placed(placed) => placed.name == placement and placed.motif == motif
+    :detached(target, showing, name, _) => target == placement
+      and name == motif
+      and @first_detach(target, showing)?.id == made.id
+      and @has_shown(target, showing)
+    else => false
+  })
+}
+
+// This goes by which edits a copy's maker held, where the program compares stitches.
+fn Model.is_set_aside(self, made: Made) -> Bool {
+  match made.deed {
+    :detached(placement, _, name, _) => not @has_shown(placement, name)
+    :overrode(placement, showing, row, column, some(_)) => {
+      if not @has_shown(placement, showing) { return true }
+      detach = @first_detach(placement, showing) else return false
+      was_replaced = @made.any(
+        other => made.order < other.order < detach.order
+          and other.deed is :overrode(target, motif, up, left, _)
+          and (target, motif, up, left) == (placement, showing, row, column)
+      )
+
+      not was_replaced and not detach.depends_on.has(made.id)
+    }
+    else => false
+  }
+}
+
+fn Model.state(self, placed: Placed, shown: [Placed]) -> Text {
+  if not shown.has(placed) { return "suspended" }
+  if @deeds.has(:placed(placed)) { "linked" } else { "detached" }
+}
+
+pub fn Placed.orientation(self) -> Text {
+  "{if @is_mirrored { " mirrored" } else { "" }}{if @is_flipped { " flipped" } else { "" }}"
+}
+
+// Returns the lines of a status, with one space between their columns.
+pub fn Model.status(self, shown: [Placed]) -> List<Text> {
+  var lines = @deeds.filter_map(deed => match deed {
+    :created(name, grid) => "motif {name} {grid.size}x{grid[0].size}"
+    :detached(_, _, name, grid) => "copy {name} {grid.size}x{grid[0].size}"
+    else => none
+  })
+
+  for placed in @placements() {
+    what = "{placed.name} {placed.motif} in {placed.parent}"
+    corner = "{placed.row + 1},{placed.column + 1}"
+    lines.push("{@state(placed, shown)} {what} at {corner}{placed.orientation()}")
+  }
+
+  for made in @made {
+    if @is_set_aside(made) { lines.push("set aside {made.id} {made.words}") }
+  }
+
+  lines
+}

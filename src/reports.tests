@@ -88,6 +88,13 @@ test "the status lists motifs, and the placements that haven't been removed" {
     """
 }
 
+test "a new placement of a copy is linked to it" {
+  expect printed("{cuff}\nplace sprig in cuff at 1,3 as again\nstatus").ends_with("""
+    detached  left    sprig in cuff at 2,9
+    linked    again   sprig in cuff at 1,3
+    """)
+}
+
 test "the log has every edit, in the words of a script" {
   lines = "{cuff}\nclear right 2,2\nremove right"
   logged = printed("{lines}\nlog")

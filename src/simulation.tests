@@ -32,7 +32,10 @@ fn Run.play(edit self, line: Str) -> Bool {
   session.run_line(edit @group, parsed.lines[0]) is :done(_)
 }
 
-fn letter(edit rng: random.Rng) -> Char { Char(u8(97 + rng.below(26))) }
+// Half are an a, so that different edits often put the same symbol in one place.
+fn letter(edit rng: random.Rng) -> Char {
+  if rng.chance(0.5) { 'a' } else { Char(u8(97 + rng.below(26))) }
+}
 
 fn new_motif(edit rng: random.Rng, name: Str, source: Str) -> (Text, Deed) {
   (rows, columns) = (1 + rng.below(3), 1 + rng.below(4))
@@ -49,10 +52,9 @@ fn new_placement(edit rng: random.Rng, name: Str, motifs: [Text]) -> (Text, Deed
   (motif, parent) = (try rng.choice(motifs), try rng.choice(motifs))
   (row, column) = (rng.below(3) - 1, rng.below(4) - 1)
   (is_mirrored, is_flipped) = (rng.chance(0.5), rng.chance(0.5))
-  var line = "place {motif} in {parent} at {row + 1},{column + 1} as {name}"
-  if is_mirrored { line.add(" mirrored") }
-  if is_flipped { line.add(" flipped") }
-  (line, :placed(Placed { name, motif, parent, row, column, is_mirrored, is_flipped }))
+  placed = Placed { name, motif, parent, row, column, is_mirrored, is_flipped }
+  line = "place {motif} in {parent} at {row + 1},{column + 1} as {name}{placed.orientation()}"
+  (line, :placed(placed))
 }
 
 // Returns a line of script and what it means. Few motifs and placements are in play at a time, so
@@ -144,6 +146,9 @@ fn Run.check(edit self, member: Str) {
     painted = expected.expand(motif.name, shown)
     expect grid == painted.map(marks => marks.map(mark => Mark { ..mark, route: [] }))
   }
+
+  status = reports.answer(device, :status).lines().map(line => line.words().list().join(" "))
+  expect status == expected.status(shown)
 
   // Each query replays the history, so only one motif is traced at a time.
   if @rng.choice(expected.motifs()) is some(motif) {
