@@ -206,3 +206,69 @@ pub fn Model.status(self, shown: [Placed]) -> List<Text> {
 
   lines
 }
+
+pub type Objection =
+  | name_taken
+  | removed
+  | suspended
+  | outside
+  | covered
+  | off_the_edge
+  | inside_itself
+  | no_override
+
+fn is_on(grid: Grid, row: Int, column: Int) -> Bool { grid.get(row)?.get(column) is not none }
+
+// Returns the step into the placement that's on top, such as "left overrides it".
+fn first_step(grid: Grid, row: Int, column: Int) -> Text? {
+  step = try grid[row][column].route.first()
+  if step.starts_with("copied by") { none } else { step }
+}
+
+// Returns why a device that knows this much has to refuse a deed. It has to accept any other.
+pub fn Model.objection(self, deed: Deed) -> Objection? {
+  shown = @shown()
+  match deed {
+    :created(name, _) => if @motifs().has(name) { return :name_taken }
+    :set(motif, row, column, _) => {
+      grid = @expand(motif, shown)
+      if not is_on(grid, row, column) { return :outside }
+      if first_step(grid, row, column) is not none { return :covered }
+    }
+    :placed(placed) => {
+      if @placements().any(other => other.name == placed.name) { return :name_taken }
+      if is_within(placed.parent, placed.motif, shown) { return :inside_itself }
+      before = @expand(placed.parent, shown)
+      if @expand(placed.parent, shown + [placed]) == before { return :off_the_edge }
+    }
+    :removed(_) => if @deeds.has(deed) { return :removed }
+    :overrode(name, _, row, column, mark) => {
+      placed = @placements().first_where(other => other.name == name) else return :removed
+      if mark is none {
+        return if @is_overridden(placed, row, column) { none } else { :no_override }
+      }
+
+      if not shown.has(placed) { return :suspended }
+      grid = @expand(placed.parent, shown)
+      if not is_on(grid, row, column) { return :outside }
+      step = first_step(grid, row, column) else return :outside
+      if not step.starts_with("{name} ") { return :covered }
+    }
+    :detached(name, _, copy_name, _) => {
+      placed = @placements().first_where(other => other.name == name) else return :removed
+      if not shown.has(placed) { return :suspended }
+      if @motifs().has(copy_name) { return :name_taken }
+    }
+  }
+
+  none
+}
+
+fn Model.is_overridden(self, placed: Placed, row: Int, column: Int) -> Bool {
+  latest = @deeds.last_where(
+    deed => deed is :overrode(name, showing, up, left, _)
+      and (name, showing, up, left) == (placed.name, placed.motif, row, column)
+  )
+
+  latest is some(:overrode(_, _, _, _, some(_)))
+}

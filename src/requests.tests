@@ -18,12 +18,13 @@ fn yoke() -> History {
     place("star", "yoke", "high", row: 2),
   ]
   var history = History()
-  for request in requests {
-    action = action_for(Chart.of(history), request)
-    _ = history.add(Edit { id: history.next_id("aino"), action })
-  }
-
+  for request in requests { history.make(request) }
   history
+}
+
+fn History.make(edit self, request: Request) {
+  action = action_for(Chart.of(self), request)
+  _ = @add(Edit { id: @next_id("aino"), action })
 }
 
 fn answer(request: Request, history: History = yoke()) -> Text {
@@ -56,4 +57,27 @@ test "two motifs that were given one name go by their full names" {
   expect answer(:set("star", cell(1, 1), 'x'), history)
     == "that name is shared, so write star@aino.1 or star@eero.5"
   expect answer(:set("star@eero.5", cell(1, 1), 'x'), history) == "accepted"
+}
+
+test "two placements that were given one name go by their full names" {
+  var history = yoke()
+  _ = history.add(Edit { id: history.next_id("eero"), action: history.edits[2].action })
+  expect answer(:remove("low"), history) == "that name is shared, so write low@aino.3 or low@eero.5"
+  history.make(:remove("low@aino.3"))
+  expect answer(:remove("low@aino.3"), history)
+    == "there's no placement called low@aino.3 on this device"
+  expect answer(:override("low", cell(1, 1), 'x'), history) == "accepted"
+}
+
+test "a removed placement gives up its name" {
+  var history = yoke()
+  history.make(:remove("low"))
+  expect answer(place("star", "yoke", "low"), history) == "accepted"
+}
+
+test "a placement that shows a copy can be detached" {
+  var history = yoke()
+  history.make(:detach("low", "mine"))
+  history.make(place("mine", "yoke", "again"))
+  expect answer(:detach(each("low", "again"), "yours"), history) == "accepted"
 }

@@ -57,23 +57,49 @@ fn new_placement(edit rng: random.Rng, name: Str, motifs: [Text]) -> (Text, Deed
   (line, :placed(placed))
 }
 
+fn name_among(edit rng: random.Rng, taken: [Text], fresh: Str) -> Text {
+  if rng.chance(0.05) and rng.choice(taken) is some(name) { name } else { fresh }
+}
+
+// Most are near the corner, where edits meet. The rest reach past every edge.
+fn position(edit rng: random.Rng) -> Int {
+  if rng.chance(0.8) { rng.below(2) } else { rng.below(6) - 1 }
+}
+
+// Now and then it's one that's suspended, or has been removed.
+fn choose_placement(edit rng: random.Rng, known: Model) -> Placed? {
+  (placements, shown) = (known.placements(), known.shown())
+  suspended = placements.filter(placed => not shown.has(placed))
+  if not suspended.is_empty() and rng.chance(0.2) { return rng.choice(suspended) }
+  if rng.chance(0.95) { return rng.choice(placements.first_items(3)) }
+  rng.choice(known.deeds.filter_map(deed => match deed {
+    :placed(placed) if known.deeds.has(:removed(placed.name)) => placed
+    else => none
+  }))
+}
+
 // Returns a line of script and what it means. Few motifs and placements are in play at a time, so
 // that members often pick the same ones.
-fn choose(edit rng: random.Rng, known: Model, name: Str, source: Str) -> (Text, Deed)? {
+fn choose(edit rng: random.Rng, known: Model, fresh_name: Str, source: Str) -> (Text, Deed)? {
   all = known.motifs()
+  name = name_among(edit rng, all, fresh_name)
   if all.size < 3 { return new_motif(edit rng, name, source) }
   motifs = all.first_items(3) + all.last_items(1)
   mark = Mark { symbol: letter(edit rng), source }
-  (row, column) = (rng.below(2), rng.below(2))
+  (row, column) = (position(edit rng), position(edit rng))
   cell = "{row + 1},{column + 1}"
   kind = rng.below(16)
-  if kind < 4 { return new_placement(edit rng, name, motifs) }
+  if kind < 4 {
+    taken = known.placements().map(placed => placed.name)
+    return new_placement(edit rng, name_among(edit rng, taken, fresh_name), motifs)
+  }
+
   if kind < 7 {
     motif = try rng.choice(motifs)
     return ("set {motif} {cell} {mark.symbol}", :set(motif, row, column, mark))
   }
 
-  placed = try rng.choice(known.placements().first_items(3))
+  placed = try choose_placement(edit rng, known)
   (target, showing) = (placed.name, placed.motif)
   match kind {
     7..=10 =>
@@ -93,7 +119,11 @@ fn Run.act(edit self, member: Str) {
   time = (known.last()?.order.0 else 0) + 1
   id = "{member}.{time}"
   (line, deed) = choose(edit @rng, Model(known), "{member}-{time}", id) else return
-  if @play("{member}: {line}") {
+  objection = Model(known).objection(deed)
+  expect @play("{member}: {line}") == (objection is none)
+  if objection is some(reason) {
+    @sights.add("refused: {reason.name}")
+  } else {
     words = match deed {
       :created(name, grid) => "motif {name} {grid.size}x{grid[0].size}"
       else => line
@@ -212,6 +242,14 @@ test "longer runs agree too, and meet every kind of edit and conflict" {
     "motif",
     "override",
     "place",
+    "refused: covered",
+    "refused: inside_itself",
+    "refused: name_taken",
+    "refused: no_override",
+    "refused: off_the_edge",
+    "refused: outside",
+    "refused: removed",
+    "refused: suspended",
     "remove",
     "set",
   ]
