@@ -40,13 +40,48 @@ pub type Holder = motif(MotifId) | override(PlacementId)
 
 pub data Trace { stitch: Stitch, steps: List<Step>, holder: Holder }
 
+// Returns the motif and the cell that the first `count` steps lead to.
+spec fn spot_after(top: MotifId, top_cell: Cell, steps: [Step], count: Int) -> (MotifId, Cell) {
+  if steps.get(count - 1) is some(step) { (step.motif, step.cell) } else { (top, top_cell) }
+}
+
+// The step enters the placement that's on top at this spot, which has no override there.
+spec fn Chart.leads(self, spot: (MotifId, Cell), step: Step) -> Bool {
+  (motif, cell) = spot
+  @layout.top_layer(motif, cell) is some(layer)
+    and @design.placements.get(layer.placement) is some(placement)
+    and not placement.overrides.has(cell)
+    and step
+      == Step { placement: layer.placement, motif: layer.motif, cell: layer.frame.inner_cell(cell) }
+}
+
+// The stitch that shows at this spot is stored in the holder itself.
+spec fn Chart.holds(self, spot: (MotifId, Cell), holder: Holder, stitch: Stitch) -> Bool {
+  (motif, cell) = spot
+  on_top = @layout.top_layer(motif, cell)?.placement
+  match holder {
+    :motif(id) => id == motif and on_top is none and @design.motifs.get(id)?.stitch(cell) == stitch
+    :override(id) => on_top == id and @design.placements.get(id)?.overrides.get(cell) == stitch
+  }
+}
+
 pub fn Chart.trace_of(self, top: MotifId, top_cell: Cell) -> Trace {
   claim result.stitch == @shown(top, top_cell)
+
+  // Each step goes on from the one before, and the last one reaches the stitch's holder.
+  claim every i, step in result.steps { @leads(spot_after(top, top_cell, result.steps, i), step) }
+  claim @holds(
+    spot_after(top, top_cell, result.steps, result.steps.size),
+    result.holder,
+    result.stitch,
+  )
   claim terminates
 
   var motif = top, cell = top_cell, steps = List<Step>()
   while @layout.top_layer(motif, cell) is some(layer) {
     invariant @shown(motif, cell) == @shown(top, top_cell)
+    invariant (motif, cell) == spot_after(top, top_cell, steps, steps.size)
+    invariant every i, step in steps { @leads(spot_after(top, top_cell, steps, i), step) }
     decreases @layout.nesting.height(motif)
 
     if @design.placements[layer.placement].overrides.get(cell) is some(stitch) {
