@@ -6,6 +6,7 @@ import ./history { History, same_edits_give_same_history }
 import ./layout { Layout }
 
 pub type Chart { pub readonly design: Design, pub readonly layout: Layout }
+  claim @layout.is_layout_of(@design)
 
 pub fn Chart.of(history: History) -> Chart {
   design = Design.of(history.edits)

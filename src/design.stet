@@ -37,11 +37,21 @@ pub type Design {
   // detached it.
   pub readonly set_aside: List<EditId> = [],
 }
+  claim every id, motif in @motifs { motif.id == id }
+  claim every id, placement in @placements { placement.id == id }
+  claim @placements.entry_list().strictly_sorted((a, b) => a.key.origin < b.key.origin)
 
 // An edit can only name what its maker held, so all that it names comes earlier in `changes`.
 pub fn Design.of(changes: [Edit]) -> Design {
+  proved require changes.strictly_sorted((a, b) => a.id < b.id)
+
   var design = Design {}
-  for change in changes { design.apply(change) }
+  for at, change in changes {
+    invariant every id, _ in design.placements { at > 0 and id.origin <= changes[at - 1].id }
+
+    design.apply(change)
+  }
+
   design
 }
 
@@ -54,6 +64,8 @@ spec fn is_addressed_to(change: Edit, motif: MotifId) -> Bool {
 }
 
 pub fn Design.apply(edit self, change: Edit) {
+  proved require every id, _ in @placements { id.origin < change.id }
+
   // A stitch edit is stored in its motif, and leaves every override as it was.
   claim if change.action is :set(motif, cell, symbol) {
     @motifs[motif].stitch(cell) == Stitch { symbol, source: change.id }

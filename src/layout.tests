@@ -35,6 +35,11 @@ test "removing or detaching another placement of the loop lifts the suspension" 
   expect suspended_after([place(1, 2), place(2, 1), remedy]).is_empty()
 }
 
+test "a removed placement uncovers what was under it" {
+  layout = after([place(1, 3), place(2, 3), :remove(placement(5))])
+  expect layout.top_layer(motif(3), Cell { row: 1, column: 1 })?.placement == placement(4)
+}
+
 test "the latest placement that's shown is on top" {
   layout = after([place(1, 3), place(2, 3), place(3, 3)])
   expect layout.top_layer(motif(3), Cell { row: 1, column: 1 })?.placement == placement(5)
