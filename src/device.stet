@@ -4,9 +4,9 @@
 //
 // Whoever runs a device has to save the edits that it returns, in order, before using it again.
 import ./chart { Chart }
-import ./edits { Edit }
+import ./edits { Action, Edit }
 import ./history { History, Seen }
-import ./requests { Request, action_for }
+import ./requests { Request, action_for, grants }
 
 pub type Message = seen(Seen) | missing(List<Edit>)
 
@@ -35,6 +35,10 @@ pub fn Device.chart(self) -> Chart { Chart.of(@history) }
 
 pub fn Device.make(edit self, request: Request) -> Edit {
   claim if succeeds { @history.holds(result) } else { identical(@history, old @history) }
+  claim if succeeds { grants((old self).chart(), request, result.action) }
+  claim every action: Action {
+    if grants((old self).chart(), request, action) { succeeds }
+  }
 
   action = action_for(@chart(), request)
   change = Edit { id: @history.next_id(@name), action }

@@ -1,9 +1,12 @@
 // Checks what a member asks for against the chart on their device, and turns it into an action.
 import ./chart { Chart }
 import ./design { Design, Motif, Placement }
-import ./edits { Action, PlacementId }
+import ./edits { Action, Link, MotifId, PlacementId }
 import ./grid { Cell, Coordinate, Extent, Frame }
-import ./names { motif_label, motifs_called, placement_label, placements_called }
+import ./names {
+  could_mean_motif, could_mean_placement, means_motif, means_placement, motif_label, motifs_called,
+  placement_label, placements_called,
+}
 
 pub data Placing {
   name: Text,
@@ -54,6 +57,14 @@ pub fn Refusal.message(self) -> Text {
 pub fn find_motif(design: Design, name: Str) -> read Motif {
   from design
 
+  claim if succeeds {
+    means_motif(design, name, result.id) and identical(design.motifs[result.id], result)
+  }
+
+  claim every id: MotifId {
+    if means_motif(design, name, id) { succeeds }
+  }
+
   match motifs_called(design, name) {
     [] => fail Refusal.no_motif(name)
     [id] => design.motifs[id]
@@ -63,6 +74,14 @@ pub fn find_motif(design: Design, name: Str) -> read Motif {
 
 fn find_placement(design: Design, name: Str) -> read Placement {
   from design
+
+  claim if succeeds {
+    means_placement(design, name, result.id) and identical(design.placements[result.id], result)
+  }
+
+  claim every id: PlacementId {
+    if means_placement(design, name, id) { succeeds }
+  }
 
   match placements_called(design, name) {
     [] => fail Refusal.no_placement(name)
@@ -110,12 +129,67 @@ fn check_new_motif(design: Design, name: Str) {
   if not motifs_called(design, name).is_empty() { fail Refusal.name_taken(name) }
 }
 
+spec fn is_new_motif_name(design: Design, name: Str) -> Bool {
+  every id: MotifId { not could_mean_motif(design, name, id) }
+}
+
+// The link is that of the placement which the member named.
+spec fn means_link(design: Design, name: Str, link: Link) -> Bool {
+  means_placement(design, name, link.placement) and design.placements[link.placement].link() == link
+}
+
+spec fn grants_placing(chart: Chart, placing: Placing, action: Action) -> Bool {
+  design = chart.design
+  action is :place(name, motif, parent, frame)
+    and name == placing.name
+    and (every id: PlacementId { not could_mean_placement(design, name, id) })
+    and means_motif(design, placing.motif, motif)
+    and means_motif(design, placing.parent, parent)
+    and (frame.row, frame.column) == (placing.row, placing.column)
+    and (frame.is_mirrored, frame.is_flipped) == (placing.is_mirrored, placing.is_flipped)
+    and frame.extent == design.motifs[motif].extent
+    and frame.touches(design.motifs[parent].extent)
+    and not chart.layout.nesting.contains(motif, parent)
+}
+
+// The request is valid on this chart, and the action does just what it asks.
+pub spec fn grants(chart: Chart, request: Request, action: Action) -> Bool {
+  (design, layout) = (chart.design, chart.layout)
+  match request {
+    :create(name, extent, symbols) =>
+      identical(action, Action.create(name, extent, symbols)) and is_new_motif_name(design, name)
+    :set(name, cell, symbol) => action is :set(motif, _, _)
+      and action == :set(motif, cell, symbol)
+      and means_motif(design, name, motif)
+      and design.motifs[motif].extent.has(cell)
+      and layout.top_layer(motif, cell) is none
+    :place(placing) => grants_placing(chart, placing, action)
+    :remove(name) => action is :remove(placement) and means_placement(design, name, placement)
+    :override(name, cell, symbol) => action is :override(link, _, _)
+      and action == :override(link, cell, symbol)
+      and means_link(design, name, link)
+      and design.motifs.get(design.placements[link.placement].parent) is some(parent)
+      and parent.extent.has(cell)
+      and layout.top_layer(parent.id, cell)?.placement == link.placement
+    :clear(name, cell) => action is :override(link, _, _)
+      and action == :override(link, cell, none)
+      and means_link(design, name, link)
+      and design.placements[link.placement].overrides.has(cell)
+    :detach(name, copy_name) => action is :detach(link, given_name, stitches)
+      and given_name == copy_name
+      and is_new_motif_name(design, copy_name)
+      and means_link(design, name, link)
+      and not layout.suspended.has(link.placement)
+      and chart.is_snapshot(design.placements[link.placement], stitches)
+  }
+}
+
 pub fn action_for(chart: Chart, request: Request) -> Action {
-  // A detach carries exactly the stitches that its placement shows on the maker's device.
-  claim if succeeds and result is :detach(link, _, stitches) {
-    any _, placement in chart.design.placements {
-      placement.link() == link and chart.is_snapshot(placement, stitches)
-    }
+  claim if succeeds { grants(chart, request, result) }
+
+  // No valid request is refused.
+  claim every action: Action {
+    if grants(chart, request, action) { succeeds }
   }
 
   design = chart.design
