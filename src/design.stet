@@ -41,13 +41,74 @@ pub type Design {
   claim every id, placement in @placements { placement.id == id }
   claim @placements.entry_list().strictly_sorted((a, b) => a.key.origin < b.key.origin)
 
+// The stitch that an edit gives a cell of a motif, if it makes that motif or sets that cell.
+spec fn stitch_from(change: Edit, motif: MotifId, cell: Cell) -> Stitch? {
+  source = change.id
+  match change.action {
+    :create(_, _, symbols) if source == motif.origin => Stitch {
+      symbol: symbols.get(cell) else blank,
+      source,
+    }
+    :detach(_, _, stitches) if source == motif.origin => stitches.get(cell)
+      else Stitch { symbol: blank, source }
+    :set(target, target_cell, symbol) if target == motif and target_cell == cell => Stitch {
+      symbol,
+      source,
+    }
+    else => none
+  }
+}
+
+spec fn latest_stitch(changes: [Edit], motif: MotifId, cell: Cell) -> Stitch? {
+  last = changes.last() else return none
+  stitch_from(last, motif, cell) else latest_stitch(changes[..changes.size - 1], motif, cell)
+}
+
+// The copy that a detach made has the size of its placement.
+spec fn Design.has_copy_from(self, change: Edit) -> Bool {
+  if change.action is :detach(link, _, _) {
+    @motifs.get(MotifId { origin: change.id }) is some(motif)
+      and @placements.get(link.placement)?.frame.extent == motif.extent
+  }
+}
+
+// The copy that a detach made still has each stitch that its maker sent, unless one of the changes
+// sets that stitch on the copy itself.
+spec fn Design.keeps_copy_from(self, change: Edit, changes: [Edit]) -> Bool {
+  id = MotifId { origin: change.id }
+  if change.action is :detach(_, _, stitches) {
+    every cell, sent in stitches {
+      @motifs.get(id)?.stitch(cell) == sent or any other in changes {
+        other.action is :set(motif, target, _) and motif == id and target == cell
+      }
+    }
+  }
+}
+
 // An edit can only name what its maker held, so all that it names comes earlier in `changes`.
 pub fn Design.of(changes: [Edit]) -> Design {
   proved require changes.strictly_sorted((a, b) => a.id < b.id)
+  claim every change in changes {
+    result.has_copy_from(change) and result.keeps_copy_from(change, changes)
+  }
+
+  claim every motif: MotifId {
+    every cell: Cell {
+      result.motifs.get(motif)?.stitch(cell) == latest_stitch(changes, motif, cell)
+    }
+  }
 
   var design = Design {}
   for at, change in changes {
     invariant every id, _ in design.placements { at > 0 and id.origin <= changes[at - 1].id }
+    invariant every id, _ in design.motifs { at > 0 and id.origin <= changes[at - 1].id }
+    invariant every done in changes[..at] { design.has_copy_from(done) }
+    invariant every done in changes[..at] { design.keeps_copy_from(done, changes) }
+    invariant every motif: MotifId {
+      every cell: Cell {
+        design.motifs.get(motif)?.stitch(cell) == latest_stitch(changes[..at], motif, cell)
+      }
+    }
 
     design.apply(change)
   }
@@ -95,12 +156,41 @@ pub fn Design.apply(edit self, change: Edit) {
     is_addressed_to(change, id) or (@motifs.has(id) and identical(@motifs[id], motif))
   }
 
+  claim every motif: MotifId {
+    every cell: Cell {
+      @motifs.get(motif)?.stitch(cell)
+        == (stitch_from(change, motif, cell) else (old @motifs).get(motif)?.stitch(cell))
+    }
+  }
+
+  // No size ever changes.
+  claim @has_copy_from(change)
+  claim every id, motif in old @motifs {
+    id.origin == change.id or @motifs.get(id)?.extent == motif.extent
+  }
+
+  claim every id, placement in old @placements {
+    @placements.get(id)?.frame.extent == placement.frame.extent
+  }
+
   source = change.id
   match change.action {
     :create(name, extent, symbols) => {
       id = MotifId { origin: source }
       var stitches = Map<Cell, Stitch>()
-      for cell, symbol in symbols { stitches[cell] = Stitch { symbol, source } }
+      for cell, symbol in symbols {
+        invariant every other: Cell {
+          stitches.get(other)
+            == if _rest.has(other) {
+              none
+            } else {
+              symbols.get(other).map(given => Stitch { symbol: given, source })
+            }
+        }
+
+        stitches[cell] = Stitch { symbol, source }
+      }
+
       @motifs[id] = Motif { id, name, extent, stitches }
     }
     :set(motif, cell, symbol) => @motifs[motif].stitches[cell] = Stitch { symbol, source }
