@@ -4,7 +4,7 @@
 //
 // Whoever runs a device has to save the edits that it returns, in order, before using it again.
 import ./chart { Chart }
-import ./edits { Action, Edit }
+import ./edits { Action, Edit, includes, includes_all, is_oldest_first }
 import ./history { History, Seen }
 import ./requests { Request, action_for, grants }
 
@@ -17,16 +17,42 @@ pub type Device {
   pub readonly history: History = History(),
   pub readonly seen: Seen = Seen(),
 }
+  claim @seen.sums_up(@history.edits)
+  claim every method { @name == old @name }
+
+// The device holds this edit, unless another one with the same id got there first.
+pub spec fn Device.has_taken(self, change: Edit) -> Bool {
+  any held in @history.edits { held.id == change.id }
+}
+
+// The device holds what it held before, and these edits, and no others.
+pub spec fn Device.has_gained(self, before: Device, changes: [Edit]) -> Bool {
+  includes_all(@history.edits, before.history.edits)
+    and includes_all(@history.edits, changes)
+    and every held in @history.edits { before.history.holds(held) or includes(changes, held) }
+}
 
 // Starts a device from the edits on its disk, which are all that a crash leaves.
 pub fn Device.start(name: Str, saved: [Edit]) -> Device {
+  claim result.name == name and includes_all(saved, result.history.edits)
+  claim every change in saved { result.has_taken(change) }
+
   var device = Device { name }
-  for change in saved { _ = device.accept(change) }
+  for at, change in saved {
+    invariant device.name == name and includes_all(saved, device.history.edits)
+    invariant every done in saved[..at] { device.has_taken(done) }
+
+    _ = device.accept(change)
+  }
+
   device
 }
 
 // Returns false if the edit was already held.
 fn Device.accept(edit self, change: Edit) -> Bool {
+  claim result == not (old self).has_taken(change) and @has_taken(change)
+  claim if result { @has_gained(old self, [change]) } else { identical(@history, old @history) }
+
   @seen.add(change.id)
   @history.add(change)
 }
@@ -35,6 +61,14 @@ pub fn Device.chart(self) -> Chart { Chart.of(@history) }
 
 pub fn Device.make(edit self, request: Request) -> Edit {
   claim if succeeds { @history.holds(result) } else { identical(@history, old @history) }
+  claim if succeeds {
+    @has_gained(old self, [result]) and result.id.device == @name
+  }
+
+  claim if succeeds {
+    every held in old @history.edits { held.id < result.id }
+  }
+
   claim if succeeds { grants((old self).chart(), request, result.action) }
   claim every action: Action {
     if grants((old self).chart(), request, action) { succeeds }
@@ -52,6 +86,29 @@ pub fn Device.receive(edit self, message: Message) -> Reaction {
   // No message can make a device lose or change an edit.
   claim every held in old @history.edits { @history.holds(held) }
 
+  // It returns just the edits that it took in, so that all of them get saved.
+  claim if result is :save(fresh) {
+    @has_gained(old self, fresh)
+  } else {
+    identical(@history, old @history)
+  }
+
+  claim match message {
+    :seen(theirs) => match result {
+      :reply(:missing(missing)) => is_oldest_first(missing)
+        and includes_all(@history.edits, missing)
+        and every held in @history.edits { theirs.has(held.id) or includes(missing, held) }
+      :nothing => every held in @history.edits { theirs.has(held.id) }
+      else => false
+    }
+    :missing(changes) => (every change in changes { @has_taken(change) }) and match result {
+      :save(fresh) =>
+        includes_all(changes, fresh) and (if is_oldest_first(changes) { is_oldest_first(fresh) })
+      :nothing => true
+      :reply(_) => false
+    }
+  }
+
   match message {
     :seen(theirs) => {
       missing = @history.missing_from(theirs)
@@ -59,7 +116,13 @@ pub fn Device.receive(edit self, message: Message) -> Reaction {
     }
     :missing(changes) => {
       var fresh = List<Edit>()
-      for change in changes {
+      for at, change in changes {
+        invariant @has_gained(old self, fresh) and includes_all(changes[..at], fresh)
+        invariant @name == old @name
+        invariant if fresh.is_empty() { identical(@history, old @history) }
+        invariant every done in changes[..at] { @has_taken(done) }
+        invariant if is_oldest_first(changes) { is_oldest_first(fresh) }
+
         if @accept(change) { fresh.push(change) }
       }
 

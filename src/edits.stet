@@ -33,3 +33,13 @@ pub type Action =
   | detach(link: Link, name: Text, stitches: Map<Cell, Stitch>)
 
 pub data Edit { id: EditId, action: Action }
+
+pub spec fn includes(edits: [Edit], change: Edit) -> Bool {
+  any held in edits { identical(held, change) }
+}
+
+pub spec fn includes_all(edits: [Edit], changes: [Edit]) -> Bool {
+  every change in changes { includes(edits, change) }
+}
+
+pub spec fn is_oldest_first(edits: [Edit]) -> Bool { edits.strictly_sorted((a, b) => a.id < b.id) }

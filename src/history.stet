@@ -1,5 +1,5 @@
 // The edits that one device holds, in the order that all devices agree on.
-import ./edits { Edit, EditId }
+import ./edits { Edit, EditId, includes, includes_all, is_oldest_first }
 
 pub type History { pub readonly edits: List<Edit> = [] }
   claim @edits.strictly_sorted((a, b) => a.id < b.id)
@@ -10,9 +10,7 @@ pub fn History.new() -> History {
   History {}
 }
 
-pub spec fn History.holds(self, change: Edit) -> Bool {
-  any held in @edits { identical(held, change) }
-}
+pub spec fn History.holds(self, change: Edit) -> Bool { includes(@edits, change) }
 
 // Returns where the edit with this id is, or where it belongs.
 fn History.position(self, id: EditId) -> Int {
@@ -23,6 +21,9 @@ fn History.position(self, id: EditId) -> Int {
 }
 
 pub fn History.find(self, id: EditId) -> read Edit? {
+  claim (result is none) == every held in @edits { held.id != id }
+  claim if result is some(found) { found.id == id and @holds(found) }
+
   held = try @edits.get(@position(id))
   if held.id == id { held } else { none }
 }
@@ -45,6 +46,7 @@ pub fn History.add(edit self, change: Edit) -> Bool {
 pub fn History.next_id(self, device: Str) -> EditId {
   // A new edit comes after all that its maker has seen, so none of those can overrule it.
   claim every held in @edits { held.id < result }
+  claim result.device == device
 
   latest = @edits.last()?.id.time else 0
   EditId { time: latest + 1, device }
@@ -69,11 +71,27 @@ pub fn Seen.has(self, id: EditId) -> Bool {
   @latest.get(id.device) is some(time) and id.time <= time
 }
 
+// The edits include this one, or a later one from the same device.
+pub spec fn reaches(edits: [Edit], id: EditId) -> Bool {
+  any held in edits { held.id.device == id.device and id.time <= held.id.time }
+}
+
+pub spec fn Seen.sums_up(self, edits: [Edit]) -> Bool {
+  every id: EditId { @has(id) == reaches(edits, id) }
+}
+
 pub fn Seen.add(edit self, id: EditId) {
+  claim every other: EditId {
+    @has(other) == ((old self).has(other) or (other.device == id.device and other.time <= id.time))
+  }
+
   if not @has(id) { @latest[id.device] = id.time }
 }
 
 // Returns the edits that another device lacks, oldest first.
 pub fn History.missing_from(self, seen: Seen) -> List<Edit> {
+  claim is_oldest_first(result) and includes_all(@edits, result)
+  claim every held in @edits { seen.has(held.id) or includes(result, held) }
+
   @edits.filter(held => not seen.has(held.id))
 }

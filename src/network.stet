@@ -24,6 +24,12 @@ pub type Network {
   islands: List<List<Text>> = [],
 }
 
+pub spec fn Network.carries(self, packet: Packet) -> Bool {
+  any _, packets in @in_flight {
+    any held in packets { identical(held, packet) }
+  }
+}
+
 pub fn Network.new(rng: random.Rng) -> Network { Network { rng } }
 
 pub fn happens(edit rng: random.Rng, chance: Percent) -> Bool { rng.below(100) < chance }
@@ -36,6 +42,11 @@ pub fn Network.connects(self, a: Str, b: Str) -> Bool {
 }
 
 pub fn Network.send(edit self, take packet: Packet) {
+  // Whatever else it does, the network never makes up a packet or changes one.
+  claim every other: Packet {
+    if @carries(other) { identical(other, old packet) or (old self).carries(other) }
+  }
+
   @traffic.sent += 1
   if not @connects(packet.sender, packet.receiver) or happens(edit @rng, @faults.loss) {
     @traffic.lost += 1
@@ -51,12 +62,21 @@ pub fn Network.send(edit self, take packet: Packet) {
 }
 
 fn Network.schedule(edit self, take packet: Packet) {
+  claim every other: Packet {
+    if @carries(other) { identical(other, old packet) or (old self).carries(other) }
+  }
+
   arrival = @now + 1 + @rng.below(Int(@faults.delay) + 1)
   @in_flight.get_or_insert(arrival, []).push(packet)
 }
 
 // Moves on by a tick, and returns the packets that arrive in it.
 pub fn Network.tick(edit self) -> List<Packet> {
+  claim every packet in result { (old self).carries(packet) }
+  claim every packet: Packet {
+    if @carries(packet) { (old self).carries(packet) }
+  }
+
   @now += 1
   var arrivals = @in_flight.swap_remove(@now) else return []
   due = arrivals.size
