@@ -1,9 +1,12 @@
 // Runs a knitting group's devices on a simulated network, with a disk for each, and crashes them.
 import random
 import ./device { Device }
-import ./edits { Edit }
-import ./history { Seen }
-import ./network { Network, Packet, happens }
+import ./edits { Edit, EditId, includes, includes_all }
+import ./history { Seen, reaches }
+import ./ledger {
+  Ledger, an_answer_can_follow, any_first_part_can_be_saved, new_edit_keeps_it_sound,
+}
+import ./network { Faults, Network, Packet, happens }
 import ./requests { Request }
 
 const max_reboot_ticks = 4
@@ -11,6 +14,8 @@ const max_reboot_ticks = 4
 type Disk { edits: List<Edit> = [], seen: Seen = Seen() }
 
 fn Disk.append(edit self, changes: [Edit]) {
+  claim identical(@edits, old @edits + changes)
+
   @edits.extend(changes)
   for change in changes { @seen.add(change.id) }
 }
@@ -20,17 +25,63 @@ type Power = running(Device) | rebooting(until: Int) | off
 
 type Machine { power: Power, disk: Disk = Disk {} }
 
+fn Machine.reboot(edit self, now: Int, edit rng: random.Rng) {
+  @power = :rebooting(now + 1 + rng.below(max_reboot_ticks))
+}
+
+// A device that's running holds just what its disk does.
+spec fn Machine.is_saved(self, name: Str) -> Bool {
+  if @power is :running(running) {
+    running.name == name
+      and includes_all(@disk.edits, running.history.edits)
+      and includes_all(running.history.edits, @disk.edits)
+  }
+}
+
 pub table Obstacle | message: Str {
   device_down      | "that device is down"
   total_loss       | "the devices can't settle while every message is lost"
 }
 
 pub type Group {
-  pub network: Network,
+  pub readonly network: Network,
   pub readonly names: List<Text>,
   pub readonly crashes: Int = 0,
   machines: Map<Text, Machine>,
   rng: random.Rng,
+  ledger: ProofOnly<Ledger> = proof_only(Ledger.new()),
+}
+  claim @ledger.is_sound()
+  claim every name, machine in @machines { machine.is_saved(name) }
+
+  // No disk has an edit without all that its maker held, and each edit is on its maker's disk.
+  claim every _, machine in @machines { @ledger.is_complete(machine.disk.edits) }
+  claim every id, entry in @ledger.entries {
+    @machines.get(id.device) is some(maker) and includes(maker.disk.edits, entry.change)
+  }
+  claim every packet: Packet {
+    if @network.carries(packet) { @is_safe(packet) }
+  }
+
+  // No edit ever leaves a disk.
+  claim every method {
+    every name: Text { includes_all(@saved_by(name), (old self).saved_by(name)) }
+  }
+
+pub spec fn Group.saved_by(self, name: Str) -> [Edit] {
+  if @machines.get(name) is some(machine) { machine.disk.edits } else { [] }
+}
+
+// However late the packet is, its sender has saved all that it announces, or its receiver has saved
+// whatever else its edits depend on.
+spec fn Group.is_safe(self, packet: Packet) -> Bool {
+  match packet.message {
+    :seen(seen) => @machines.get(packet.sender) is some(sender) and every id: EditId {
+      if seen.has(id) { reaches(sender.disk.edits, id) }
+    }
+    :missing(changes) => @machines.get(packet.receiver) is some(receiver)
+      and @ledger.can_follow(receiver.disk.edits, changes)
+  }
 }
 
 pub fn Group.new(names: [Text], seed: Int) -> Group {
@@ -43,8 +94,18 @@ pub fn Group.new(names: [Text], seed: Int) -> Group {
   }
 }
 
+pub fn Group.set_faults(edit self, faults: Faults) { @network.faults = faults }
+
+pub fn Group.split(edit self, take islands: List<List<Text>>) { @network.split(islands) }
+
 pub fn Group.device(self, name: Str) -> read Device {
   from self
+
+  // A device shows all the edits on its disk, and no others.
+  claim if succeeds {
+    includes_all(result.history.edits, @saved_by(name))
+      and includes_all(@saved_by(name), result.history.edits)
+  }
 
   :running(running) = @machines[name].power else fail Obstacle.device_down
   running
@@ -52,10 +113,27 @@ pub fn Group.device(self, name: Str) -> read Device {
 
 // The edit is on the disk before its maker or any other device sees it.
 pub fn Group.make(edit self, name: Str, request: Request) -> Edit {
+  claim if succeeds { includes(@saved_by(name), result) }
+  claim if succeeds {
+    identical(@ledger.basis(result.id), (old self).saved_by(name))
+  }
+
+  spec basis = @saved_by(name)
   edit machine = @machines[name]
   :running(running) = edit machine.power else fail Obstacle.device_down
   change = running.make(request)
+  proof new_edit_keeps_it_sound(@ledger, basis, change)
   machine.disk.append([change])
+  @ledger = proof_only(@ledger.with_edit(change, basis))
+  prove every other, before in old @machines {
+    @machines.get(other) is some(after) and includes_all(after.disk.edits, before.disk.edits)
+  }
+
+  prove every id, entry in @ledger.entries {
+    (id == change.id and identical(entry.change, change))
+      or (old @ledger).entries.get(id) is some(before) and identical(before, entry)
+  }
+
   change
 }
 
@@ -74,11 +152,6 @@ pub fn Group.wake(edit self, name: Str) {
   if @machines[name].power is :rebooting(_) { @restart(name) }
 }
 
-fn Group.reboot(edit self, name: Str) {
-  @crashes += 1
-  @machines[name].power = :rebooting(@network.now + 1 + @rng.below(max_reboot_ticks))
-}
-
 pub fn Group.tick(edit self) {
   arrivals = @network.tick()
   for name in copy @names {
@@ -90,17 +163,33 @@ pub fn Group.tick(edit self) {
 }
 
 fn Group.deliver(edit self, packet: Packet) {
+  proved require @is_safe(packet)
+  claim every other: Packet {
+    if (old self).is_safe(other) { @is_safe(other) }
+  }
+
   edit machine = @machines[packet.receiver]
   :running(running) = edit machine.power else return
   match running.receive(packet.message) {
     :nothing => {}
-    :reply(message) =>
+    :reply(message) => {
+      prove @is_safe(Packet { sender: packet.receiver, receiver: packet.sender, message }) by {
+        if packet.message is :seen(seen) and message is :missing(answer) {
+          an_answer_can_follow(@ledger, @saved_by(packet.sender), seen, machine.disk.edits, answer)
+        }
+      }
+
       @network.send(Packet { sender: packet.receiver, receiver: packet.sender, message })
+    }
     :save(changes) => if happens(edit @rng, @network.faults.crash) {
       // The power fails partway through the write.
-      machine.disk.append(changes[..@rng.below(changes.size + 1)])
-      @reboot(packet.receiver)
+      written = @rng.below(changes.size + 1)
+      proof any_first_part_can_be_saved(@ledger, machine.disk.edits, changes, written)
+      machine.disk.append(changes[..written])
+      machine.reboot(@network.now, edit @rng)
+      @crashes += 1
     } else {
+      proof any_first_part_can_be_saved(@ledger, machine.disk.edits, changes, changes.size)
       machine.disk.append(changes)
     }
   }
@@ -113,7 +202,10 @@ fn Group.take_turn(edit self, sender: Str) {
     if receiver != sender { @network.send(Packet { sender, receiver, message }) }
   }
 
-  if happens(edit @rng, @network.faults.crash) { @reboot(sender) }
+  if happens(edit @rng, @network.faults.crash) {
+    @machines[sender].reboot(@network.now, edit @rng)
+    @crashes += 1
+  }
 }
 
 fn Group.is_settled(self) -> Bool {

@@ -37,8 +37,8 @@ fn carry_out(edit group: Group, line: Line) -> Text {
       group.settle()
       return "{line.text}  [{totals(group)}]\n"
     }
-    :faults(faults) => group.network.faults = faults
-    :split(islands) => group.network.split(islands)
+    :faults(faults) => group.set_faults(faults)
+    :split(islands) => group.split(islands)
     :crash(device) => group.crash(device)
     :restart(device) => group.restart(device)
   }

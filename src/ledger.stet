@@ -1,0 +1,98 @@
+// A record of every edit that was ever made, and of what its maker held. No device has it. It's
+// only there for the proof that a group's edits arrive after those that they depend on.
+import ./edits { Edit, EditId, includes, includes_all, is_oldest_first }
+import ./history { Seen, reaches }
+
+pub spec data Entry { change: Edit, basis: List<Edit> }
+pub spec data Ledger { entries: SpecMap<EditId, Entry> }
+
+pub spec fn Ledger.new() -> Ledger { Ledger { entries: SpecMap<EditId, Entry>() } }
+
+pub spec fn Ledger.with_edit(self, change: Edit, basis: [Edit]) -> Ledger {
+  Ledger { entries: @entries.with_entry(change.id, Entry { change, basis }) }
+}
+
+pub spec fn Ledger.has(self, change: Edit) -> Bool {
+  @entries.get(change.id) is some(entry) and identical(entry.change, change)
+}
+
+// Returns the edits that an edit's maker held.
+pub spec fn Ledger.basis(self, id: EditId) -> [Edit] {
+  if @entries.get(id) is some(entry) { entry.basis } else { [] }
+}
+
+// An edit is later than all that it depends on, and depends on all of its device's earlier ones.
+pub spec fn Ledger.is_sound(self) -> Bool {
+  every id, entry in @entries {
+    entry.change.id == id
+      and (every held in entry.basis { held.id < id })
+      and every other_id, other in @entries {
+        if other_id.device == id.device and other_id < id { includes(entry.basis, other.change) }
+      }
+  }
+}
+
+// These edits were really made, and come with all that they depend on.
+pub spec fn Ledger.is_complete(self, edits: [Edit]) -> Bool {
+  every change in edits { @has(change) and includes_all(edits, @basis(change.id)) }
+}
+
+// These edits were really made, and each depends only on others among them, or on `held`.
+pub spec fn Ledger.can_follow(self, held: [Edit], changes: [Edit]) -> Bool {
+  is_oldest_first(changes) and every change in changes {
+    @has(change)
+      and every needed in @basis(change.id) { includes(held, needed) or includes(changes, needed) }
+  }
+}
+
+// This is why one time for each device is enough to say which edits are held.
+proof fn no_edit_is_skipped(ledger: Ledger, edits: [Edit], change: Edit) {
+  require ledger.is_sound(), ledger.is_complete(edits), ledger.has(change)
+  claim reaches(edits, change.id) == includes(edits, change)
+}
+
+// An answer to an old announcement brings all that its receiver could still need.
+pub proof fn an_answer_can_follow(
+  ledger: Ledger,
+  held: [Edit],
+  seen: Seen,
+  known: [Edit],
+  answer: [Edit],
+) {
+  require ledger.is_sound(), ledger.is_complete(held), ledger.is_complete(known)
+  require every id: EditId {
+    if seen.has(id) { reaches(held, id) }
+  }
+
+  require is_oldest_first(answer), includes_all(known, answer)
+  require every change in known { seen.has(change.id) or includes(answer, change) }
+  claim ledger.can_follow(held, answer)
+
+  prove every change in known { includes(held, change) or includes(answer, change) } by {
+    no_edit_is_skipped(ledger, held, change)
+  }
+}
+
+// A write that's cut short leaves no edit without one that it depends on.
+pub proof fn any_first_part_can_be_saved(
+  ledger: Ledger,
+  held: [Edit],
+  changes: [Edit],
+  count: Int,
+) {
+  require ledger.is_sound(), ledger.is_complete(held), ledger.can_follow(held, changes)
+  require 0 <= count <= changes.size
+  claim ledger.is_complete(held + changes[..count])
+
+  prove ledger.can_follow(held, changes[..count])
+}
+
+// A device that holds all of its own edits never uses an id twice.
+pub proof fn new_edit_keeps_it_sound(ledger: Ledger, held: [Edit], change: Edit) {
+  require ledger.is_sound(), every earlier in held { earlier.id < change.id }
+  require every id, entry in ledger.entries {
+    if id.device == change.id.device { includes(held, entry.change) }
+  }
+
+  claim not ledger.entries.has(change.id) and ledger.with_edit(change, held).is_sound()
+}
