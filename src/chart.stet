@@ -1,6 +1,6 @@
 // Expands motifs into the stitches that are knitted, and traces each to the edit that supplied it.
 import ./design { Design, Placement }
-import ./edits { MotifId, PlacementId, Stitch }
+import ./edits { MotifId, PlacementId, Stitch, are_grounded }
 import ./grid { Cell }
 import ./history { History, same_edits_give_same_history }
 import ./layout { Layout }
@@ -9,6 +9,10 @@ pub type Chart { pub readonly design: Design, pub readonly layout: Layout }
   claim @layout.is_layout_of(@design)
 
 pub fn Chart.of(history: History) -> Chart {
+  proved require are_grounded(history.edits)
+  claim never panics
+  claim result.design.is_made_by(history.edits)
+
   design = Design.of(history.edits)
   layout = Layout.of(design)
   Chart { design, layout }
@@ -18,6 +22,7 @@ pub fn Chart.of(history: History) -> Chart {
 pub proof fn same_edits_give_same_chart(a: History, b: History) {
   require every held in a.edits { b.holds(held) }
   require every held in b.edits { a.holds(held) }
+  require are_grounded(a.edits), are_grounded(b.edits)
   claim identical(Chart.of(a), Chart.of(b))
 
   same_edits_give_same_history(a, b)
@@ -67,6 +72,8 @@ spec fn Chart.holds(self, spot: (MotifId, Cell), holder: Holder, stitch: Stitch)
 }
 
 pub fn Chart.trace_of(self, top: MotifId, top_cell: Cell) -> Trace {
+  proved require @design.motifs.has(top)
+  claim never panics
   claim result.stitch == @shown(top, top_cell)
 
   // Each step goes on from the one before, and the last one reaches the stitch's holder.
@@ -81,6 +88,7 @@ pub fn Chart.trace_of(self, top: MotifId, top_cell: Cell) -> Trace {
   var motif = top, cell = top_cell, steps = List<Step>()
   while @layout.top_layer(motif, cell) is some(layer) {
     invariant @shown(motif, cell) == @shown(top, top_cell)
+    invariant @design.motifs.has(motif)
     invariant (motif, cell) == spot_after(top, top_cell, steps, steps.size)
     invariant every i, step in steps { @leads(spot_after(top, top_cell, steps, i), step) }
     decreases @layout.nesting.height(motif)
@@ -98,6 +106,7 @@ pub fn Chart.trace_of(self, top: MotifId, top_cell: Cell) -> Trace {
 }
 
 pub fn Chart.stitch(self, motif: MotifId, cell: Cell) -> Stitch {
+  proved require @design.motifs.has(motif)
   claim result == @shown(motif, cell)
 
   @trace_of(motif, cell).stitch
@@ -121,6 +130,7 @@ pub spec fn Chart.is_snapshot(self, placement: Placement, stitches: Map<Cell, St
 // Returns a placement's stitches as they look now, mirrored and overridden, for a detached copy.
 // That includes any that another placement covers, or that hang over the parent's edge.
 pub fn Chart.snapshot(self, placement: Placement) -> Map<Cell, Stitch> {
+  proved require @design.motifs.has(placement.motif)
   claim @is_snapshot(placement, result)
 
   frame = placement.frame

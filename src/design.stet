@@ -1,6 +1,9 @@
 // The merge rules. A design is what a history comes to when its edits are applied in order, so it
 // depends on nothing but which edits are held.
-import ./edits { Edit, EditId, Link, MotifId, PlacementId, Stitch }
+import ./edits {
+  Action, Edit, EditId, Link, MotifId, PlacementId, Stitch, are_grounded, is_grounded,
+  is_oldest_first, makes_motif, makes_placement,
+}
 import ./grid { Cell, Extent, Frame }
 
 const blank: Char = '.'
@@ -40,6 +43,35 @@ pub type Design {
   claim every id, motif in @motifs { motif.id == id }
   claim every id, placement in @placements { placement.id == id }
   claim @placements.entry_list().strictly_sorted((a, b) => a.key.origin < b.key.origin)
+  claim every _, placement in @placements {
+    @motifs.has(placement.motif)
+      and @motifs.has(placement.parent)
+      and every cell, _ in placement.overrides { placement.frame.covers(cell) }
+  }
+
+// The design has all that the action names.
+pub spec fn Design.can_apply(self, action: Action) -> Bool {
+  match action {
+    :create(_, _, _) => true
+    :set(motif, _, _) => @motifs.has(motif)
+    :place(_, motif, parent, _) => @motifs.has(motif) and @motifs.has(parent)
+    :remove(placement) => @placements.has(placement)
+    :override(link, cell, _) => @covers(link.placement, cell)
+    :detach(link, _, _) => @placements.has(link.placement)
+  }
+}
+
+spec fn Design.covers(self, id: PlacementId, cell: Cell) -> Bool {
+  @placements.get(id) is some(placement) and placement.frame.covers(cell)
+}
+
+// The design has the motifs and placements that these edits make, and no others.
+pub spec fn Design.is_made_by(self, changes: [Edit]) -> Bool {
+  (every id: MotifId { @motifs.has(id) == makes_motif(changes, id) }) and every id: PlacementId {
+    @placements.has(id) == makes_placement(changes, id, none)
+      and every cell: Cell { @covers(id, cell) == makes_placement(changes, id, cell) }
+  }
+}
 
 // The stitch that an edit gives a cell of a motif, if it makes that motif or sets that cell.
 spec fn stitch_from(change: Edit, motif: MotifId, cell: Cell) -> Stitch? {
@@ -87,7 +119,9 @@ spec fn Design.keeps_copy_from(self, change: Edit, changes: [Edit]) -> Bool {
 
 // An edit can only name what its maker held, so all that it names comes earlier in `changes`.
 pub fn Design.of(changes: [Edit]) -> Design {
-  proved require changes.strictly_sorted((a, b) => a.id < b.id)
+  proved require is_oldest_first(changes) and are_grounded(changes)
+  claim never panics
+  claim result.is_made_by(changes)
   claim every change in changes {
     result.has_copy_from(change) and result.keeps_copy_from(change, changes)
   }
@@ -102,6 +136,7 @@ pub fn Design.of(changes: [Edit]) -> Design {
   for at, change in changes {
     invariant every id, _ in design.placements { at > 0 and id.origin <= changes[at - 1].id }
     invariant every id, _ in design.motifs { at > 0 and id.origin <= changes[at - 1].id }
+    invariant design.is_made_by(changes[..at])
     invariant every done in changes[..at] { design.has_copy_from(done) }
     invariant every done in changes[..at] { design.keeps_copy_from(done, changes) }
     invariant every motif: MotifId {
@@ -110,6 +145,7 @@ pub fn Design.of(changes: [Edit]) -> Design {
       }
     }
 
+    prove is_grounded(change, changes[..at])
     design.apply(change)
   }
 
@@ -126,6 +162,19 @@ spec fn is_addressed_to(change: Edit, motif: MotifId) -> Bool {
 
 pub fn Design.apply(edit self, change: Edit) {
   proved require every id, _ in @placements { id.origin < change.id }
+  proved require @can_apply(change.action)
+
+  // Nothing is made but what the edit makes, and no placement moves.
+  claim every id: MotifId {
+    @motifs.has(id) == ((old @motifs).has(id) or makes_motif([change], id))
+  }
+
+  claim every id: PlacementId {
+    @placements.has(id) == ((old @placements).has(id) or makes_placement([change], id, none))
+      and every cell: Cell {
+        @covers(id, cell) == ((old self).covers(id, cell) or makes_placement([change], id, cell))
+      }
+  }
 
   // A stitch edit is stored in its motif, and leaves every override as it was.
   claim if change.action is :set(motif, cell, symbol) {
@@ -205,6 +254,8 @@ pub fn Design.apply(edit self, change: Edit) {
 }
 
 fn Design.override(edit self, source: EditId, link: Link, cell: Cell, wanted: Char?) {
+  proved require @covers(link.placement, cell)
+
   edit placement = @placements[link.placement]
   if placement.link() != link {
     if wanted is not none { @set_aside.push(source) }

@@ -4,7 +4,7 @@
 //
 // Whoever runs a device has to save the edits that it returns, in order, before using it again.
 import ./chart { Chart }
-import ./edits { Action, Edit, includes, includes_all, is_oldest_first }
+import ./edits { Action, Edit, are_grounded, is_grounded, includes, includes_all, is_oldest_first }
 import ./history { History, Seen }
 import ./requests { Request, action_for, grants }
 
@@ -57,9 +57,15 @@ fn Device.accept(edit self, change: Edit) -> Bool {
   @history.add(change)
 }
 
-pub fn Device.chart(self) -> Chart { Chart.of(@history) }
+pub fn Device.chart(self) -> Chart {
+  proved require are_grounded(@history.edits)
+
+  Chart.of(@history)
+}
 
 pub fn Device.make(edit self, request: Request) -> Edit {
+  proved require are_grounded(@history.edits)
+  claim if succeeds { is_grounded(result, old @history.edits) }
   claim if succeeds { @history.holds(result) } else { identical(@history, old @history) }
   claim if succeeds {
     @has_gained(old self, [result]) and result.id.device == @name

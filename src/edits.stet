@@ -43,3 +43,45 @@ pub spec fn includes_all(edits: [Edit], changes: [Edit]) -> Bool {
 }
 
 pub spec fn is_oldest_first(edits: [Edit]) -> Bool { edits.strictly_sorted((a, b) => a.id < b.id) }
+
+pub spec fn makes_motif(edits: [Edit], motif: MotifId) -> Bool {
+  any held in edits {
+    held.id == motif.origin and held.action is :create(_, _, _) | :detach(_, _, _)
+  }
+}
+
+// If there's a cell, the placement has to cover it.
+pub spec fn makes_placement(edits: [Edit], placement: PlacementId, cell: Cell?) -> Bool {
+  any held in edits {
+    held.id == placement.origin
+      and held.action is :place(_, _, _, frame)
+      and (if cell is some(inside) { frame.covers(inside) })
+  }
+}
+
+// Everything that the edit names was made by an earlier one among these.
+pub spec fn is_grounded(change: Edit, edits: [Edit]) -> Bool {
+  match change.action {
+    :create(_, _, _) => true
+    :set(motif, _, _) => motif.origin < change.id and makes_motif(edits, motif)
+    :place(_, motif, parent, _) => motif.origin < change.id
+      and makes_motif(edits, motif)
+      and parent.origin < change.id
+      and makes_motif(edits, parent)
+    :remove(placement) => placement.origin < change.id and makes_placement(edits, placement, none)
+    :override(link, cell, _) => link.placement.origin < change.id
+      and makes_placement(edits, link.placement, cell)
+      and link.motif.origin < change.id
+    :detach(link, _, _) =>
+      link.placement.origin < change.id and makes_placement(edits, link.placement, none)
+  }
+}
+
+pub spec fn are_grounded(edits: [Edit]) -> Bool {
+  every change in edits { is_grounded(change, edits) }
+}
+
+pub proof fn stays_grounded(change: Edit, fewer: [Edit], more: [Edit]) {
+  require is_grounded(change, fewer), includes_all(more, fewer)
+  claim is_grounded(change, more)
+}

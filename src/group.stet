@@ -1,10 +1,11 @@
 // Runs a knitting group's devices on a simulated network, with a disk for each, and crashes them.
 import random
 import ./device { Device }
-import ./edits { Edit, EditId, includes, includes_all }
+import ./edits { Edit, EditId, are_grounded, stays_grounded, includes, includes_all }
 import ./history { Seen, reaches }
 import ./ledger {
-  Ledger, an_answer_can_follow, any_first_part_can_be_saved, new_edit_keeps_it_sound,
+  Ledger, an_answer_can_follow, any_first_part_can_be_saved, complete_edits_are_grounded,
+  new_edit_keeps_it_sound,
 }
 import ./network { Faults, Network, Packet, happens }
 import ./requests { Request }
@@ -56,9 +57,7 @@ pub type Group {
 
   // No disk has an edit without all that its maker held, and each edit is on its maker's disk.
   claim every _, machine in @machines { @ledger.is_complete(machine.disk.edits) }
-  claim every id, entry in @ledger.entries {
-    @machines.get(id.device) is some(maker) and includes(maker.disk.edits, entry.change)
-  }
+  claim every name, machine in @machines { @ledger.is_own_work_kept(name, machine.disk.edits) }
   claim every packet: Packet {
     if @network.carries(packet) { @is_safe(packet) }
   }
@@ -107,7 +106,10 @@ pub fn Group.device(self, name: Str) -> read Device {
       and includes_all(@saved_by(name), result.history.edits)
   }
 
+  claim if succeeds { are_grounded(result.history.edits) }
+
   :running(running) = @machines[name].power else fail Obstacle.device_down
+  proof complete_edits_are_grounded(@ledger, @saved_by(name), running.history.edits)
   running
 }
 
@@ -121,19 +123,13 @@ pub fn Group.make(edit self, name: Str, request: Request) -> Edit {
   spec basis = @saved_by(name)
   edit machine = @machines[name]
   :running(running) = edit machine.power else fail Obstacle.device_down
+  spec held = running.history.edits
+  proof complete_edits_are_grounded(@ledger, basis, held)
   change = running.make(request)
+  proof stays_grounded(change, held, basis)
   proof new_edit_keeps_it_sound(@ledger, basis, change)
   machine.disk.append([change])
   @ledger = proof_only(@ledger.with_edit(change, basis))
-  prove every other, before in old @machines {
-    @machines.get(other) is some(after) and includes_all(after.disk.edits, before.disk.edits)
-  }
-
-  prove every id, entry in @ledger.entries {
-    (id == change.id and identical(entry.change, change))
-      or (old @ledger).entries.get(id) is some(before) and identical(before, entry)
-  }
-
   change
 }
 

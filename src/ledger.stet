@@ -1,6 +1,8 @@
 // A record of every edit that was ever made, and of what its maker held. No device has it. It's
 // only there for the proof that a group's edits arrive after those that they depend on.
-import ./edits { Edit, EditId, includes, includes_all, is_oldest_first }
+import ./edits {
+  Edit, EditId, are_grounded, is_grounded, includes, includes_all, is_oldest_first, stays_grounded,
+}
 import ./history { Seen, reaches }
 
 pub spec data Entry { change: Edit, basis: List<Edit> }
@@ -25,6 +27,7 @@ pub spec fn Ledger.basis(self, id: EditId) -> [Edit] {
 pub spec fn Ledger.is_sound(self) -> Bool {
   every id, entry in @entries {
     entry.change.id == id
+      and is_grounded(entry.change, entry.basis)
       and (every held in entry.basis { held.id < id })
       and every other_id, other in @entries {
         if other_id.device == id.device and other_id < id { includes(entry.basis, other.change) }
@@ -35,6 +38,13 @@ pub spec fn Ledger.is_sound(self) -> Bool {
 // These edits were really made, and come with all that they depend on.
 pub spec fn Ledger.is_complete(self, edits: [Edit]) -> Bool {
   every change in edits { @has(change) and includes_all(edits, @basis(change.id)) }
+}
+
+// These edits include every one that the device has made.
+pub spec fn Ledger.is_own_work_kept(self, device: Str, edits: [Edit]) -> Bool {
+  every id, entry in @entries {
+    if id.device == device { includes(edits, entry.change) }
+  }
 }
 
 // These edits were really made, and each depends only on others among them, or on `held`.
@@ -89,10 +99,19 @@ pub proof fn any_first_part_can_be_saved(
 
 // A device that holds all of its own edits never uses an id twice.
 pub proof fn new_edit_keeps_it_sound(ledger: Ledger, held: [Edit], change: Edit) {
+  require is_grounded(change, held)
   require ledger.is_sound(), every earlier in held { earlier.id < change.id }
-  require every id, entry in ledger.entries {
-    if id.device == change.id.device { includes(held, entry.change) }
-  }
-
+  require ledger.is_own_work_kept(change.id.device, held)
   claim not ledger.entries.has(change.id) and ledger.with_edit(change, held).is_sound()
+}
+
+// So no edit on a device names something that the device doesn't have.
+pub proof fn complete_edits_are_grounded(ledger: Ledger, saved: [Edit], held: [Edit]) {
+  require ledger.is_sound(), ledger.is_complete(saved)
+  require includes_all(saved, held), includes_all(held, saved)
+  claim are_grounded(held)
+
+  prove every change in held { is_grounded(change, held) } by {
+    stays_grounded(change, ledger.basis(change.id), held)
+  }
 }

@@ -3,7 +3,7 @@ import unicode
 import ./chart { Chart }
 import ./design { Design, Motif, Placement }
 import ./device { Device }
-import ./edits { Edit, EditId }
+import ./edits { Edit, EditId, are_grounded }
 import ./grid { Cell, Frame }
 import ./history { History }
 import ./names { motif_label, placement_label }
@@ -11,6 +11,8 @@ import ./requests { check_inside, find_motif }
 import ./script { Query }
 
 pub fn answer(device: Device, query: Query) -> Text {
+  proved require are_grounded(device.history.edits)
+
   chart = device.chart()
   match query {
     :chart(name) => draw(chart, find_motif(chart.design, name))
@@ -22,6 +24,8 @@ pub fn answer(device: Device, query: Query) -> Text {
 
 // Rows are numbered on the right. Columns are numbered below, and read downward from 10 on.
 fn draw(chart: Chart, motif: Motif) -> Text {
+  proved require chart.design.motifs.has(motif.id)
+
   var text = ""
   for row in reverse 1..=motif.extent.rows {
     for column in reverse 1..=motif.extent.columns {
@@ -47,6 +51,8 @@ fn column_numbers(columns: Int) -> Text {
 }
 
 fn explain(chart: Chart, history: History, motif: Motif, cell: Cell) -> Text {
+  proved require chart.design.motifs.has(motif.id)
+
   check_inside(motif, cell)
   design = chart.design
   found = chart.trace_of(motif.id, cell)

@@ -186,6 +186,7 @@ pub spec fn grants(chart: Chart, request: Request, action: Action) -> Bool {
 
 pub fn action_for(chart: Chart, request: Request) -> Action {
   claim if succeeds { grants(chart, request, result) }
+  claim if succeeds { chart.design.can_apply(result) }
 
   // No valid request is refused.
   claim every action: Action {
