@@ -96,6 +96,53 @@ spec fn latest_stitch(changes: [Edit], motif: MotifId, cell: Cell) -> Stitch? {
   stitch_from(last, motif, cell) else latest_stitch(changes[..changes.size - 1], motif, cell)
 }
 
+// Returns the latest override that was made through this link, unless it has been cleared.
+spec fn latest_override(changes: [Edit], link: Link, cell: Cell) -> Stitch? {
+  claim if result is not none {
+    any change in changes { change.action is :override(target, _, _) and target == link }
+  }
+
+  last = changes.last() else return none
+  if last.action is :override(target, target_cell, wanted)
+      and target == link
+      and target_cell == cell {
+    return Stitch { symbol: try wanted, source: last.id }
+  }
+
+  latest_override(changes[..changes.size - 1], link, cell)
+}
+
+// Each placement has just the overrides that were made for the motif or the copy that it shows.
+spec fn Design.has_overrides_from(self, changes: [Edit]) -> Bool {
+  every _, placement in @placements {
+    every cell: Cell {
+      placement.overrides.get(cell) == latest_override(changes, placement.link(), cell)
+    }
+  }
+}
+
+// The placement that an edit made is as its maker put it, until someone removes or detaches it.
+spec fn Design.keeps_placement_from(self, change: Edit, changes: [Edit]) -> Bool {
+  id = PlacementId { origin: change.id }
+  if change.action is :place(_, motif, parent, frame) {
+    is_detached = any other in changes {
+      other.action is :detach(link, _, _) and link == Link { placement: id, motif }
+    }
+
+    @placements.get(id) is some(placement)
+      and placement.parent == parent
+      and placement.is_removed
+        == (any other in changes { other.action is :remove(target) and target == id })
+      and if is_detached {
+        placement.frame == frame.upright()
+          and placement.motif.origin > change.id
+          and @motifs.get(placement.motif)?.copied_from == id
+      } else {
+        placement.frame == frame and placement.motif == motif
+      }
+  }
+}
+
 // The copy that a detach made has the size of its placement.
 spec fn Design.has_copy_from(self, change: Edit) -> Bool {
   if change.action is :detach(link, _, _) {
@@ -122,6 +169,8 @@ pub fn Design.of(changes: [Edit]) -> Design {
   proved require is_oldest_first(changes) and are_grounded(changes)
   claim never panics
   claim result.is_made_by(changes)
+  claim result.has_overrides_from(changes)
+  claim every change in changes { result.keeps_placement_from(change, changes) }
   claim every change in changes {
     result.has_copy_from(change) and result.keeps_copy_from(change, changes)
   }
@@ -137,6 +186,8 @@ pub fn Design.of(changes: [Edit]) -> Design {
     invariant every id, _ in design.placements { at > 0 and id.origin <= changes[at - 1].id }
     invariant every id, _ in design.motifs { at > 0 and id.origin <= changes[at - 1].id }
     invariant design.is_made_by(changes[..at])
+    invariant design.has_overrides_from(changes[..at])
+    invariant every done in changes[..at] { design.keeps_placement_from(done, changes[..at]) }
     invariant every done in changes[..at] { design.has_copy_from(done) }
     invariant every done in changes[..at] { design.keeps_copy_from(done, changes) }
     invariant every motif: MotifId {
@@ -158,6 +209,33 @@ spec fn Design.has_link(self, link: Link) -> Bool {
 
 spec fn is_addressed_to(change: Edit, motif: MotifId) -> Bool {
   change.id == motif.origin or (change.action is :set(target, _, _) and target == motif)
+}
+
+// What one edit does to a placement that was already there.
+spec fn is_after(before: Placement, change: Edit, after: Placement) -> Bool {
+  match change.action {
+    :remove(id) if id == before.id => identical(after, Placement { ..before, is_removed: true })
+    :override(link, cell, wanted) if link == before.link() => identical(after, Placement {
+      ..before,
+      overrides: after.overrides,
+    })
+      and every other: Cell {
+        after.overrides.get(other)
+          == if other == cell {
+            wanted.map(symbol => Stitch { symbol, source: change.id })
+          } else {
+            before.overrides.get(other)
+          }
+      }
+    :detach(link, _, _) if link == before.link() => after.overrides.is_empty()
+      and identical(after, Placement {
+        ..before,
+        motif: MotifId { origin: change.id },
+        frame: before.frame.upright(),
+        overrides: after.overrides,
+      })
+    else => identical(after, before)
+  }
 }
 
 pub fn Design.apply(edit self, change: Edit) {
@@ -210,6 +288,23 @@ pub fn Design.apply(edit self, change: Edit) {
       @motifs.get(motif)?.stitch(cell)
         == (stitch_from(change, motif, cell) else (old @motifs).get(motif)?.stitch(cell))
     }
+  }
+
+  claim every id, before in old @placements {
+    @placements.get(id) is some(after) and is_after(before, change, after)
+  }
+
+  claim if change.action is :place(name, motif, parent, frame) {
+    id = PlacementId { origin: change.id }
+    identical(@placements[id], Placement { id, name, motif, parent, frame })
+  }
+
+  claim if change.action is :detach(link, _, _) {
+    @motifs[MotifId { origin: change.id }].copied_from == link.placement
+  }
+
+  claim every id, motif in old @motifs {
+    id.origin == change.id or @motifs[id].copied_from == motif.copied_from
   }
 
   // No size ever changes.
