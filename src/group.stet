@@ -5,7 +5,7 @@ import ./edits { Edit, EditId, are_grounded, stays_grounded, includes, includes_
 import ./history { Seen, reaches }
 import ./ledger {
   Ledger, an_answer_can_follow, any_first_part_can_be_saved, complete_edits_are_grounded,
-  new_edit_keeps_it_sound,
+  new_edit_keeps_it_sound, same_summary_means_same_edits, the_new_ones_can_follow,
 }
 import ./network { Faults, Network, Packet, happens }
 import ./requests { Request }
@@ -13,12 +13,17 @@ import ./requests { Request }
 const max_reboot_ticks = 4
 
 type Disk { edits: List<Edit> = [], seen: Seen = Seen() }
+  claim @seen.sums_up(@edits)
 
 fn Disk.append(edit self, changes: [Edit]) {
   claim identical(@edits, old @edits + changes)
 
   @edits.extend(changes)
-  for change in changes { @seen.add(change.id) }
+  for at, change in changes {
+    invariant @seen.sums_up(old @edits + changes[..at])
+
+    @seen.add(change.id)
+  }
 }
 
 // A device that crashes by chance comes back by itself. One that's told to crash stays off.
@@ -52,6 +57,7 @@ pub type Group {
   rng: random.Rng,
   ledger: ProofOnly<Ledger> = proof_only(Ledger.new()),
 }
+  claim every name, _ in @machines { @names.has(name) }
   claim @ledger.is_sound()
   claim every name, machine in @machines { machine.is_saved(name) }
 
@@ -139,6 +145,10 @@ pub fn Group.crash(edit self, name: Str) {
 }
 
 pub fn Group.restart(edit self, name: Str) {
+  claim every packet: Packet {
+    if (old self).is_safe(packet) { @is_safe(packet) }
+  }
+
   edit machine = @machines[name]
   machine.power = :running(Device.start(name, machine.disk.edits))
 }
@@ -151,10 +161,19 @@ pub fn Group.wake(edit self, name: Str) {
 pub fn Group.tick(edit self) {
   arrivals = @network.tick()
   for name in copy @names {
+    // The packets that have left the network are as safe as they were in it.
+    invariant every packet in arrivals { @is_safe(packet) }
+
     if @machines[name].power is :rebooting(until) and until <= @network.now { @restart(name) }
   }
 
-  for packet in arrivals { @deliver(packet) }
+  for packet in arrivals {
+    // Delivering one leaves the rest safe.
+    invariant every other in arrivals { @is_safe(other) }
+
+    @deliver(packet)
+  }
+
   for name in copy @names { @take_turn(name) }
 }
 
@@ -177,16 +196,25 @@ fn Group.deliver(edit self, packet: Packet) {
 
       @network.send(Packet { sender: packet.receiver, receiver: packet.sender, message })
     }
-    :save(changes) => if happens(edit @rng, @network.faults.crash) {
-      // The power fails partway through the write.
-      written = @rng.below(changes.size + 1)
-      proof any_first_part_can_be_saved(@ledger, machine.disk.edits, changes, written)
-      machine.disk.append(changes[..written])
-      machine.reboot(@network.now, edit @rng)
-      @crashes += 1
-    } else {
-      proof any_first_part_can_be_saved(@ledger, machine.disk.edits, changes, changes.size)
-      machine.disk.append(changes)
+    :save(changes) => {
+      // Stated once, this keeps the proofs of both branches quick.
+      prove @ledger.can_follow(machine.disk.edits, changes) by {
+        if packet.message is :missing(sent) {
+          the_new_ones_can_follow(@ledger, machine.disk.edits, sent, changes)
+        }
+      }
+
+      if happens(edit @rng, @network.faults.crash) {
+        // The power fails partway through the write.
+        written = @rng.below(changes.size + 1)
+        proof any_first_part_can_be_saved(@ledger, machine.disk.edits, changes, written)
+        machine.disk.append(changes[..written])
+        machine.reboot(@network.now, edit @rng)
+        @crashes += 1
+      } else {
+        proof any_first_part_can_be_saved(@ledger, machine.disk.edits, changes, changes.size)
+        machine.disk.append(changes)
+      }
     }
   }
 }
@@ -204,7 +232,28 @@ fn Group.take_turn(edit self, sender: Str) {
   }
 }
 
+// Devices that are on, and can reach each other, have saved the same edits.
+spec fn Group.agrees(self) -> Bool {
+  every a, first in @machines {
+    every b, second in @machines {
+      if first.power is not :off and second.power is not :off and @network.connects(a, b) {
+        includes_all(first.disk.edits, second.disk.edits)
+      }
+    }
+  }
+}
+
 fn Group.is_settled(self) -> Bool {
+  claim if result { @agrees() }
+
+  prove every _, a in @machines {
+    every _, b in @machines {
+      if a.disk.seen == b.disk.seen { includes_all(a.disk.edits, b.disk.edits) }
+    }
+  } by {
+    same_summary_means_same_edits(@ledger, a.disk.edits, b.disk.edits)
+  }
+
   on = @names.filter(name => @machines[name].power is not :off)
   on.all(
     a => on.all(
@@ -216,6 +265,8 @@ fn Group.is_settled(self) -> Bool {
 // Runs until the devices that can reach each other have saved the same edits. Any that crashed by
 // chance are then running again.
 pub fn Group.settle(edit self) {
+  claim if succeeds { @agrees() }
+
   while not @is_settled() {
     if @network.faults.loss == 100 { fail Obstacle.total_loss }
     @tick()

@@ -61,6 +61,14 @@ proof fn no_edit_is_skipped(ledger: Ledger, edits: [Edit], change: Edit) {
   claim reaches(edits, change.id) == includes(edits, change)
 }
 
+pub proof fn same_summary_means_same_edits(ledger: Ledger, a: [Edit], b: [Edit]) {
+  require ledger.is_sound(), ledger.is_complete(a), ledger.is_complete(b)
+  require every id: EditId { reaches(a, id) == reaches(b, id) }
+  claim includes_all(a, b)
+
+  prove every change in b { includes(a, change) } by { no_edit_is_skipped(ledger, a, change) }
+}
+
 // An answer to an old announcement brings all that its receiver could still need.
 pub proof fn an_answer_can_follow(
   ledger: Ledger,
@@ -81,6 +89,20 @@ pub proof fn an_answer_can_follow(
   prove every change in known { includes(held, change) or includes(answer, change) } by {
     no_edit_is_skipped(ledger, held, change)
   }
+}
+
+// A device drops an edit if it knows the id, and then it's the same edit.
+pub proof fn the_new_ones_can_follow(ledger: Ledger, held: [Edit], sent: [Edit], fresh: [Edit]) {
+  require ledger.is_complete(held), ledger.can_follow(held, sent)
+  require is_oldest_first(fresh), includes_all(sent, fresh)
+  require every change in sent {
+    (any other in held { other.id == change.id }) or any other in fresh { other.id == change.id }
+  }
+
+  claim ledger.can_follow(held, fresh)
+
+  // The ledger has one edit for each id.
+  prove every change in sent { includes(held, change) or includes(fresh, change) }
 }
 
 // A write that's cut short leaves no edit without one that it depends on.
