@@ -1,5 +1,7 @@
 // The merge rules. A design is what a history comes to when its edits are applied in order, so it
 // depends on nothing but which edits are held.
+part design_terms
+
 import ./edits {
   Action, Edit, EditId, Link, MotifId, PlacementId, Stitch, are_grounded, is_grounded,
   is_oldest_first, makes_motif, makes_placement,
@@ -49,121 +51,6 @@ pub type Design {
       and every cell, _ in placement.overrides { placement.frame.covers(cell) }
   }
 
-// The design has all that the action names.
-pub spec fn Design.can_apply(self, action: Action) -> Bool {
-  match action {
-    :create(_, _, _) => true
-    :set(motif, _, _) => @motifs.has(motif)
-    :place(_, motif, parent, _) => @motifs.has(motif) and @motifs.has(parent)
-    :remove(placement) => @placements.has(placement)
-    :override(link, cell, _) => @covers(link.placement, cell)
-    :detach(link, _, _) => @placements.has(link.placement)
-  }
-}
-
-spec fn Design.covers(self, id: PlacementId, cell: Cell) -> Bool {
-  @placements.get(id) is some(placement) and placement.frame.covers(cell)
-}
-
-// The design has the motifs and placements that these edits make, and no others.
-pub spec fn Design.is_made_by(self, changes: [Edit]) -> Bool {
-  (every id: MotifId { @motifs.has(id) == makes_motif(changes, id) }) and every id: PlacementId {
-    @placements.has(id) == makes_placement(changes, id, none)
-      and every cell: Cell { @covers(id, cell) == makes_placement(changes, id, cell) }
-  }
-}
-
-// The stitch that an edit gives a cell of a motif, if it makes that motif or sets that cell.
-spec fn stitch_from(change: Edit, motif: MotifId, cell: Cell) -> Stitch? {
-  source = change.id
-  match change.action {
-    :create(_, _, symbols) if source == motif.origin => Stitch {
-      symbol: symbols.get(cell) else blank,
-      source,
-    }
-    :detach(_, _, stitches) if source == motif.origin => stitches.get(cell)
-      else Stitch { symbol: blank, source }
-    :set(target, target_cell, symbol) if target == motif and target_cell == cell => Stitch {
-      symbol,
-      source,
-    }
-    else => none
-  }
-}
-
-spec fn latest_stitch(changes: [Edit], motif: MotifId, cell: Cell) -> Stitch? {
-  last = changes.last() else return none
-  stitch_from(last, motif, cell) else latest_stitch(changes[..changes.size - 1], motif, cell)
-}
-
-// Returns the latest override that was made through this link, unless it has been cleared.
-spec fn latest_override(changes: [Edit], link: Link, cell: Cell) -> Stitch? {
-  claim if result is not none {
-    any change in changes { change.action is :override(target, _, _) and target == link }
-  }
-
-  last = changes.last() else return none
-  if last.action is :override(target, target_cell, wanted)
-      and target == link
-      and target_cell == cell {
-    return Stitch { symbol: try wanted, source: last.id }
-  }
-
-  latest_override(changes[..changes.size - 1], link, cell)
-}
-
-// Each placement has just the overrides that were made for the motif or the copy that it shows.
-spec fn Design.has_overrides_from(self, changes: [Edit]) -> Bool {
-  every _, placement in @placements {
-    every cell: Cell {
-      placement.overrides.get(cell) == latest_override(changes, placement.link(), cell)
-    }
-  }
-}
-
-// The placement that an edit made is as its maker put it, until someone removes or detaches it.
-spec fn Design.keeps_placement_from(self, change: Edit, changes: [Edit]) -> Bool {
-  id = PlacementId { origin: change.id }
-  if change.action is :place(_, motif, parent, frame) {
-    is_detached = any other in changes {
-      other.action is :detach(link, _, _) and link == Link { placement: id, motif }
-    }
-
-    @placements.get(id) is some(placement)
-      and placement.parent == parent
-      and placement.is_removed
-        == (any other in changes { other.action is :remove(target) and target == id })
-      and if is_detached {
-        placement.frame == frame.upright()
-          and placement.motif.origin > change.id
-          and @motifs.get(placement.motif)?.copied_from == id
-      } else {
-        placement.frame == frame and placement.motif == motif
-      }
-  }
-}
-
-// The copy that a detach made has the size of its placement.
-spec fn Design.has_copy_from(self, change: Edit) -> Bool {
-  if change.action is :detach(link, _, _) {
-    @motifs.get(MotifId { origin: change.id }) is some(motif)
-      and @placements.get(link.placement)?.frame.extent == motif.extent
-  }
-}
-
-// The copy that a detach made still has each stitch that its maker sent, unless one of the changes
-// sets that stitch on the copy itself.
-spec fn Design.keeps_copy_from(self, change: Edit, changes: [Edit]) -> Bool {
-  id = MotifId { origin: change.id }
-  if change.action is :detach(_, _, stitches) {
-    every cell, sent in stitches {
-      @motifs.get(id)?.stitch(cell) == sent or any other in changes {
-        other.action is :set(motif, target, _) and motif == id and target == cell
-      }
-    }
-  }
-}
-
 // An edit can only name what its maker held, so all that it names comes earlier in `changes`.
 pub fn Design.of(changes: [Edit]) -> Design {
   proved require is_oldest_first(changes) and are_grounded(changes)
@@ -201,41 +88,6 @@ pub fn Design.of(changes: [Edit]) -> Design {
   }
 
   design
-}
-
-spec fn Design.has_link(self, link: Link) -> Bool {
-  @placements.get(link.placement)?.link() == link
-}
-
-spec fn is_addressed_to(change: Edit, motif: MotifId) -> Bool {
-  change.id == motif.origin or (change.action is :set(target, _, _) and target == motif)
-}
-
-// What one edit does to a placement that was already there.
-spec fn is_after(before: Placement, change: Edit, after: Placement) -> Bool {
-  match change.action {
-    :remove(id) if id == before.id => identical(after, Placement { ..before, is_removed: true })
-    :override(link, cell, wanted) if link == before.link() => identical(after, Placement {
-      ..before,
-      overrides: after.overrides,
-    })
-      and every other: Cell {
-        after.overrides.get(other)
-          == if other == cell {
-            wanted.map(symbol => Stitch { symbol, source: change.id })
-          } else {
-            before.overrides.get(other)
-          }
-      }
-    :detach(link, _, _) if link == before.link() => after.overrides.is_empty()
-      and identical(after, Placement {
-        ..before,
-        motif: MotifId { origin: change.id },
-        frame: before.frame.upright(),
-        overrides: after.overrides,
-      })
-    else => identical(after, before)
-  }
 }
 
 pub fn Design.apply(edit self, change: Edit) {
