@@ -59,9 +59,10 @@ pub fn Design.of(changes: [Edit]) -> Design {
   claim result.has_overrides_from(changes)
   claim every change in changes { result.keeps_placement_from(change, changes) }
   claim every change in changes {
-    result.has_copy_from(change) and result.keeps_copy_from(change, changes)
+    result.has_motif_from(change) and result.keeps_copy_from(change, changes)
   }
 
+  // Each of a motif's own stitches comes from the latest edit that gave it a value.
   claim every motif: MotifId {
     every cell: Cell {
       result.motifs.get(motif)?.stitch(cell) == latest_stitch(changes, motif, cell)
@@ -75,7 +76,7 @@ pub fn Design.of(changes: [Edit]) -> Design {
     invariant design.is_made_by(changes[..at])
     invariant design.has_overrides_from(changes[..at])
     invariant every done in changes[..at] { design.keeps_placement_from(done, changes[..at]) }
-    invariant every done in changes[..at] { design.has_copy_from(done) }
+    invariant every done in changes[..at] { design.has_motif_from(done) }
     invariant every done in changes[..at] { design.keeps_copy_from(done, changes) }
     invariant every motif: MotifId {
       every cell: Cell {
@@ -135,6 +136,7 @@ pub fn Design.apply(edit self, change: Edit) {
     is_addressed_to(change, id) or (@motifs.has(id) and identical(@motifs[id], motif))
   }
 
+  // No stitch changes unless the edit gives it a new value.
   claim every motif: MotifId {
     every cell: Cell {
       @motifs.get(motif)?.stitch(cell)
@@ -151,22 +153,11 @@ pub fn Design.apply(edit self, change: Edit) {
     identical(@placements[id], Placement { id, name, motif, parent, frame })
   }
 
-  claim if change.action is :detach(link, _, _) {
-    @motifs[MotifId { origin: change.id }].copied_from == link.placement
-  }
-
-  claim every id, motif in old @motifs {
-    id.origin == change.id or @motifs[id].copied_from == motif.copied_from
-  }
-
-  // No size ever changes.
-  claim @has_copy_from(change)
-  claim every id, motif in old @motifs {
-    id.origin == change.id or @motifs.get(id)?.extent == motif.extent
-  }
-
-  claim every id, placement in old @placements {
-    @placements.get(id)?.frame.extent == placement.frame.extent
+  // Only a motif's stitches ever change.
+  claim @has_motif_from(change)
+  claim every id, before in old @motifs {
+    id.origin == change.id
+      or identical(@motifs[id], Motif { ..before, stitches: @motifs[id].stitches })
   }
 
   source = change.id

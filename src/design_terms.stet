@@ -76,12 +76,13 @@ spec fn Design.has_overrides_from(self, changes: [Edit]) -> Bool {
 // The placement that an edit made is as its maker put it, until someone removes or detaches it.
 spec fn Design.keeps_placement_from(self, change: Edit, changes: [Edit]) -> Bool {
   id = PlacementId { origin: change.id }
-  if change.action is :place(_, motif, parent, frame) {
+  if change.action is :place(name, motif, parent, frame) {
     is_detached = any other in changes {
       other.action is :detach(link, _, _) and link == Link { placement: id, motif }
     }
 
     @placements.get(id) is some(placement)
+      and placement.name == name
       and placement.parent == parent
       and placement.is_removed
         == (any other in changes { other.action is :remove(target) and target == id })
@@ -95,11 +96,19 @@ spec fn Design.keeps_placement_from(self, change: Edit, changes: [Edit]) -> Bool
   }
 }
 
-// The copy that a detach made has the size of its placement.
-spec fn Design.has_copy_from(self, change: Edit) -> Bool {
-  if change.action is :detach(link, _, _) {
-    @motifs.get(MotifId { origin: change.id }) is some(motif)
-      and @placements.get(link.placement)?.frame.extent == motif.extent
+// A new motif has the size that its maker gave it, and a copy has the size of its placement.
+spec fn Design.has_motif_from(self, change: Edit) -> Bool {
+  made = @motifs.get(MotifId { origin: change.id })
+  match change.action {
+    :create(name, extent, _) => made is some(motif)
+      and motif.name == name
+      and motif.extent == extent
+      and motif.copied_from is none
+    :detach(link, name, _) => made is some(motif)
+      and motif.name == name
+      and motif.extent == @placements.get(link.placement)?.frame.extent
+      and motif.copied_from == link.placement
+    else => true
   }
 }
 
@@ -126,27 +135,21 @@ spec fn is_addressed_to(change: Edit, motif: MotifId) -> Bool {
 
 // What one edit does to a placement that was already there.
 spec fn is_after(before: Placement, change: Edit, after: Placement) -> Bool {
+  overrides = after.overrides
   match change.action {
     :remove(id) if id == before.id => identical(after, Placement { ..before, is_removed: true })
-    :override(link, cell, wanted) if link == before.link() => identical(after, Placement {
-      ..before,
-      overrides: after.overrides,
-    })
-      and every other: Cell {
-        after.overrides.get(other)
-          == if other == cell {
-            wanted.map(symbol => Stitch { symbol, source: change.id })
-          } else {
-            before.overrides.get(other)
-          }
-      }
-    :detach(link, _, _) if link == before.link() => after.overrides.is_empty()
-      and identical(after, Placement {
-        ..before,
-        motif: MotifId { origin: change.id },
-        frame: before.frame.upright(),
-        overrides: after.overrides,
-      })
+    :override(link, cell, wanted) if link == before.link() => {
+      stitch = wanted.map(symbol => Stitch { symbol, source: change.id })
+      identical(after, Placement { ..before, overrides })
+        and overrides.get(cell) == stitch
+        and every other: Cell {
+          other == cell or overrides.get(other) == before.overrides.get(other)
+        }
+    }
+    :detach(link, _, _) if link == before.link() => {
+      (motif, frame) = (MotifId { origin: change.id }, before.frame.upright())
+      overrides.is_empty() and identical(after, Placement { ..before, motif, frame, overrides })
+    }
     else => identical(after, before)
   }
 }

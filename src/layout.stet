@@ -69,6 +69,7 @@ spec fn Layout.shows_only(self, design: Design) -> Bool {
   }
 }
 
+// Every placement that has been admitted was made before `time`.
 spec fn Layout.is_before(self, time: EditId) -> Bool {
   (every id in @suspended { id.origin < time }) and every parent: MotifId {
     every layer in @layers_in(parent) { layer.placement.origin < time }

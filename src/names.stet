@@ -42,6 +42,8 @@ fn is_called(wanted: Str, name: Str, origin: EditId) -> Bool {
 
 pub fn motifs_called(design: Design, name: Str) -> List<MotifId> {
   claim every id: MotifId { result.has(id) == could_mean_motif(design, name, id) }
+
+  // None is listed twice, so a longer list means that the name is shared.
   claim result.size < 2 or result[0] != result[1]
 
   design.motifs.filter_map((id, motif) => if is_called(name, motif.name, id.origin) {
