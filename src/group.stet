@@ -5,7 +5,8 @@ import ./edits { Edit, EditId, are_grounded, stays_grounded, includes, includes_
 import ./history { Seen, reaches }
 import ./ledger {
   Ledger, an_answer_can_follow, any_first_part_can_be_saved, complete_edits_are_grounded,
-  new_edit_keeps_it_sound, same_summary_means_same_edits, the_new_ones_can_follow,
+  new_edit_is_own_work, new_edit_keeps_it_sound, same_summary_means_same_edits,
+  the_new_ones_can_follow,
 }
 import ./network { Faults, Network, Packet, happens }
 import ./requests { Request }
@@ -136,6 +137,19 @@ pub fn Group.make(edit self, name: Str, request: Request) -> Edit {
   proof new_edit_keeps_it_sound(@ledger, basis, change)
   machine.disk.append([change])
   @ledger = proof_only(@ledger.with_edit(change, basis))
+
+  // Without this step, the proof takes a long search.
+  prove every device, owner in @machines { @ledger.is_own_work_kept(device, owner.disk.edits) } by {
+    new_edit_is_own_work(
+      old @ledger,
+      change,
+      basis,
+      device,
+      (old self).saved_by(device),
+      owner.disk.edits,
+    )
+  }
+
   change
 }
 

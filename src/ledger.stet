@@ -127,7 +127,21 @@ pub proof fn new_edit_keeps_it_sound(ledger: Ledger, held: [Edit], change: Edit)
   claim not ledger.entries.has(change.id) and ledger.with_edit(change, held).is_sound()
 }
 
-// So no edit on a device names something that the device doesn't have.
+// Only its maker has to save a new edit.
+pub proof fn new_edit_is_own_work(
+  ledger: Ledger,
+  change: Edit,
+  basis: [Edit],
+  device: Str,
+  before: [Edit],
+  after: [Edit],
+) {
+  require ledger.is_own_work_kept(device, before), includes_all(after, before)
+  require device != change.id.device or includes(after, change)
+  claim ledger.with_edit(change, basis).is_own_work_kept(device, after)
+}
+
+// No edit on a device names something that the device doesn't have.
 pub proof fn complete_edits_are_grounded(ledger: Ledger, saved: [Edit], held: [Edit]) {
   require ledger.is_sound(), ledger.is_complete(saved)
   require includes_all(saved, held), includes_all(held, saved)
