@@ -47,3 +47,47 @@ test "settling gives up if nothing can get through" {
   group.network.faults.loss = 100
   expect group.settle() fails Obstacle.total_loss
 }
+
+test "a device that crashes by chance is down, and is back within four ticks" (seed: Int) {
+  var group = trio(seed)
+  group.set_faults(Faults { crash: 100 })
+  group.tick()
+  expect group.crashes == 3
+  for name in group.names { expect group.device(name) fails Obstacle.device_down }
+  group.set_faults(Faults {})
+  for _ in 0..4 { group.tick() }
+  for name in group.names { expect group.device(name) succeeds }
+}
+
+test "a device that's told to crash stays off, and is counted once" {
+  var group = trio()
+  group.crash("aino")
+  group.crash("aino")
+  for _ in 0..10 { group.tick() }
+  group.wake("aino")
+  expect group.device("aino") fails Obstacle.device_down
+  expect group.crashes == 1
+}
+
+test "a crash can cut a write short at any point, and the rest comes later" {
+  var counts = Set<Int>()
+  for seed in 0..40 {
+    var group = Group(["aino", "eero"], seed)
+    made = ["a", "b", "c"].map(
+      name => group.make("aino", :create(name, Extent { rows: 1, columns: 1 }, Map()))
+    )
+
+    group.set_faults(Faults { crash: 100 })
+    group.deliver(Packet { sender: "aino", receiver: "eero", message: :missing(made) })
+    expect group.crashes == 1
+    expect group.device("eero") fails Obstacle.device_down
+    group.wake("eero")
+    saved = copy group.device("eero").history.edits
+    expect saved == made[..saved.size]
+    counts.add(saved.size)
+    group.settle()
+    expect group.device("eero").history.edits == made
+  }
+
+  expect counts == Set.of([0, 1, 2, 3])
+}

@@ -33,3 +33,23 @@ test "a split stops what's on its way, and what's sent while it lasts" {
   expect network.tick().is_empty()
   expect network.traffic == Traffic { sent: 3, lost: 2 }
 }
+
+test "each island is cut off from the others, and from the rest" {
+  var network = Network(random.new(1))
+  network.split([["aino"], ["eero", "liisa"]])
+  names: List<Text> = ["aino", "eero", "liisa", "matti", "onni"]
+  expect names.map(a => names.filter(b => network.connects(a, b)).join(" "))
+    == ["aino", "eero liisa", "eero liisa", "matti onni", "matti onni"]
+}
+
+test "packets that arrive in one tick come in any order" {
+  var firsts = Set<Text>()
+  for seed in 0..20 {
+    var network = Network(random.new(seed))
+    network.send(packet("aino", "liisa"))
+    network.send(packet("eero", "liisa"))
+    firsts.add(network.tick()[0].sender)
+  }
+
+  expect firsts.size == 2
+}

@@ -88,3 +88,23 @@ test "a member can use a device that has just crashed by chance" (seed: Int) {
   source = "{apart}\nfaults crash 100%\ntick 1\naino: set pair 1,1 x\neero: status"
   expect agreed(source, seed, "chart cuff").starts_with("a x x a |")
 }
+
+// Returns what the last line of a script prints.
+fn last_transcript(source: Str) -> Text {
+  parsed = script.parse(source)
+  var group = Group(parsed.devices, 1), last = ""
+  for line in parsed.lines { last = carry_out(edit group, line) }
+  last.trim_end()
+}
+
+fn after_two_ticks(lines: Str) -> Text { last_transcript("devices aino eero\n{lines}\ntick 2") }
+
+test after_two_ticks {
+  ""                         => "tick 2  [tick 2, sent 4, lost 0, repeated 0, crashes 0]"
+  "faults loss 100%"         => "tick 2  [tick 2, sent 4, lost 4, repeated 0, crashes 0]"
+  "faults repeat 100%"       => "tick 2  [tick 2, sent 4, lost 0, repeated 4, crashes 0]"
+  "faults loss 100%\nfaults" => "tick 2  [tick 2, sent 4, lost 0, repeated 0, crashes 0]"
+  "split aino"               => "tick 2  [tick 2, sent 4, lost 4, repeated 0, crashes 0]"
+  "split aino\nheal"         => "tick 2  [tick 2, sent 4, lost 0, repeated 0, crashes 0]"
+  "crash aino"               => "tick 2  [tick 2, sent 2, lost 0, repeated 0, crashes 1]"
+}
