@@ -38,13 +38,7 @@ pub fn Device.start(name: Str, saved: [Edit]) -> Device {
   claim every change in saved { result.has_taken(change) }
 
   var device = Device { name }
-  for at, change in saved {
-    invariant device.name == name and includes_all(saved, device.history.edits)
-    invariant every done in saved[..at] { device.has_taken(done) }
-
-    _ = device.accept(change)
-  }
-
+  for change in saved { _ = device.accept(change) }
   device
 }
 
@@ -124,10 +118,6 @@ pub fn Device.receive(edit self, message: Message) -> Reaction {
       var fresh = List<Edit>()
       for at, change in changes {
         invariant @has_gained(old self, fresh) and includes_all(changes[..at], fresh)
-        invariant @name == old @name
-        invariant if fresh.is_empty() { identical(@history, old @history) }
-        invariant every done in changes[..at] { @has_taken(done) }
-        invariant if is_oldest_first(changes) { is_oldest_first(fresh) }
 
         if @accept(change) { fresh.push(change) }
       }

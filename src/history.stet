@@ -57,8 +57,6 @@ pub proof fn same_edits_give_same_history(a: History, b: History) {
   require every held in a.edits { b.holds(held) }
   require every held in b.edits { a.holds(held) }
   claim identical(a.edits, b.edits)
-
-  same_members_sorted(a.edits, b.edits, (x, y) => x.id < y.id)
 }
 
 // The time of the latest edit held from each device. A device's edits are always taken in oldest

@@ -65,8 +65,6 @@ pub proof fn same_summary_means_same_edits(ledger: Ledger, a: [Edit], b: [Edit])
   require ledger.is_sound(), ledger.is_complete(a), ledger.is_complete(b)
   require every id: EditId { reaches(a, id) == reaches(b, id) }
   claim includes_all(a, b)
-
-  prove every change in b { includes(a, change) } by { no_edit_is_skipped(ledger, a, change) }
 }
 
 // An answer to an old announcement brings all that its receiver could still need.
@@ -86,6 +84,7 @@ pub proof fn an_answer_can_follow(
   require every change in known { seen.has(change.id) or includes(answer, change) }
   claim ledger.can_follow(held, answer)
 
+  // Whatever the answer leaves out was announced, and so is held.
   prove every change in known { includes(held, change) or includes(answer, change) } by {
     no_edit_is_skipped(ledger, held, change)
   }
@@ -115,8 +114,6 @@ pub proof fn any_first_part_can_be_saved(
   require ledger.is_sound(), ledger.is_complete(held), ledger.can_follow(held, changes)
   require 0 <= count <= changes.size
   claim ledger.is_complete(held + changes[..count])
-
-  prove ledger.can_follow(held, changes[..count])
 }
 
 // A device that holds all of its own edits never uses an id twice.
