@@ -53,6 +53,7 @@ fn Device.accept(edit self, change: Edit) -> Bool {
 
 pub fn Device.chart(self) -> Chart {
   proved require are_grounded(@history.edits)
+  claim identical(result, Chart.of(@history))
 
   Chart.of(@history)
 }
