@@ -19,7 +19,7 @@
 - Of two edits to one stitch, or two overrides or clears of it, the later wins. An override beats a motif edit, whichever is later, and an outer placement's override beats an inner one's.
 - A placement hides all that's under it, and the later one is on top. A device refuses to set or override a stitch that's hidden there. One that's hidden by a merge is kept.
 - A device refuses a placement that it can see would make a loop. If a merge makes one, the loop's latest placement is suspended, and it's shown again once the loop is broken.
-- A suspended placement shows nothing, and can't be overridden or detached.
+- A suspended placement shows nothing, and can't be overridden or detached. It can be removed, and its overrides can be cleared.
 - A copy is flat: nested motifs, mirroring and overrides become its own stitches, including any that were hidden or over the edge. It can be placed, overridden and detached like any motif.
 - `status` doesn't list a clear that a detach missed, or an unseen override that another override or a clear had replaced before the detach. A new placement of a copy is listed as linked.
 - Removing a placement is final, and beats an override or a detach made at the same time. That detach's copy is still made. Motifs can't be removed or resized, and placements can't be moved.

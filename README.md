@@ -55,14 +55,21 @@ Every edit has a Lamport timestamp, such as `aino.11`, and a chart is worked out
 Each action replays its device's history, so long scripts slow down: 11,600 edits to a 400x400 chart on eight devices take about 9 seconds.
 
 ## What's proved
-- **Motif edits.** A stitch edit is stored in its motif, and disturbs no override. Every stitch of a chart or a trace is its placement's override if there is one, and otherwise what the placed motif shows there, at any depth.
-- **Copies.** A detach carries exactly the stitches that its placement shows on the maker's device, and the copy starts with those on every device. Only an edit that names the copy changes its stitches, and no override that was meant for the original reaches its placement.
-- **Loops.** No motif is shown inside itself, so every trace ends. A placement is only left out if it was removed, or if its motif really contains its parent.
-- **Agreement.** Devices that hold the same edits work out the same charts and suspend the same placements. No message makes a device lose or change an edit.
+- **Motif edits.** After any history, each of a motif's own stitches comes from the latest edit to it. A placement stays linked, and where it was put, until someone detaches or removes it. It has the latest override of each stitch, unless that was cleared. Every stitch of a chart is the override of the latest placement that's shown there, or else what that placement's motif shows, at any depth.
+- **Copies.** A detach carries exactly the stitches that the named placement shows on the maker's device. The copy has that placement's size, and keeps each of those stitches through any history, unless someone sets it on the copy itself. No override that was meant for the original reaches a detached placement.
+- **Loops.** No motif is shown inside itself. A placement that isn't removed is suspended exactly when it would close a loop of earlier ones that are shown. Removed and suspended placements aren't shown, and all the others are.
+- **Traces.** A trace ends, and gives the stitch that the chart has, with the edit that supplied it. Its steps go through the placements on top, from the outside in, and end at the motif or the override that holds the stitch.
+- **Requests.** An edit does what its member asked, to the one motif or placement that has the name they gave. A running device accepts every valid request, and any other leaves its edits as they were. `grants` in src/requests.stet says which are valid.
+- **Agreement.** Devices that hold the same edits work out the same charts and suspend the same placements. If `settle` finishes, all the devices that are on and can reach each other have saved the same edits.
+- **Crashes and the network.** Whatever is lost, repeated, delayed, split or cut short by a crash, a running device holds just the edits on its disk, and no edit ever leaves a disk. No two edits get one id. A device never holds an edit without all that its maker held, so working out a chart never stops at an unknown motif or placement.
+
+The proofs start from a parsed request, and stop at the stitches and traces that are handed to the printing code. They don't cover running out of memory or time. The network and the disks are the simulated ones, which never alter a message or damage what was saved.
 
 ## What's only tested
-- That edits survive crashes, reach every device, and never arrive ahead of one that they depend on. An edit that named an unknown motif would stop the program, and the proofs say nothing of that case.
-- Which way a mirror turns, which placement is on top, which one of a loop is suspended, and how overrides are set and cleared. What an edit does is proved one edit at a time, so it is also only tested that a replay applies each one, in order.
-- Names, refusals, reading scripts and printing.
+- That `settle` does finish, so that edits reach every device, and that working out a chart finishes.
+- Which cells a placement covers, and which way a mirror turns. The claims use the same functions for those as the code does.
+- Which edits are listed as set aside, and whether `status` calls a placement linked or detached.
+- All that's printed, including a trace's "copied by" line and the reason for a refusal. Printing checks at run time that the device holds each edit that it describes, and stops if it doesn't.
+- Reading scripts and carrying out their lines, and that the simulated faults and splits really happen.
 
-The first two are tested by random sessions under faults, in which every device is compared with a separate model after each step.
+Random sessions under faults compare every device with a separate model (src/model.tests): its stitches, its printed status and some printed traces whenever its edits change, and whether each request is accepted. Names are never shared in those sessions, so full names such as `star@aino.3` are tested by examples.
