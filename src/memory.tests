@@ -5,10 +5,10 @@ import ./script
 import ./session
 
 // Plays a script, all of which has to be accepted, in a heap of 4 MB.
-fn play_in_little_memory(source: Str) {
+fn play_in_little_memory(source: Str, seed: Int = 1) {
   tasks.isolated(limits: tasks.Limits { memory: 4 << 20 }, () => {
     parsed = script.parse(source)
-    var group = Group(parsed.devices, 1)
+    var group = Group(parsed.devices, seed)
     for line in parsed.lines { expect session.run_line(edit group, line) is :done(_) }
   })
 }
@@ -24,4 +24,27 @@ test "a large copy reaches eight devices over a slow network, in little memory" 
     settle
     tick 30
     """)
+}
+
+// The ways in which a message can be large. An announcement grows with the number of members.
+type Bulk = large_motif | large_copy | many_edits | many_members
+
+fn bulky_script(bulk: Bulk) -> Text {
+  eight = "devices a b c d e f g h\na: blank body 40x40\n"
+  match bulk {
+    :large_motif => "{eight}a: motif drawn{" {"x".repeat(40)}".repeat(40)}"
+    :large_copy =>
+      "{eight}a: blank cuff 1x1\na: place body in cuff at 1,1 as front\na: detach front as mine"
+    :many_edits => eight + "a: set body 1,1 x\n".repeat(300)
+    :many_members => {
+      members = List.filled_by(18, i => "m{i}")
+      edits = members.map(member => "{member}: motif {member} x\n")
+      "devices {members.join(" ")}\n{edits.join("")}"
+    }
+  }
+}
+
+test "no message has its own copy of what it carries" (seed: Int) {
+  slowly = "faults loss 10% repeat 10% delay 30 crash 2%\nsettle\ntick 20"
+  play_in_little_memory("{bulky_script(each(Bulk.all))}\n{slowly}", seed)
 }
