@@ -1,4 +1,4 @@
-import ./edits { Action, Edit, EditId, Link }
+import ./edits { Action, EditId, Link, new_edit }
 import ./grid { Coordinate, Extent, Frame, Length }
 
 fn at(time: Int) -> EditId { EditId { time, device: "aino" } }
@@ -27,9 +27,7 @@ fn after(actions: [Action]) -> Chart {
     :place("edging", band, cuff, frame_at(2, 4)),
   ]
   var history = History()
-  for action in start + actions {
-    _ = history.add(Edit { id: history.next_id("aino"), action })
-  }
+  for action in start + actions { _ = history.add(new_edit(history.next_id("aino"), action)) }
 
   Chart.of(history)
 }

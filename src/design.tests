@@ -1,4 +1,4 @@
-import ./edits { Action }
+import ./edits { Action, new_edit }
 
 const corner = Cell { row: 1, column: 1 }
 const single = Extent { rows: 1, columns: 1 }
@@ -17,7 +17,7 @@ fn after(actions: [Action]) -> Design {
     :place("spot", dot, MotifId { origin: at(2) }, frame),
   ]
   all = start + actions
-  Design.of(List.filled_by(all.size, i => Edit { id: at(i + 1), action: all[i] }))
+  Design.of(List.filled_by(all.size, i => new_edit(at(i + 1), all[i])))
 }
 
 fn stitch(symbol: Char, time: Int) -> Stitch { Stitch { symbol, source: at(time) } }

@@ -4,11 +4,13 @@
 //
 // Whoever runs a device has to save the edits that it returns, in order, before using it again.
 import ./chart { Chart }
-import ./edits { Action, Edit, are_grounded, is_grounded, includes, includes_all, is_oldest_first }
+import ./edits {
+  Action, Edit, are_grounded, is_grounded, includes, includes_all, is_oldest_first, new_edit,
+}
 import ./history { History, Seen }
 import ./requests { Request, action_for, grants }
 
-pub type Message = seen(Seen) | missing(List<Edit>)
+pub type Message = seen(Frozen<Seen>) | missing(List<Edit>)
 
 pub type Reaction = nothing | reply(Message) | save(List<Edit>)
 
@@ -76,12 +78,12 @@ pub fn Device.make(edit self, request: Request) -> Edit {
   }
 
   action = action_for(@chart(), request)
-  change = Edit { id: @history.next_id(@name), action }
+  change = new_edit(@history.next_id(@name), action)
   _ = @accept(change)
   change
 }
 
-pub fn Device.announcement(self) -> Message { :seen(@seen) }
+pub fn Device.announcement(self) -> Message { :seen(Frozen.of(@seen)) }
 
 pub fn Device.receive(edit self, message: Message) -> Reaction {
   // No message can make a device lose or change an edit.

@@ -32,7 +32,15 @@ pub type Action =
   // The stitches travel with the edit, so that the copy doesn't depend on what else has arrived.
   | detach(link: Link, name: Text, stitches: Map<Cell, Stitch>)
 
-pub data Edit { id: EditId, action: Action }
+// Every device, disk and message that holds an edit shares the one in memory. A slow network may
+// have it on its way hundreds of times at once.
+pub type Edit = Frozen<StampedAction>
+
+pub data StampedAction { id: EditId, action: Action }
+
+pub fn new_edit(take id: EditId, take action: Action) -> Edit {
+  Frozen.of(StampedAction { id, action })
+}
 
 pub spec fn includes(edits: [Edit], change: Edit) -> Bool {
   any held in edits { identical(held, change) }

@@ -1,3 +1,4 @@
+import ./edits { new_edit }
 import ./grid { Extent }
 
 type Member = aino | eero
@@ -5,7 +6,7 @@ type Time = Int where 1 <= it <= 4
 
 fn made(device: Str, time: Int) -> Edit {
   extent = Extent { rows: 1, columns: 1 }
-  Edit { id: EditId { time, device }, action: :create("dot", extent, Map()) }
+  new_edit(EditId { time, device }, :create("dot", extent, Map()))
 }
 
 fn history_of(arrivals: [(Member, Time)]) -> History {

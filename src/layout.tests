@@ -1,4 +1,4 @@
-import ./edits { Action, Edit, EditId, Link }
+import ./edits { Action, EditId, Link, new_edit }
 import ./grid { Extent }
 
 const single = Extent { rows: 1, columns: 1 }
@@ -14,7 +14,7 @@ fn place(inner: Int, outer: Int) -> Action {
 // Creates the motifs 1, 2 and 3, and then applies these actions, starting at time 4.
 fn after(actions: [Action]) -> Layout {
   all = List.filled(3, Action.create("dot", single, Map())) + actions
-  Layout.of(Design.of(List.filled_by(all.size, i => Edit { id: at(i + 1), action: all[i] })))
+  Layout.of(Design.of(List.filled_by(all.size, i => new_edit(at(i + 1), all[i]))))
 }
 
 fn suspended_after(actions: [Action]) -> List<Int> {

@@ -1,4 +1,4 @@
-import ./edits { Edit }
+import ./edits { new_edit }
 import ./history { History }
 
 fn cell(row: Int, column: Int) -> Cell { Cell { row, column } }
@@ -24,7 +24,7 @@ fn yoke() -> History {
 
 fn History.make(edit self, request: Request) {
   action = action_for(Chart.of(self), request)
-  _ = @add(Edit { id: @next_id("aino"), action })
+  _ = @add(new_edit(@next_id("aino"), action))
 }
 
 fn answer(request: Request, history: History = yoke()) -> Text {
@@ -53,7 +53,7 @@ test answer {
 
 test "two motifs that were given one name go by their full names" {
   var history = yoke()
-  _ = history.add(Edit { id: history.next_id("eero"), action: :create("star", small, Map()) })
+  _ = history.add(new_edit(history.next_id("eero"), :create("star", small, Map())))
   expect answer(:set("star", cell(1, 1), 'x'), history)
     == "that name is shared, so write star@aino.1 or star@eero.5"
   expect answer(:set("star@eero.5", cell(1, 1), 'x'), history) == "accepted"
@@ -61,7 +61,7 @@ test "two motifs that were given one name go by their full names" {
 
 test "two placements that were given one name go by their full names" {
   var history = yoke()
-  _ = history.add(Edit { id: history.next_id("eero"), action: history.edits[2].action })
+  _ = history.add(new_edit(history.next_id("eero"), history.edits[2].action))
   expect answer(:remove("low"), history) == "that name is shared, so write low@aino.3 or low@eero.5"
   history.make(:remove("low@aino.3"))
   expect answer(:remove("low@aino.3"), history)
