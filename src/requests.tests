@@ -57,6 +57,7 @@ test "two motifs that were given one name go by their full names" {
   expect answer(:set("star", cell(1, 1), 'x'), history)
     == "that name is shared, so write star@aino.1 or star@eero.5"
   expect answer(:set("star@eero.5", cell(1, 1), 'x'), history) == "accepted"
+  expect answer(:set("star@eero.5", cell(3, 1), 'x'), history) == "3,1 is outside star@eero.5"
 }
 
 test "two placements that were given one name go by their full names" {

@@ -153,6 +153,20 @@ test "the log tells a removed placement from the one that has its name now" (see
     """)
 }
 
+test "a trace tells two removed placements of one name apart" (seed: Int) {
+  source = """
+    {namesakes}
+    aino: detach spot@eero.3 as mine
+    aino: remove spot@eero.3
+    aino: remove spot
+    """
+  expect agreed(source, seed, "trace mine 1,2") == """
+    mine 1,2 is o
+      copied by aino.6: detach spot@eero.3 as mine
+      supplied by aino.5: override spot@eero.3 1,2 o
+    """
+}
+
 test "a member can use a device that has just crashed by chance" (seed: Int) {
   source = "{apart}\nfaults crash 100%\ntick 1\naino: set pair 1,1 x\neero: status"
   expect agreed(source, seed, "chart cuff").starts_with("a x x a |")
