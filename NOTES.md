@@ -23,7 +23,7 @@
 - A copy is flat: nested motifs, mirroring and overrides become its own stitches, including any that were hidden or over the edge. It can be placed, overridden and detached like any motif.
 - `status` doesn't list a clear that a detach missed, or an unseen override that another override or a clear had replaced before the detach. A new placement of a copy is listed as linked.
 - Removing a placement is final, and beats an override or a detach made at the same time. That detach's copy is still made. Motifs can't be removed or resized, and placements can't be moved.
-- If two members choose one name at once, both things are kept, and each has to be called by its full name, such as `star@aino.3`.
+- If two members choose one name at once, both things are kept, and each has to be called by its full name, such as `star@aino.3`. A removed placement gives up its name, and logs and traces use its full name if any other placement has had the same one.
 - A device that crashes by chance is back within four ticks, or as soon as its member uses it. It may have saved only the first of the edits that it was receiving.
 - `settle` is refused if devices differ while the loss is 100%.
 - Sizes, positions and numbers of ticks have to fit in 32 bits.

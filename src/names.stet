@@ -72,11 +72,12 @@ pub fn motif_label(design: Design, id: MotifId) -> Text {
   }
 }
 
+// Logs and traces still mention a removed placement, so it has to be told from all its namesakes.
 pub fn placement_label(design: Design, id: PlacementId) -> Text {
-  name = design.placements[id].name
-  if placements_called(design, name).all(other => other == id) {
-    name
-  } else {
-    full_name(name, id.origin)
-  }
+  Placement { name, is_removed, .. } = design.placements[id]
+  is_shared = design.placements.any(
+    (_, other) => other.name == name and other.id != id and (is_removed or not other.is_removed)
+  )
+
+  if is_shared { full_name(name, id.origin) } else { name }
 }

@@ -53,8 +53,8 @@ fn column_numbers(columns: Int) -> Text {
 fn explain(chart: Chart, history: History, motif: Motif, cell: Cell) -> Text {
   proved require chart.design.motifs.has(motif.id)
 
-  check_inside(motif, cell)
   design = chart.design
+  check_inside(design, motif, cell)
   found = chart.trace_of(motif.id, cell)
   var text = "{motif_label(design, motif.id)} {cell} is {found.stitch.symbol}\n"
   for step in found.steps {

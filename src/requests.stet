@@ -98,14 +98,14 @@ fn find_shown_placement(chart: Chart, name: Str) -> read Placement {
   placement
 }
 
-pub fn check_inside(motif: Motif, cell: Cell) {
-  if not motif.extent.has(cell) { fail Refusal.outside(cell, motif.name) }
+pub fn check_inside(design: Design, motif: Motif, cell: Cell) {
+  if not motif.extent.has(cell) { fail Refusal.outside(cell, motif_label(design, motif.id)) }
 }
 
 // Refuses a stitch that its maker wouldn't see. `owner` is the placement that it's meant for, if
 // any.
 fn check_visible(chart: Chart, motif: Motif, cell: Cell, owner: PlacementId?) {
-  check_inside(motif, cell)
+  check_inside(chart.design, motif, cell)
   if chart.layout.top_layer(motif.id, cell) is some(layer) and layer.placement != owner {
     fail Refusal.covered(cell, placement_label(chart.design, layer.placement))
   }
