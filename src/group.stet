@@ -1,7 +1,7 @@
 // Runs a knitting group's devices on a simulated network, with a disk for each, and crashes them.
 import random
 import ./device { Device }
-import ./edits { Edit, EditId, are_grounded, stays_grounded, includes, includes_all }
+import ./edits { Action, Edit, EditId, are_grounded, stays_grounded, includes, includes_all }
 import ./history { Seen, reaches }
 import ./ledger {
   Ledger, an_answer_can_follow, any_first_part_can_be_saved, complete_edits_are_grounded,
@@ -9,7 +9,7 @@ import ./ledger {
   the_new_ones_can_follow,
 }
 import ./network { Faults, Network, Packet, happens }
-import ./requests { Request }
+import ./requests { Request, grants }
 
 const max_reboot_ticks = 4
 
@@ -78,6 +78,18 @@ pub spec fn Group.saved_by(self, name: Str) -> [Edit] {
   if @machines.get(name) is some(machine) { machine.disk.edits } else { [] }
 }
 
+pub spec fn Group.is_running(self, name: Str) -> Bool {
+  @machines.get(name) is some(machine) and machine.power is :running(_)
+}
+
+// The member's device is running, and on its chart the action does just what they asked.
+pub spec fn Group.grants(self, name: Str, request: Request, action: Action) -> Bool {
+  @machines.get(name) is some(machine)
+    and machine.power is :running(running)
+    and are_grounded(running.history.edits)
+    and grants(running.chart(), request, action)
+}
+
 // However late the packet is, its sender has saved all that it announces, or its receiver has saved
 // whatever else its edits depend on.
 spec fn Group.is_safe(self, packet: Packet) -> Bool {
@@ -107,6 +119,8 @@ pub fn Group.split(edit self, take islands: List<List<Text>>) { @network.split(i
 pub fn Group.device(self, name: Str) -> read Device {
   from self
 
+  claim succeeds == @is_running(name)
+
   // A device shows all the edits on its disk, and no others.
   claim if succeeds {
     includes_all(result.history.edits, @saved_by(name))
@@ -122,7 +136,19 @@ pub fn Group.device(self, name: Str) -> read Device {
 
 // The edit is on the disk before its maker or any other device sees it.
 pub fn Group.make(edit self, name: Str, request: Request) -> Edit {
-  claim if succeeds { includes(@saved_by(name), result) }
+  claim if succeeds { (old self).grants(name, request, result.action) }
+
+  // A member can go on working, whatever has happened to the network and the other devices.
+  claim every action: Action {
+    if (old self).grants(name, request, action) { succeeds }
+  }
+
+  claim if succeeds {
+    includes(@saved_by(name), result)
+  } else {
+    identical(@saved_by(name), (old self).saved_by(name))
+  }
+
   claim if succeeds {
     identical(@ledger.basis(result.id), (old self).saved_by(name))
   }
@@ -159,6 +185,7 @@ pub fn Group.crash(edit self, name: Str) {
 }
 
 pub fn Group.restart(edit self, name: Str) {
+  claim @is_running(name)
   claim every packet: Packet {
     if (old self).is_safe(packet) { @is_safe(packet) }
   }
@@ -279,7 +306,7 @@ fn Group.is_settled(self) -> Bool {
 // Runs until the devices that can reach each other have saved the same edits. Any that crashed by
 // chance are then running again.
 pub fn Group.settle(edit self) {
-  claim if succeeds { @agrees() }
+  claim if succeeds { @agrees() } else { (old @network).faults.loss == 100 }
 
   while not @is_settled() {
     if @network.faults.loss == 100 { fail Obstacle.total_loss }

@@ -48,6 +48,20 @@ test "settling gives up if nothing can get through" {
   expect group.settle() fails Obstacle.total_loss
 }
 
+test "settling goes on while anything at all can get through" {
+  var group = trio()
+  group.set_faults(Faults { loss: 99 })
+  group.settle()
+  expect group.holdings() == [3, 3, 3]
+}
+
+test "a member can go on working while nothing gets through" {
+  var group = trio()
+  group.set_faults(Faults { loss: 100 })
+  _ = group.make("aino", :create("star", Extent { rows: 1, columns: 1 }, Map()))
+  expect group.holdings() == [2, 1, 1]
+}
+
 test "a device that crashes by chance is down, and is back within four ticks" (seed: Int) {
   var group = trio(seed)
   group.set_faults(Faults { crash: 100 })

@@ -38,6 +38,9 @@ pub fn happens(edit rng: random.Rng, chance: Percent) -> Bool { rng.below(100) <
 pub fn Network.split(edit self, take islands: List<List<Text>>) { @islands = islands }
 
 pub fn Network.connects(self, a: Str, b: Str) -> Bool {
+  // Nothing parts two devices but a split that names one of them without the other.
+  claim result or any island in @islands { island.has(a) != island.has(b) }
+
   @islands.all(island => island.has(a) == island.has(b))
 }
 
