@@ -31,7 +31,12 @@ pub data Frame {
   is_flipped: Bool = false,   // top to bottom
 }
 
-pub fn Frame.upright(self) -> Frame { Frame { ..self, is_mirrored: false, is_flipped: false } }
+pub fn Frame.upright(self) -> Frame {
+  claim not result.is_mirrored and not result.is_flipped
+  claim every cell: Cell { result.covers(cell) == @covers(cell) }
+
+  Frame { ..self, is_mirrored: false, is_flipped: false }
+}
 
 pub fn Frame.covers(self, outer: Cell) -> Bool {
   @row <= outer.row < @row + @extent.rows and @column <= outer.column < @column + @extent.columns
@@ -79,4 +84,30 @@ pub fn Frame.inner_cell(self, outer: Cell) -> Cell {
 pub proof fn no_cell_shows_twice(frame: Frame, a: Cell, b: Cell) {
   require frame.covers(a), frame.covers(b), a != b
   claim frame.inner_cell(a) != frame.inner_cell(b)
+}
+
+// Nor is any left out.
+pub proof fn every_cell_shows(frame: Frame, inner: Cell) {
+  require frame.extent.has(inner)
+  claim any outer: Cell { frame.covers(outer) and frame.inner_cell(outer) == inner }
+
+  up = if frame.is_flipped { frame.extent.rows - inner.row } else { inner.row - 1 }
+  left = if frame.is_mirrored { frame.extent.columns - inner.column } else { inner.column - 1 }
+  outer = Cell { row: frame.row + up, column: frame.column + left }
+  prove frame.covers(outer) and frame.inner_cell(outer) == inner
+}
+
+// A placed grid begins at the corner that it was given.
+pub proof fn starts_at_its_corner(frame: Frame, cell: Cell) {
+  claim frame.covers(Cell { row: frame.row, column: frame.column })
+  claim if frame.covers(cell) { cell.row >= frame.row and cell.column >= frame.column }
+}
+
+// Flipping reverses the order of the rows, mirroring that of the columns, and nothing else does.
+pub proof fn turns_the_right_way(frame: Frame, a: Cell, b: Cell) {
+  require frame.covers(a), frame.covers(b)
+  claim frame.inner_cell(b).row - frame.inner_cell(a).row
+    == if frame.is_flipped { a.row - b.row } else { b.row - a.row }
+  claim frame.inner_cell(b).column - frame.inner_cell(a).column
+    == if frame.is_mirrored { a.column - b.column } else { b.column - a.column }
 }

@@ -61,7 +61,8 @@ spec fn Layout.shows_only(self, design: Design) -> Bool {
   every parent: MotifId {
     every layer in @layers_in(parent) {
       design.placements.get(layer.placement) is some(placement)
-        and layer == layer_of(placement)
+        and layer.motif == placement.motif
+        and layer.frame == placement.frame
         and placement.parent == parent
         and not placement.is_removed
         and not @suspended.has(placement.id)
