@@ -11,6 +11,7 @@ pub type Chart { pub readonly design: Design, pub readonly layout: Layout }
 pub fn Chart.of(history: History) -> Chart {
   proved require are_grounded(history.edits)
   claim never panics
+  claim terminates
   claim identical(result.design, Design.of(history.edits))
   claim result.design.is_made_by(history.edits)
 

@@ -60,18 +60,40 @@ spec fn Nesting.is_explored(self, outer: MotifId, found: Set<MotifId>) -> Bool {
   }
 }
 
+// Every motif that's placed in another.
+spec fn Nesting.placed(self) -> [MotifId] { @inner.values().flat_map(motifs => motifs.keys()) }
+
+spec fn unfound(motifs: [MotifId], found: Set<MotifId>) -> Int {
+  motifs.count(motif => not found.has(motif))
+}
+
+proof fn finding_leaves_fewer(motifs: [MotifId], before: Set<MotifId>, after: Set<MotifId>) {
+  require every motif in before { after.has(motif) }
+  claim unfound(motifs, after) <= unfound(motifs, before)
+  claim if any motif in motifs { after.has(motif) and not before.has(motif) } {
+    unfound(motifs, after) < unfound(motifs, before)
+  }
+
+  if not motifs.is_empty() {
+    finding_leaves_fewer(motifs[..motifs.size - 1], before, after)
+  }
+}
+
 // Returns `top` and every motif in it, at any depth.
 pub fn Nesting.contents(self, top: MotifId) -> Set<MotifId> {
   claim result.has(top) and @is_closed(result)
   claim every motif in result { @contains(top, motif) }
+  claim terminates
 
   var found = Set.of([top]), waiting: List<MotifId> = [top]
   while waiting.pop() is some(outer) {
     invariant found.has(top) and every motif in waiting { found.has(motif) }
     invariant every motif in found { @contains(top, motif) }
     invariant every motif in found { waiting.has(motif) or @is_explored(motif, found) }
+    decreases waiting.size + unfound(@placed(), found)
 
     motifs = @inner.get(outer) else continue
+    spec work_left = waiting.size + unfound(@placed(), found)
     for motif in motifs {
       invariant found.has(top) and found.has(outer) and every other in waiting { found.has(other) }
       invariant every other in found { @contains(top, other) }
@@ -80,9 +102,13 @@ pub fn Nesting.contents(self, top: MotifId) -> Set<MotifId> {
       }
 
       invariant every other in motifs { _rest.has(other) or found.has(other) }
+      invariant waiting.size + unfound(@placed(), found) <= work_left
 
       if not found.has(motif) {
+        spec before = found
         found.add(motif)
+        prove @placed().has(motif)
+        proof finding_leaves_fewer(@placed(), before, found)
         waiting.push(motif)
       }
     }
