@@ -63,3 +63,37 @@ test "the seed decides the faults" with scenarios {
     expect run_command("{stormy} 2").stdout != first.stdout
   })
 }
+
+// This is also the sample that a thorough run damages.
+test "a script can have every kind of line" with scenarios {
+  input = """
+    # A cuff
+    devices aino eero liisa
+    faults loss 10% repeat 10% delay 2 crash 5%
+    aino: motif tähti ab cd
+    aino: blank cuff 2x4
+    aino: place tähti in cuff at 1,3 as left mirrored flipped
+    aino: place tähti in cuff at 1,1 as right
+    aino: place tähti in cuff at 0,2 as low
+    aino: remove low
+    settle
+    split aino | eero
+    aino: set tähti@aino.1 1,1 x
+    eero: override right 2,1 o
+    eero: override right 2,2 o
+    eero: clear right 2,2
+    liisa: detach left as mine
+    crash liisa
+    tick 2
+    restart liisa
+    heal
+    settle
+    eero: status
+    eero: log
+    eero: trace cuff 2,4
+    """
+  stdout = "aino: chart cuff\n    d c a o | 2\n    b a c x | 1\n    --------+\n    4 3 2 1\n"
+  with_tool(() => {
+    expect run_command("- 'aino: chart cuff'", input: input) == CommandResult { stdout }
+  })
+}

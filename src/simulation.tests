@@ -180,9 +180,11 @@ fn Run.check(edit self, member: Str) {
   status = reports.answer(device, :status).lines().map(line => line.words().list().join(" "))
   expect status == expected.status(shown)
 
-  // Each query replays the history, so only one motif is traced at a time.
+  // Each query replays the history, so only one motif is printed and traced at a time.
   if @rng.choice(expected.motifs()) is some(motif) {
-    @check_traces(device, expected, motif, expected.expand(motif, shown))
+    grid = expected.expand(motif, shown)
+    check_drawing(device, motif, grid)
+    @check_traces(device, expected, motif, grid)
   }
 
   if not suspended.is_empty() { @sights.add("a suspension") }
@@ -190,6 +192,15 @@ fn Run.check(edit self, member: Str) {
     is_detach = device.history.find(id)?.action is some(:detach(_, _, _))
     @sights.add(if is_detach { "a rival copy" } else { "an unseen override" })
   }
+}
+
+fn check_drawing(device: Device, motif: Str, grid: Grid) {
+  var rows = ""
+  for up, marks in reverse grid {
+    rows.add("{marks.reversed().map(mark => "{mark.symbol} ").join("")}| {up + 1}\n")
+  }
+
+  expect reports.answer(device, :chart(motif)).cut('-').0 == rows
 }
 
 fn Run.check_traces(edit self, device: Device, expected: Model, motif: Str, grid: Grid) {
