@@ -86,6 +86,7 @@ pub proof fn an_answer_can_follow(
 
   // Whatever the answer leaves out was announced, and so is held.
   prove every change in known { includes(held, change) or includes(answer, change) } by {
+    // An announced time stands for all of that device's edits up to it.
     no_edit_is_skipped(ledger, held, change)
   }
 }
