@@ -1,10 +1,13 @@
 # Notes
 
 ## Open questions
-- **May a detached copy be edited on purpose?** SPEC.md calls it independent, and also says that it keeps its stitches whatever arrives later. Here a copy is a motif with its own name, and only an edit that names the copy changes it.
+- **May a detached copy be edited on purpose?** SPEC.md calls it independent, and also says that it keeps its stitches whatever arrives later. Here a copy is a motif with its own name, and only an edit that names the copy changes it. Any member may set its stitches, or place a motif in it, whose later edits then show there. The alternative is to refuse both.
 - **What if one member overrides a stitch while another detaches that placement?** The copy's maker never saw the override, so it's set aside. It stays in the log, and `status` lists it.
-- **What if two members detach one placement at once?** Each gets a copy of what they saw. The placement shows the earlier one, and the other stays as a motif that isn't placed anywhere.
+- **What if two members detach one placement at once?** Each gets a copy of what they saw. The placement shows the earlier one, and the other stays as a motif that isn't placed anywhere. Overrides that were made on that other one are set aside.
+- **Should `status` list every edit that a detach missed?** If Aino clears an override while Eero detaches the placement, the overridden stitch is back on her chart, and nothing is listed. Nor is an unseen override that another override or a clear had replaced before the detach. The alternative is to list those as set aside too.
 - **Must a motif be smaller than the one that it's placed in?** If so, none could ever end up inside itself, which SPEC.md expects to be a danger. So any size may be placed, and what hangs over the edge isn't shown.
+- **Is there a largest motif, or a longest delay?** SPEC.md gives none, so none is refused, and detaching a blank of 100000x100000 or settling with `delay 4294967295` uses up the memory. With limits, such lines could be refused.
+- **Should splits add up?** `split aino` and then `split eero` puts Aino back in touch with the rest. The alternative is to keep her cut off until `heal`.
 
 ## Rules that must always hold
 1. When I edit a motif, the change shows in every linked placement, except on stitches that are overridden there.
@@ -21,7 +24,7 @@
 - A device refuses a placement that it can see would make a loop. If a merge makes one, the loop's latest placement is suspended, and it's shown again once the loop is broken.
 - A suspended placement shows nothing, and can't be overridden or detached. It can be removed, and its overrides can be cleared.
 - A copy is flat: nested motifs, mirroring and overrides become its own stitches, including any that were hidden or over the edge. It can be placed, overridden and detached like any motif.
-- `status` doesn't list a clear that a detach missed, or an unseen override that another override or a clear had replaced before the detach. A new placement of a copy is listed as linked.
+- `status` lists a new placement of a copy as linked.
 - Removing a placement is final, and beats an override or a detach made at the same time. That detach's copy is still made. Motifs can't be removed or resized, and placements can't be moved.
 - If two members choose one name at once, both things are kept, and each has to be called by its full name, such as `star@aino.3`. A removed placement gives up its name, and logs and traces use its full name if any other placement has had the same one.
 - A device that crashes by chance is back within four ticks, or as soon as its member uses it. It may have saved only the first of the edits that it was receiving.
