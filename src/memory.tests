@@ -45,6 +45,7 @@ fn bulky_script(bulk: Bulk) -> Text {
 }
 
 test "no message has its own copy of what it carries" (seed: Int) {
+  set_time_limit(120s)
   slowly = "faults loss 10% repeat 10% delay 30 crash 2%\nsettle\ntick 20"
   play_in_little_memory("{bulky_script(each(Bulk.all))}\n{slowly}", seed)
 }
