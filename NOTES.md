@@ -1,13 +1,8 @@
 # Notes
 
 ## Open questions
-- **May a detached copy be edited on purpose?** SPEC.md calls it independent, and also says that it keeps its stitches whatever arrives later. Here a copy is a motif with its own name, and only an edit that names the copy changes it. Any member may set its stitches, or place a motif in it, whose later edits then show there. The alternative is to refuse both.
-- **What if one member overrides a stitch while another detaches that placement?** The copy's maker never saw the override, so it's set aside. It stays in the log, and `status` lists it.
-- **What if two members detach one placement at once?** Each gets a copy of what they saw. The placement shows the earlier one, and the other stays as a motif that isn't placed anywhere. Overrides that were made on that other one are set aside.
 - **Should `status` list every edit that a detach missed?** If Aino clears an override while Eero detaches the placement, the overridden stitch is back on her chart, and nothing is listed. Nor is an unseen override that another override or a clear had replaced before the detach. The alternative is to list those as set aside too.
-- **Must a motif be smaller than the one that it's placed in?** If so, none could ever end up inside itself, which SPEC.md expects to be a danger. So any size may be placed, and what hangs over the edge isn't shown.
 - **Is there a largest motif, or a longest delay?** SPEC.md gives none, so none is refused, and detaching a blank of 100000x100000 or settling with `delay 4294967295` uses up the memory. With limits, such lines could be refused.
-- **Should splits add up?** `split aino` and then `split eero` puts Aino back in touch with the rest. The alternative is to keep her cut off until `heal`.
 
 ## Rules that must always hold
 1. When I edit a motif, the change shows in every linked placement, except on stitches that are overridden there.
@@ -20,13 +15,18 @@
 ## Other rules
 - Edits are ordered by Lamport time and then by device name. "Earlier" and "later" mean that order, and not the order of a script's lines.
 - Of two edits to one stitch, or two overrides or clears of it, the later wins. An override beats a motif edit, whichever is later, and an outer placement's override beats an inner one's.
+- A motif of any allowed size may be placed in another, and what hangs over the edge isn't shown.
 - A placement hides all that's under it, and the later one is on top. A device refuses to set or override a stitch that's hidden there. One that's hidden by a merge is kept.
 - A device refuses a placement that it can see would make a loop. If a merge makes one, the loop's latest placement is suspended, and it's shown again once the loop is broken.
 - A suspended placement shows nothing, and can't be overridden or detached. It can be removed, and its overrides can be cleared.
 - A copy is flat: nested motifs, mirroring and overrides become its own stitches, including any that were hidden or over the edge. It can be placed, overridden and detached like any motif.
+- A copy may be changed on purpose, by any member's edit that names it. They may set its stitches, or place a motif in it, whose later edits then show there.
+- An override that a detach missed never reaches the copy. It stays in the log.
+- Of two detaches at once, the earlier takes the placement. The other's copy stays as a motif that isn't placed anywhere.
 - `status` lists a new placement of a copy as linked.
 - Removing a placement is final, and beats an override or a detach made at the same time. That detach's copy is still made. Motifs can't be removed or resized, and placements can't be moved.
 - If two members choose one name at once, both things are kept, and each has to be called by its full name, such as `star@aino.3`. A removed placement gives up its name, and logs and traces use its full name if any other placement has had the same one.
 - A device that crashes by chance is back within four ticks, or as soon as its member uses it. It may have saved only the first of the edits that it was receiving.
+- Each `split` replaces the one before, so `split aino` and then `split eero` puts Aino back in touch with the rest.
 - `settle` is refused if devices differ while the loss is 100%.
 - Sizes, positions and numbers of ticks have to fit in 32 bits.
