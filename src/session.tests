@@ -100,6 +100,125 @@ test "what's set aside is listed oldest first" (seed: Int) {
     """)
 }
 
+const one_star = """
+  devices aino eero liisa
+  faults loss 40% repeat 20% delay 4 crash 10%
+  aino: motif star .x. xxx .x.
+  aino: blank yoke 3x4
+  aino: place star in yoke at 1,1 as left
+  """
+
+test "a clear that a detach missed is listed, and the copy keeps the override" (seed: Int) {
+  source = """
+    {one_star}
+    aino: override left 2,2 o
+    settle
+    aino: clear left 2,2
+    eero: detach left as mine
+    """
+  expect agreed(source, seed, "chart yoke").starts_with(". . x . | 3\n. x o x | 2\n. . x . | 1")
+  expect agreed(source, seed, "status") == """
+    motif      star    3x3
+    motif      yoke    3x4
+    copy       mine    3x3
+    detached   left    mine in yoke at 1,1
+    set aside  aino.5  clear left 2,2
+    """
+}
+
+test "a missed override is listed with the clear that withdrew it" (seed: Int) {
+  source = """
+    {one_star}
+    settle
+    aino: override left 2,2 o
+    aino: clear left 2,2
+    eero: detach left as mine
+    """
+  expect agreed(source, seed, "status") == """
+    motif      star    3x3
+    motif      yoke    3x4
+    copy       mine    3x3
+    detached   left    mine in yoke at 1,1
+    set aside  aino.4  override left 2,2 o
+    set aside  aino.5  clear left 2,2
+    """
+}
+
+test "of the edits that were replaced before a detach, the missed ones are listed" (seed: Int) {
+  source = """
+    {one_star}
+    aino: override left 1,1 a
+    aino: override left 1,1 b
+    aino: override left 3,3 c
+    aino: clear left 3,3
+    settle
+    aino: override left 2,2 d
+    aino: override left 2,2 e
+    aino: clear left 2,2
+    eero: set yoke 1,4 f
+    eero: set yoke 2,4 g
+    eero: set yoke 3,4 h
+    eero: detach left as mine
+    """
+  expect agreed(source, seed, "chart yoke").starts_with("h . x . | 3\ng x x x | 2\nf . x b | 1")
+  expect agreed(source, seed, "status") == """
+    motif      star     3x3
+    motif      yoke     3x4
+    copy       mine     3x3
+    detached   left     mine in yoke at 1,1
+    set aside  aino.8   override left 2,2 d
+    set aside  aino.9   override left 2,2 e
+    set aside  aino.10  clear left 2,2
+    """
+}
+
+test "all that was done to a copy that lost the placement is listed" (seed: Int) {
+  source = """
+    {one_star}
+    settle
+    eero: detach left as eeros
+    liisa: override left 1,1 a
+    liisa: detach left as liisas
+    liisa: override left 2,2 b
+    liisa: clear left 2,2
+    eero: override left 3,3 c
+    eero: clear left 3,3
+    """
+  expect agreed(source, seed, "chart yoke").starts_with(". . x . | 3\n. x x x | 2\n. . x . | 1")
+  expect agreed(source, seed, "status") == """
+    motif      star     3x3
+    motif      yoke     3x4
+    copy       eeros    3x3
+    copy       liisas   3x3
+    detached   left     eeros in yoke at 1,1
+    set aside  liisa.4  override left 1,1 a
+    set aside  liisa.5  detach left as liisas
+    set aside  liisa.6  override left 2,2 b
+    set aside  liisa.7  clear left 2,2
+    """
+}
+
+test "a second detach lists a clear that it missed, though the copy looks the same" (seed: Int) {
+  source = """
+    {one_star}
+    aino: detach left as first
+    aino: override left 2,2 o
+    settle
+    aino: clear left 2,2
+    eero: clear left 2,2
+    eero: detach left as second
+    """
+  expect agreed(source, seed, "chart yoke").starts_with(". . x . | 3\n. x x x | 2\n. . x . | 1")
+  expect agreed(source, seed, "status") == """
+    motif      star    3x3
+    motif      yoke    3x4
+    copy       first   3x3
+    copy       second  3x3
+    detached   left    second in yoke at 1,1
+    set aside  aino.6  clear left 2,2
+    """
+}
+
 const namesakes = """
   devices aino eero
   faults loss 40% repeat 20% delay 4 crash 10%
