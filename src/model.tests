@@ -158,23 +158,22 @@ fn Model.has_shown(self, placement: Str, motif: Str) -> Bool {
   })
 }
 
-// This goes by which edits a copy's maker held, where the program compares stitches.
-fn Model.is_set_aside(self, made: Made) -> Bool {
+// Returns why an edit is set aside, if it is.
+pub fn Model.why_set_aside(self, made: Made) -> Text? {
   match made.deed {
-    :detached(placement, _, name, _) => not @has_shown(placement, name)
-    :overrode(placement, showing, row, column, some(_)) => {
-      if not @has_shown(placement, showing) { return true }
-      detach = @first_detach(placement, showing) else return false
-      was_replaced = @made.any(
-        other => made.order < other.order < detach.order
-          and other.deed is :overrode(target, motif, up, left, _)
-          and (target, motif, up, left) == (placement, showing, row, column)
-      )
-
-      not was_replaced and not detach.depends_on.has(made.id)
+    :detached(placement, _, name, _) => if not @has_shown(placement, name) { return "a rival copy" }
+    :overrode(placement, showing, _, _, mark) => {
+      kind = if mark is none { "clear" } else { "override" }
+      if not @has_shown(placement, showing) { return "a rival copy's {kind}" }
+      detach = try @first_detach(placement, showing)
+      if not detach.depends_on.has(made.id) {
+        return "an unseen {kind} {if made.order < detach.order { "before" } else { "after" }}"
+      }
     }
-    else => false
+    else => {}
   }
+
+  none
 }
 
 fn Model.state(self, placed: Placed, shown: [Placed]) -> Text {
@@ -201,7 +200,7 @@ pub fn Model.status(self, shown: [Placed]) -> List<Text> {
   }
 
   for made in @made {
-    if @is_set_aside(made) { lines.push("set aside {made.id} {made.words}") }
+    if @why_set_aside(made) is not none { lines.push("set aside {made.id} {made.words}") }
   }
 
   lines

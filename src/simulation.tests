@@ -11,9 +11,13 @@ import ./session
 
 const members: List<Text> = ["aino", "eero", "liisa"]
 
+// Clears seldom meet a detach, unless members do little else once they have a placement.
+type Focus = everything | detaching
+
 type Run {
   group: Group,
   rng: random.Rng,
+  focus: Focus,
   made: List<Made> = [],
   once_held: Map<Text, Set<Text>> = Map(),
   sights: Set<Text> = Set(),  // the kinds of thing that have happened
@@ -80,7 +84,13 @@ fn choose_placement(edit rng: random.Rng, known: Model) -> Placed? {
 
 // Returns a line of script and what it means. Few motifs and placements are in play at a time, so
 // that members often pick the same ones.
-fn choose(edit rng: random.Rng, known: Model, fresh_name: Str, source: Str) -> (Text, Deed)? {
+fn choose(
+  edit rng: random.Rng,
+  focus: Focus,
+  known: Model,
+  fresh_name: Str,
+  source: Str,
+) -> (Text, Deed)? {
   all = known.motifs()
   name = name_among(edit rng, all, fresh_name)
   if all.size < 3 { return new_motif(edit rng, name, source) }
@@ -88,7 +98,8 @@ fn choose(edit rng: random.Rng, known: Model, fresh_name: Str, source: Str) -> (
   mark = Mark { symbol: letter(edit rng), source }
   (row, column) = (position(edit rng), position(edit rng))
   cell = "{row + 1},{column + 1}"
-  kind = rng.below(16)
+  is_focused = focus is :detaching and not known.placements().is_empty()
+  kind = if is_focused { 8 + rng.below(7) } else { rng.below(16) }
   if kind < 4 {
     taken = known.placements().map(placed => placed.name)
     return new_placement(edit rng, name_among(edit rng, taken, fresh_name), motifs)
@@ -104,8 +115,8 @@ fn choose(edit rng: random.Rng, known: Model, fresh_name: Str, source: Str) -> (
   match kind {
     7..=10 =>
       ("override {target} {cell} {mark.symbol}", :overrode(target, showing, row, column, mark))
-    11 | 12 => ("clear {target} {cell}", :overrode(target, showing, row, column, none))
-    13 => ("remove {target}", :removed(target))
+    13 if not is_focused => ("remove {target}", :removed(target))
+    11..=13 => ("clear {target} {cell}", :overrode(target, showing, row, column, none))
     else => {
       seen = known.look(placed, known.shown())
       ("detach {target} as {name}", :detached(target, showing, name, seen))
@@ -118,7 +129,7 @@ fn Run.act(edit self, member: Str) {
   known = @known(held)
   time = (known.last()?.order.0 else 0) + 1
   id = "{member}.{time}"
-  (line, deed) = choose(edit @rng, Model(known), "{member}-{time}", id) else return
+  (line, deed) = choose(edit @rng, @focus, Model(known), "{member}-{time}", id) else return
   objection = Model(known).objection(deed)
   expect @play("{member}: {line}") == (objection is none)
   if objection is some(reason) {
@@ -188,10 +199,7 @@ fn Run.check(edit self, member: Str) {
   }
 
   if not suspended.is_empty() { @sights.add("a suspension") }
-  for id in chart.design.set_aside {
-    is_detach = device.history.find(id)?.action is some(:detach(_, _, _))
-    @sights.add(if is_detach { "a rival copy" } else { "an unseen override" })
-  }
+  @sights.extend(known.filter_map(made => expected.why_set_aside(made)))
 }
 
 fn check_drawing(device: Device, motif: Str, grid: Grid) {
@@ -218,8 +226,8 @@ fn Run.check_traces(edit self, device: Device, expected: Model, motif: Str, grid
   }
 }
 
-fn simulate_run(seed: Int, steps: Int) -> Set<Text> {
-  var run = Run { group: Group(members, seed), rng: random.new(seed) }
+fn simulate_run(seed: Int, steps: Int, focus: Focus = :everything) -> Set<Text> {
+  var run = Run { group: Group(members, seed), rng: random.new(seed), focus }
   expect run.play("faults loss 30% repeat 20% delay 4 crash 10%")
   for _ in 0..steps {
     run.step()
@@ -246,8 +254,12 @@ test "longer runs agree too, and meet every kind of edit and conflict" {
     "a deep trace",
     "a nested override",
     "a rival copy",
+    "a rival copy's override",
     "a suspension",
-    "an unseen override",
+    "an unseen clear after",
+    "an unseen clear before",
+    "an unseen override after",
+    "an unseen override before",
     "clear",
     "detach",
     "motif",
@@ -264,4 +276,15 @@ test "longer runs agree too, and meet every kind of edit and conflict" {
     "remove",
     "set",
   ]
+}
+
+test "status lists just what each detach missed, in every way that an edit can miss one" {
+  set_time_limit(120s)
+  var sights = Set<Text>()
+  for seed in 0..20 { sights.add_all(simulate_run(seed, 150, :detaching)) }
+  for kind in ["override", "clear"] {
+    expect sights.has("an unseen {kind} before")
+    expect sights.has("an unseen {kind} after")
+    expect sights.has("a rival copy's {kind}")
+  }
 }
