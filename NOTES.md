@@ -1,7 +1,6 @@
 # Notes
 
 ## Open questions
-- **Should `status` list every edit that a detach missed?** If Aino clears an override while Eero detaches the placement, the overridden stitch is back on her chart, and nothing is listed. Nor is an unseen override that another override or a clear had replaced before the detach. The alternative is to list those as set aside too.
 - **Is there a largest motif, or a longest delay?** SPEC.md gives none, so none is refused, and detaching a blank of 100000x100000 or settling with `delay 4294967295` uses up the memory. With limits, such lines could be refused.
 
 ## Rules that must always hold
@@ -11,6 +10,7 @@
 4. Devices that hold the same edits show the same charts and suspend the same placements, in whatever order the edits came.
 5. No edit that a device has shown is lost, whatever crashes, and it reaches every device that can be reached.
 6. A trace names the edit that really supplied the stitch on the chart.
+7. If a detach missed my override or my clear, `status` says so on every device that holds both. It never lists one that the detach's maker had, unless that detach lost the placement to another.
 
 ## Other rules
 - Edits are ordered by Lamport time and then by device name. "Earlier" and "later" mean that order, and not the order of a script's lines.
@@ -23,6 +23,8 @@
 - A copy may be changed on purpose, by any member's edit that names it. They may set its stitches, or place a motif in it, whose later edits then show there.
 - An override that a detach missed never reaches the copy. It stays in the log.
 - Of two detaches at once, the earlier takes the placement. The other's copy stays as a motif that isn't placed anywhere.
+- When a detach takes a placement, `status` lists as set aside every override and clear that was made on the placement as it was before that detach, and that the detach's maker didn't hold. It may be earlier or later than the detach, may have been replaced, and may make no difference to the copy. Each further detach follows the same rule, and takes nothing off the list.
+- A detach that lost the placement is listed too, with every override, clear and detach that was made while the placement showed its copy. The list is oldest first, and a removal doesn't change it.
 - `status` lists a new placement of a copy as linked.
 - Removing a placement is final, and beats an override or a detach made at the same time. That detach's copy is still made. Motifs can't be removed or resized, and placements can't be moved.
 - If two members choose one name at once, both things are kept, and each has to be called by its full name, such as `star@aino.3`. A removed placement gives up its name, and logs and traces use its full name if any other placement has had the same one.

@@ -38,9 +38,8 @@ pub fn Placement.link(self) -> Link { Link { placement: @id, motif: @motif } }
 pub type Design {
   pub readonly motifs: Map<MotifId, Motif> = Map(),
   pub readonly placements: Map<PlacementId, Placement> = Map(),  // oldest first
-  // Overrides and detaches that missed their placement, because someone who hadn't seen them
-  // detached it.
-  pub readonly set_aside: List<EditId> = [],
+  // Each link that a placement had once, with the detach that ended it.
+  ended_by: Map<Link, Edit> = Map(),
 }
   claim every id, motif in @motifs { motif.id == id }
   claim every id, placement in @placements { placement.id == id }
@@ -114,12 +113,12 @@ pub fn Design.apply(edit self, change: Edit) {
   }
 
   // A copy starts with the stitches that its maker sent, whatever this device holds.
-  claim if change.action is :detach(_, _, stitches) {
+  claim if change.action is :detach(_, _, stitches, _) {
     identical(@motifs[MotifId { origin: change.id }].stitches, stitches)
   }
 
   // The first detach of a link leaves the placement showing the copy just as it is.
-  claim if change.action is :detach(link, _, _) and (old self).has_link(link) {
+  claim if change.action is :detach(link, _, _, _) and (old self).has_link(link) {
     detached = @placements[link.placement]
     detached.motif.origin == change.id
       and detached.overrides.is_empty()
@@ -127,7 +126,7 @@ pub fn Design.apply(edit self, change: Edit) {
   }
 
   // After that, no override or detach that was meant for the original reaches the placement.
-  claim if change.action is :override(link, _, _) | :detach(link, _, _) {
+  claim if change.action is :override(link, _, _) | :detach(link, _, _, _) {
     (old self).has_link(link) or identical(@placements, old @placements)
   }
 
@@ -187,7 +186,7 @@ pub fn Design.apply(edit self, change: Edit) {
     }
     :remove(placement) => @placements[placement].is_removed = true
     :override(link, cell, symbol) => @override(source, link, cell, symbol)
-    :detach(link, name, stitches) => @detach(source, link, name, stitches)
+    :detach(link, name, stitches, _) => @detach(change, link, name, stitches)
   }
 }
 
@@ -195,35 +194,40 @@ fn Design.override(edit self, source: EditId, link: Link, cell: Cell, wanted: Ch
   proved require @covers(link.placement, cell)
 
   edit placement = @placements[link.placement]
-  if placement.link() != link {
-    if wanted is not none { @set_aside.push(source) }
-  } else if wanted is some(symbol) {
+  if placement.link() != link { return }
+  if wanted is some(symbol) {
     placement.overrides[cell] = Stitch { symbol, source }
   } else {
     _ = placement.overrides.swap_remove(cell)
   }
 }
 
-fn Design.detach(edit self, source: EditId, link: Link, name: Str, stitches: Map<Cell, Stitch>) {
+fn Design.detach(edit self, change: Edit, link: Link, name: Str, stitches: Map<Cell, Stitch>) {
   edit placement = @placements[link.placement]
-  id = MotifId { origin: source }
+  id = MotifId { origin: change.id }
   extent = placement.frame.extent
 
   // The copy is made even if another one has already taken the placement.
   @motifs[id] = Motif { id, name, extent, stitches, copied_from: link.placement }
-  if placement.link() != link {
-    @set_aside.push(source)
-    return
-  }
+  if placement.link() != link { return }
+  @ended_by[link] = change
 
   // The copy was taken as it looked, so its mirroring and overrides are already in its stitches.
   placement.motif = id
   placement.frame = placement.frame.upright()
-  for cell, override in placement.overrides {
-    if stitches.get(placement.frame.inner_cell(cell)) != override {
-      @set_aside.push(override.source)
-    }
-  }
-
   placement.overrides.clear()
+}
+
+// Returns true if one of the design's edits missed its placement, because someone who hadn't seen
+// it detached that.
+pub fn Design.is_set_aside(self, change: Edit) -> Bool {
+  match change.action {
+    :override(link, _, _) => match @ended_by.get(link)?.action {
+      some(:detach(_, _, _, seen)) => not seen.has(change.id)
+      // A link that hasn't ended is the placement's own, or is to a copy that lost to a rival.
+      else => @placements[link.placement].link() != link
+    }
+    :detach(link, _, _, _) => @ended_by.get(link)?.id != change.id
+    :create(_, _, _) | :set(_, _, _) | :place(_, _, _, _) | :remove(_) => false
+  }
 }

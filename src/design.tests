@@ -1,4 +1,5 @@
 import ./edits { Action, new_edit }
+import ./history { Seen }
 
 const corner = Cell { row: 1, column: 1 }
 const single = Extent { rows: 1, columns: 1 }
@@ -8,8 +9,8 @@ fn at(time: Int) -> EditId { EditId { time, device: "aino" } }
 const dot = MotifId { origin: at(1) }
 const link = Link { placement: PlacementId { origin: at(3) }, motif: dot }
 
-// Places a dot in a cuff, and then applies these actions, starting at time 4.
-fn after(actions: [Action]) -> Design {
+// A dot is placed in a cuff, and these actions follow, starting at time 4.
+fn edits_with(actions: [Action]) -> List<Edit> {
   frame = Frame { row: 1, column: 1, extent: single }
   start: List<Action> = [
     :create("dot", single, Map.of_pairs([(corner, Char('x'))])),
@@ -17,11 +18,25 @@ fn after(actions: [Action]) -> Design {
     :place("spot", dot, MotifId { origin: at(2) }, frame),
   ]
   all = start + actions
-  Design.of(List.filled_by(all.size, i => new_edit(at(i + 1), all[i])))
+  List.filled_by(all.size, i => new_edit(at(i + 1), all[i]))
+}
+
+fn after(actions: [Action]) -> Design { Design.of(edits_with(actions)) }
+
+// Returns the times of the edits that are set aside.
+fn set_aside(actions: [Action]) -> List<Int> {
+  design = after(actions)
+  edits_with(actions).filter(change => design.is_set_aside(change)).map(change => change.id.time)
 }
 
 fn stitch(symbol: Char, time: Int) -> Stitch { Stitch { symbol, source: at(time) } }
-fn detach_seeing(seen: Stitch) -> Action { :detach(link, "mine", Map.of_pairs([(corner, seen)])) }
+
+// Its maker held the edits up to that time, and saw this stitch.
+fn detach_seeing(shown: Stitch, held_until: Int = 3) -> Action {
+  var seen = Seen()
+  seen.add(at(held_until))
+  :detach(link, "mine", Map.of_pairs([(corner, shown)]), seen)
+}
 
 fn Design.made_at(self, time: Int) -> Stitch {
   @motifs[MotifId { origin: at(time) }].stitch(corner)
@@ -49,38 +64,57 @@ test "a copy ignores unseen edits to the original, whether they sort before it o
 }
 
 test "overrides that a copy's maker didn't see are set aside" {
-  design = after([
+  actions: List<Action> = [
     :override(link, corner, 'a'),
     detach_seeing(stitch('x', 1)),
     :override(link, corner, 'b'),
-  ])
-  expect design.spot().overrides.is_empty()
-  expect design.set_aside == [at(4), at(6)]
+  ]
+  expect after(actions).spot().overrides.is_empty()
+  expect set_aside(actions) == [4, 6]
 }
 
 test "an unseen override is set aside even if the copy has the same symbol there" {
-  expect after([:override(link, corner, 'x'), detach_seeing(stitch('x', 1))]).set_aside == [at(4)]
+  expect set_aside([:override(link, corner, 'x'), detach_seeing(stitch('x', 1))]) == [4]
 }
 
-test "an unseen clear isn't listed, and nor is an override that it took away before the detach" {
+test "unseen clears are set aside, and so is an unseen override that one took away" {
   clear = Action.override(link, corner, none)
-  design = after([:override(link, corner, 'a'), clear, detach_seeing(stitch('x', 1)), clear])
-  expect design.set_aside.is_empty()
+  expect set_aside([:override(link, corner, 'a'), clear, detach_seeing(stitch('x', 1)), clear])
+    == [4, 5, 7]
+}
+
+test "an override and a clear that a copy's maker held aren't set aside, though neither shows" {
+  detach = detach_seeing(stitch('x', 1), held_until: 5)
+  expect set_aside([:override(link, corner, 'a'), :override(link, corner, none), detach]).is_empty()
+}
+
+test "a removal neither adds to what's set aside nor takes from it" {
+  (override, remove) = (Action.override(link, corner, 'a'), Action.remove(link.placement))
+  expect set_aside([remove, override]).is_empty()
+  expect set_aside([remove, override, detach_seeing(stitch('x', 1))]) == [5]
+  expect set_aside([override, detach_seeing(stitch('x', 1)), remove]) == [4]
 }
 
 test "an override that a copy's maker saw becomes part of the copy" {
-  design = after([:override(link, corner, 'a'), detach_seeing(stitch('a', 4))])
-  expect design.made_at(5) == stitch('a', 4)
-  expect design.set_aside.is_empty()
+  actions: List<Action> = [
+    :override(link, corner, 'a'),
+    detach_seeing(stitch('a', 4), held_until: 4),
+  ]
+  expect after(actions).made_at(5) == stitch('a', 4)
+  expect set_aside(actions).is_empty()
 }
 
 test "two detaches of one link both make a copy, and the earlier one takes the placement" {
-  design =
-    after([detach_seeing(stitch('x', 1)), :set(dot, corner, 'a'), detach_seeing(stitch('a', 5))])
+  actions: List<Action> = [
+    detach_seeing(stitch('x', 1)),
+    :set(dot, corner, 'a'),
+    detach_seeing(stitch('a', 5)),
+  ]
+  design = after(actions)
   expect design.made_at(4) == stitch('x', 1)
   expect design.made_at(6) == stitch('a', 5)
   expect design.spot().motif.origin == at(4)
-  expect design.set_aside == [at(6)]
+  expect set_aside(actions) == [6]
 }
 
 test "a copy survives the removal of its placement" {

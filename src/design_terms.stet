@@ -9,7 +9,7 @@ pub spec fn Design.can_apply(self, action: Action) -> Bool {
     :place(_, motif, parent, _) => @motifs.has(motif) and @motifs.has(parent)
     :remove(placement) => @placements.has(placement)
     :override(link, cell, _) => @covers(link.placement, cell)
-    :detach(link, _, _) => @placements.has(link.placement)
+    :detach(link, _, _, _) => @placements.has(link.placement)
   }
 }
 
@@ -33,7 +33,7 @@ spec fn stitch_from(change: Edit, motif: MotifId, cell: Cell) -> Stitch? {
       symbol: symbols.get(cell) else blank,
       source,
     }
-    :detach(_, _, stitches) if source == motif.origin => stitches.get(cell)
+    :detach(_, _, stitches, _) if source == motif.origin => stitches.get(cell)
       else Stitch { symbol: blank, source }
     :set(target, target_cell, symbol) if target == motif and target_cell == cell => Stitch {
       symbol,
@@ -78,7 +78,7 @@ spec fn Design.keeps_placement_from(self, change: Edit, changes: [Edit]) -> Bool
   id = PlacementId { origin: change.id }
   if change.action is :place(name, motif, parent, frame) {
     is_detached = any other in changes {
-      other.action is :detach(link, _, _) and link == Link { placement: id, motif }
+      other.action is :detach(link, _, _, _) and link == Link { placement: id, motif }
     }
 
     @placements.get(id) is some(placement)
@@ -104,7 +104,7 @@ spec fn Design.has_motif_from(self, change: Edit) -> Bool {
       and motif.name == name
       and motif.extent == extent
       and motif.copied_from is none
-    :detach(link, name, _) => made is some(motif)
+    :detach(link, name, _, _) => made is some(motif)
       and motif.name == name
       and motif.extent == @placements.get(link.placement)?.frame.extent
       and motif.copied_from == link.placement
@@ -116,7 +116,7 @@ spec fn Design.has_motif_from(self, change: Edit) -> Bool {
 // sets that stitch on the copy itself.
 spec fn Design.keeps_copy_from(self, change: Edit, changes: [Edit]) -> Bool {
   id = MotifId { origin: change.id }
-  if change.action is :detach(_, _, stitches) {
+  if change.action is :detach(_, _, stitches, _) {
     every cell, sent in stitches {
       @motifs.get(id)?.stitch(cell) == sent or any other in changes {
         other.action is :set(motif, target, _) and motif == id and target == cell
@@ -146,7 +146,7 @@ spec fn is_after(before: Placement, change: Edit, after: Placement) -> Bool {
           other == cell or overrides.get(other) == before.overrides.get(other)
         }
     }
-    :detach(link, _, _) if link == before.link() => {
+    :detach(link, _, _, _) if link == before.link() => {
       (motif, frame) = (MotifId { origin: change.id }, before.frame.upright())
       overrides.is_empty() and identical(after, Placement { ..before, motif, frame, overrides })
     }

@@ -77,7 +77,7 @@ pub fn Device.make(edit self, request: Request) -> Edit {
     if grants((old self).chart(), request, action) { succeeds }
   }
 
-  action = action_for(@chart(), request)
+  action = action_for(@chart(), @seen, request)
   change = new_edit(@history.next_id(@name), action)
   _ = @accept(change)
   change

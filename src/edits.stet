@@ -1,5 +1,6 @@
 // The edits that devices exchange. An edit never changes once it's made.
 import ./grid { Cell, Extent, Frame }
+import ./history { Seen }
 
 // A Lamport timestamp. An edit's time is later than that of every edit that its maker held, and the
 // device's name breaks ties, so all devices put all edits in one order.
@@ -30,7 +31,8 @@ pub type Action =
   // The cell is one of the placement's parent. Without a symbol, this clears an override.
   | override(link: Link, cell: Cell, symbol: Char?)
   // The stitches travel with the edit, so that the copy doesn't depend on what else has arrived.
-  | detach(link: Link, name: Text, stitches: Map<Cell, Stitch>)
+  // `seen` is what its maker held, since the stitches can't show a clear or what it replaced.
+  | detach(link: Link, name: Text, stitches: Map<Cell, Stitch>, seen: Seen)
 
 // Every device, disk and message that holds an edit shares the one in memory. A slow network may
 // have it on its way hundreds of times at once.
@@ -54,7 +56,7 @@ pub spec fn is_oldest_first(edits: [Edit]) -> Bool { edits.strictly_sorted((a, b
 
 pub spec fn makes_motif(edits: [Edit], motif: MotifId) -> Bool {
   any held in edits {
-    held.id == motif.origin and held.action is :create(_, _, _) | :detach(_, _, _)
+    held.id == motif.origin and held.action is :create(_, _, _) | :detach(_, _, _, _)
   }
 }
 
@@ -80,7 +82,7 @@ pub spec fn is_grounded(change: Edit, edits: [Edit]) -> Bool {
     :override(link, cell, _) => link.placement.origin < change.id
       and makes_placement(edits, link.placement, cell)
       and link.motif.origin < change.id
-    :detach(link, _, _) =>
+    :detach(link, _, _, _) =>
       link.placement.origin < change.id and makes_placement(edits, link.placement, none)
   }
 }

@@ -88,8 +88,10 @@ fn status(chart: Chart, history: History) -> Text {
     rows.push([state(chart, placement), placement_label(design, id), "{what} at {where_and_how}"])
   }
 
-  for id in design.set_aside.sorted() {
-    rows.push(["set aside", "{id}", command_of(design, held_edit(history, id))])
+  for change in history.edits {
+    if design.is_set_aside(change) {
+      rows.push(["set aside", "{change.id}", command_of(design, change)])
+    }
   }
 
   unicode.format_table(rows, [])
@@ -113,12 +115,9 @@ fn orientation(frame: Frame) -> Text {
   words
 }
 
-fn held_edit(history: History, id: EditId) -> read Edit {
-  history.find(id) else panic("a chart only names edits that its device holds")
-}
-
 fn describe_id(design: Design, history: History, id: EditId) -> Text {
-  describe(design, held_edit(history, id))
+  change = history.find(id) else panic("a chart only names edits that its device holds")
+  describe(design, change)
 }
 
 fn describe(design: Design, change: Edit) -> Text { "{change.id}: {command_of(design, change)}" }
@@ -137,6 +136,6 @@ fn command_of(design: Design, change: Edit) -> Text {
     :override(link, cell, some(symbol)) =>
       "override {placement_label(design, link.placement)} {cell} {symbol}"
     :override(link, cell, none) => "clear {placement_label(design, link.placement)} {cell}"
-    :detach(link, name, _) => "detach {placement_label(design, link.placement)} as {name}"
+    :detach(link, name, _, _) => "detach {placement_label(design, link.placement)} as {name}"
   }
 }

@@ -3,6 +3,7 @@ import ./chart { Chart }
 import ./design { Design, Motif, Placement }
 import ./edits { Action, Link, MotifId, PlacementId }
 import ./grid { Cell, Coordinate, Extent, Frame }
+import ./history { Seen }
 import ./names {
   could_mean_motif, could_mean_placement, means_motif, means_placement, motif_label, motifs_called,
   placement_label, placements_called,
@@ -175,7 +176,7 @@ pub spec fn grants(chart: Chart, request: Request, action: Action) -> Bool {
       and action == :override(link, cell, none)
       and means_link(design, name, link)
       and design.placements[link.placement].overrides.has(cell)
-    :detach(name, copy_name) => action is :detach(link, given_name, stitches)
+    :detach(name, copy_name) => action is :detach(link, given_name, stitches, _)
       and given_name == copy_name
       and is_new_motif_name(design, copy_name)
       and means_link(design, name, link)
@@ -184,7 +185,8 @@ pub spec fn grants(chart: Chart, request: Request, action: Action) -> Bool {
   }
 }
 
-pub fn action_for(chart: Chart, request: Request) -> Action {
+// `seen` sums up the edits that the chart was worked out from.
+pub fn action_for(chart: Chart, seen: Seen, request: Request) -> Action {
   claim if succeeds { grants(chart, request, result) }
   claim if succeeds { chart.design.can_apply(result) }
 
@@ -220,7 +222,7 @@ pub fn action_for(chart: Chart, request: Request) -> Action {
     :detach(name, copy_name) => {
       placement = find_shown_placement(chart, name)
       check_new_motif(design, copy_name)
-      :detach(placement.link(), copy_name, chart.snapshot(placement))
+      :detach(placement.link(), copy_name, chart.snapshot(placement), seen)
     }
   }
 }

@@ -23,12 +23,12 @@ fn yoke() -> History {
 }
 
 fn History.make(edit self, request: Request) {
-  action = action_for(Chart.of(self), request)
+  action = action_for(Chart.of(self), Seen(), request)
   _ = @add(new_edit(@next_id("aino"), action))
 }
 
 fn answer(request: Request, history: History = yoke()) -> Text {
-  _ = action_for(Chart.of(history), request) catch refusal { return refusal.message() }
+  _ = action_for(Chart.of(history), Seen(), request) catch refusal { return refusal.message() }
   "accepted"
 }
 

@@ -95,6 +95,7 @@ test "what's set aside is listed oldest first" (seed: Int) {
     eero: detach right as mine
     """
   expect agreed(source, seed, "status").ends_with("""
+    set aside  aino.5  override right 1,1 o
     set aside  aino.6  override right 1,2 p
     set aside  aino.7  override right 1,1 q
     """)
