@@ -55,6 +55,35 @@ test "nothing is played unless the whole script can be read" with scenarios {
   })
 }
 
+test "the largest motifs and the longest delay are accepted" with scenarios {
+  input = """
+    devices aino eero
+    faults delay 1000
+    aino: blank body 1000x1000
+    eero: blank scarf 20000x50
+    settle
+    """
+  stdout = "aino: status\n    motif  body   1000x1000\n    motif  scarf  20000x50\n"
+  with_tool(() => {
+    expect run_command("- 'aino: status'", input: input) == CommandResult { stdout }
+  })
+}
+
+test "a motif or a delay that's over its limit makes the script unreadable" with scenarios {
+  (too_large, too_slow) =
+    ("a motif can have at most 1000000 stitches", "a delay can be at most 1000 ticks")
+  (line, message) = each(
+    ("aino: blank body 101x9901", too_large),
+    ("aino: blank body 100000x100000", too_large),
+    ("faults loss 10% delay 1001", too_slow),
+    ("faults delay 4294967295", too_slow),
+  )
+  with_tool(() => {
+    expect run_command("-", input: "devices aino eero\naino: motif dot x\n{line}\n")
+      == CommandResult { exit_code: 2, stderr: "motifs: line 3: {message}\n" }
+  })
+}
+
 test "the seed decides the faults" with scenarios {
   stormy = "dot 'faults loss 50% repeat 20% crash 10% delay 3' 'tick 100' --seed"
   with_tool(() => {
