@@ -11,7 +11,9 @@ pub Cell is Shown {
 pub type Length = Int where 1 <= it < 1 << 31
 pub type Coordinate = Int where -(1 << 31) < it < 1 << 31
 
-pub data Extent { rows: Length, columns: Length }
+pub const max_stitches = 1_000_000
+
+pub data Extent { rows: Length, columns: Length } where rows * columns <= max_stitches
 
 pub Extent is Shown {
   fn text(self) -> Text { "{@rows}x{@columns}" }

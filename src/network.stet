@@ -4,10 +4,14 @@ import ./device { Message }
 
 pub type Percent = Int where 0 <= it <= 100
 
+pub const max_delay = 1000
+
+pub type Delay = Int where 0 <= it <= max_delay
+
 pub data Faults {
   loss: Percent = 0,
   repeat: Percent = 0,
-  delay: u32 = 0,      // the most extra ticks that a message takes
+  delay: Delay = 0,    // the most extra ticks that a message takes
   crash: Percent = 0,  // for each device, at every tick and every time that it saves what arrived
 }
 
@@ -69,7 +73,7 @@ fn Network.schedule(edit self, take packet: Packet) {
     if @carries(other) { identical(other, old packet) or (old self).carries(other) }
   }
 
-  arrival = @now + 1 + @rng.below(Int(@faults.delay) + 1)
+  arrival = @now + 1 + @rng.below(@faults.delay + 1)
   @in_flight.get_or_insert(arrival, []).push(packet)
 }
 
