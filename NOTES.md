@@ -1,7 +1,7 @@
 # Notes
 
 ## Open questions
-- **Is there a largest motif, or a longest delay?** SPEC.md gives none, so none is refused, and detaching a blank of 100000x100000 or settling with `delay 4294967295` uses up the memory. With limits, such lines could be refused.
+None.
 
 ## Rules that must always hold
 1. When I edit a motif, the change shows in every linked placement, except on stitches that are overridden there.
@@ -31,4 +31,4 @@
 - A device that crashes by chance is back within four ticks, or as soon as its member uses it. It may have saved only the first of the edits that it was receiving.
 - Each `split` replaces the one before, so `split aino` and then `split eero` puts Aino back in touch with the rest.
 - `settle` is refused if devices differ while the loss is 100%.
-- Sizes, positions and numbers of ticks have to fit in 32 bits.
+- Positions, and the number after `tick`, have to fit in 32 bits.

@@ -30,6 +30,8 @@ A script of `-` is read from standard input. A line that a device refuses is rep
 ## Scripts
 A script begins with `devices aino eero ...`, and a line that starts with `#` is a comment. A position is `ROW,COLUMN`, and as on any knitting chart, **1,1 is at the bottom right**. A stitch is any character that's one column wide.
 
+A motif has at most 1,000,000 stitches, counted as rows times columns, in any shape. A `delay` is at most 1,000. A line that goes over either limit makes the script unreadable.
+
 | Line | What it does |
 |-|-|
 | `aino: motif star .x. xxx .x.` | Makes a motif from its rows, top row first |

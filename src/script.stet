@@ -1,7 +1,7 @@
 // Reads a script, which says what the members do and what happens to their network.
 import unicode
-import ./grid { Cell, Coordinate, Extent, Length }
-import ./network { Faults, Percent }
+import ./grid { Cell, Coordinate, Extent, max_stitches }
+import ./network { Delay, Faults, Percent, max_delay }
 import ./requests { Placing, Request }
 
 pub type Query = chart(motif: Text) | trace(motif: Text, cell: Cell) | status | log
@@ -148,14 +148,16 @@ fn oriented(take placing: Placing, words: [Str]) -> Placing {
 // Rows are written as they look, so the last stitch of the last one is at 1,1.
 fn parse_motif(name: Str, words: [Str]) -> Request {
   rows = words.reversed().map(word => parse_symbols(word).reversed())
+  if rows.any(row => row.size != rows[0].size) {
+    fail Mistake { message: "the rows differ in length" }
+  }
+
+  extent = allowed_extent(rows.size, rows[0].size)
   var symbols = Map<Cell, Char>()
   for up, row in rows {
-    if row.size != rows[0].size { fail Mistake { message: "the rows differ in length" } }
     for left, symbol in row { symbols[Cell { row: up + 1, column: left + 1 }] = symbol }
   }
 
-  extent = extent_of(rows.size, rows[0].size)
-    else fail Mistake { message: "the motif is too large" }
   :create(name, extent, symbols)
 }
 
@@ -186,18 +188,29 @@ fn parse_device(word: Str, devices: [Text]) -> Text {
   word
 }
 
-fn number_pair(word: Str, separator: Str) -> (Int, Int)? {
-  (first, second) = word.cut_text(separator)
-  (try first.to_int(), try (try second).to_int())
+// A number that's too large for an Int is read as one that's over every limit, and not as a typo.
+fn number_of(word: Str) -> Int? {
+  word.to_int() else word.trim_prefix("+").bytes.parse_size_clamped()
 }
 
-fn extent_of(rows: Int, columns: Int) -> Extent? {
-  Extent { rows: try Length.of(rows), columns: try Length.of(columns) }
+fn number_pair(word: Str, separator: Str) -> (Int, Int)? {
+  (first, second) = word.cut_text(separator)
+  (try number_of(first), try number_of(try second))
+}
+
+fn allowed_extent(rows: Int, columns: Int) -> Extent {
+  require rows > 0, columns > 0
+
+  if rows > max_stitches / columns {
+    fail Mistake { message: "a motif can have at most {max_stitches} stitches" }
+  }
+
+  Extent { rows, columns }
 }
 
 fn parse_extent(word: Str) -> Extent {
-  if number_pair(word, "x") is some((rows, columns)) and extent_of(rows, columns) is some(extent) {
-    return extent
+  if number_pair(word, "x") is some((rows, columns)) and rows > 0 and columns > 0 {
+    return allowed_extent(rows, columns)
   }
 
   fail expected("a size such as 9x24", word)
@@ -234,7 +247,7 @@ fn parse_faults(words: [Str]) -> Faults {
       ["loss", chance] => faults.loss = parse_percent(chance)
       ["repeat", chance] => faults.repeat = parse_percent(chance)
       ["crash", chance] => faults.crash = parse_percent(chance)
-      ["delay", ticks] => faults.delay = parse_ticks(ticks)
+      ["delay", ticks] => faults.delay = parse_delay(ticks)
       else => fail expected("loss N%, repeat N%, crash N% or delay TICKS", setting.join(" "))
     }
   }
@@ -245,6 +258,14 @@ fn parse_faults(words: [Str]) -> Faults {
 fn parse_percent(word: Str) -> Percent {
   if word.strip_suffix("%")?.to_int() is some(number) and 0 <= number <= 100 { return number }
   fail expected("a chance from 0% to 100%", word)
+}
+
+fn parse_delay(word: Str) -> Delay {
+  if number_of(word) is some(ticks) and ticks >= 0 {
+    return Delay.of(ticks) else fail Mistake { message: "a delay can be at most {max_delay} ticks" }
+  }
+
+  fail expected("a number of ticks", word)
 }
 
 fn parse_ticks(word: Str) -> u32 {

@@ -44,12 +44,46 @@ test mistake {
   "aino: motif star xx x"                 => "the rows differ in length"
   "aino: motif a@b x"                     => "expected a name made of letters, digits, - and _, not 'a@b'"
   "aino: blank yoke 0x5"                  => "expected a size such as 9x24, not '0x5'"
+  "aino: blank yoke -2000x-2000"          => "expected a size such as 9x24, not '-2000x-2000'"
   "aino: set star 1,1 xx"                 => "expected one stitch, not 'xx'"
   "aino: set star 1,1 編"                 => "expected stitches that are each one column wide, not '編'"
   "aino: clear left 1,2147483648"         => "expected a row and a column such as 2,5, not '1,2147483648'"
   "aino: place a in b at 1,1 as c turned" => "expected mirrored or flipped, not 'turned'"
   "faults loss 101%"                      => "expected a chance from 0% to 100%, not '101%'"
+  "faults delay -1"                       => "expected a number of ticks, not '-1'"
   "faults loss"                           => "expected loss N%, repeat N%, crash N% or delay TICKS, not 'loss'"
   "split aino | aino"                     => "a device is named twice"
   "tick -1"                               => "expected a number of ticks, not '-1'"
+}
+
+type Side = Int where 1 <= it <= 1_000_000
+
+const too_large = "a motif can have at most 1000000 stitches"
+
+test "a blank of any shape is accepted up to the limit, and no further" (rows: Side) {
+  columns = 1_000_000 / rows
+  expect mistake("aino: blank body {rows}x{columns}") == "accepted"
+  expect mistake("aino: blank body {columns}x{rows}") == "accepted"
+  expect mistake("aino: blank body {rows}x{columns + 1}") == too_large
+  expect mistake("aino: blank body {columns + 1}x{rows}") == too_large
+}
+
+test "a motif that's written out has the same limit, which counts stitches and not bytes" {
+  expect mistake("aino: motif body{" {"ä".repeat(1000)}".repeat(1000)}") == "accepted"
+  expect mistake("aino: motif body{" {"x".repeat(9901)}".repeat(101)}") == too_large
+}
+
+test "the limit is given however far a number is over it" {
+  huge =
+    each("2147483648", "4294967296", "9223372036854775807", "+{"9".repeat(30)}", "9".repeat(30))
+  for size in ["{huge}x1", "1x{huge}", "{huge}x{huge}"] {
+    expect mistake("aino: blank body {size}") == too_large
+  }
+
+  expect mistake("faults delay {huge}") == "a delay can be at most 1000 ticks"
+}
+
+test "positions and ticks aren't held to those limits" {
+  expect mistake("aino: place a in b at 2147483647,-2147483647 as c") == "accepted"
+  expect command("tick 4294967295") == :tick(4294967295)
 }
