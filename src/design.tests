@@ -35,7 +35,7 @@ fn stitch(symbol: Char, time: Int) -> Stitch { Stitch { symbol, source: at(time)
 fn detach_seeing(shown: Stitch, held_until: Int = 3) -> Action {
   var seen = Seen()
   seen.add(at(held_until))
-  :detach(link, "mine", Map.of_pairs([(corner, shown)]), seen)
+  :detach(link, "mine", Map.of_pairs([(corner, shown)]), Frozen.of(seen))
 }
 
 fn Design.made_at(self, time: Int) -> Stitch {

@@ -32,7 +32,7 @@ pub type Action =
   | override(link: Link, cell: Cell, symbol: Char?)
   // The stitches travel with the edit, so that the copy doesn't depend on what else has arrived.
   // `seen` is what its maker held, since the stitches can't show a clear or what it replaced.
-  | detach(link: Link, name: Text, stitches: Map<Cell, Stitch>, seen: Seen)
+  | detach(link: Link, name: Text, stitches: Map<Cell, Stitch>, seen: Frozen<Seen>)
 
 // Every device, disk and message that holds an edit shares the one in memory. A slow network may
 // have it on its way hundreds of times at once.

@@ -32,7 +32,7 @@ test "a suspended placement doesn't get another one suspended" {
 
 test "removing or detaching another placement of the loop lifts the suspension" {
   link = Link { placement: placement(4), motif: motif(1) }
-  remedy = each(Action.remove(placement(4)), Action.detach(link, "mine", Map(), Seen()))
+  remedy = each(Action.remove(placement(4)), Action.detach(link, "mine", Map(), Frozen.of(Seen())))
   expect suspended_after([place(1, 2), place(2, 1), remedy]).is_empty()
 }
 

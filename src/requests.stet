@@ -222,7 +222,7 @@ pub fn action_for(chart: Chart, seen: Seen, request: Request) -> Action {
     :detach(name, copy_name) => {
       placement = find_shown_placement(chart, name)
       check_new_motif(design, copy_name)
-      :detach(placement.link(), copy_name, chart.snapshot(placement), seen)
+      :detach(placement.link(), copy_name, chart.snapshot(placement), Frozen.of(seen))
     }
   }
 }
