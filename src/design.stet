@@ -3,7 +3,7 @@
 part design_terms
 
 import ./edits {
-  Action, Edit, EditId, Link, MotifId, PlacementId, Stitch, are_grounded, is_grounded,
+  Action, Edit, EditId, Link, MotifId, PlacementId, Stitch, are_grounded, includes, is_grounded,
   is_oldest_first, makes_motif, makes_placement,
 }
 import ./grid { Cell, Extent, Frame }
@@ -39,7 +39,7 @@ pub type Design {
   pub readonly motifs: Map<MotifId, Motif> = Map(),
   pub readonly placements: Map<PlacementId, Placement> = Map(),  // oldest first
   // Each link that a placement had once, with the detach that ended it.
-  ended_by: Map<Link, Edit> = Map(),
+  pub readonly ended_by: Map<Link, Edit> = Map(),
 }
   claim every id, motif in @motifs { motif.id == id }
   claim every id, placement in @placements { placement.id == id }
@@ -56,6 +56,7 @@ pub fn Design.of(changes: [Edit]) -> Design {
   claim never panics
   claim result.is_made_by(changes)
   claim result.has_overrides_from(changes)
+  claim result.has_links_from(changes)
   claim every change in changes { result.keeps_placement_from(change, changes) }
   claim every change in changes {
     result.has_motif_from(change) and result.keeps_copy_from(change, changes)
@@ -74,6 +75,7 @@ pub fn Design.of(changes: [Edit]) -> Design {
     invariant every id, _ in design.motifs { at > 0 and id.origin <= changes[at - 1].id }
     invariant design.is_made_by(changes[..at])
     invariant design.has_overrides_from(changes[..at])
+    invariant design.has_links_from(changes[..at])
     invariant every done in changes[..at] { design.keeps_placement_from(done, changes[..at]) }
     invariant every done in changes[..at] { design.has_motif_from(done) }
     invariant every done in changes[..at] { design.keeps_copy_from(done, changes) }
@@ -123,6 +125,16 @@ pub fn Design.apply(edit self, change: Edit) {
     detached.motif.origin == change.id
       and detached.overrides.is_empty()
       and detached.frame == (old @placements)[link.placement].frame.upright()
+  }
+
+  claim every link: Link {
+    is_ended =
+      change.action is :detach(target, _, _, _) and target == link and (old self).has_link(link)
+    if is_ended {
+      @ended_by.get(link) is some(detach) and identical(detach, change)
+    } else {
+      identical(@ended_by.get(link), (old @ended_by).get(link))
+    }
   }
 
   // After that, no override or detach that was meant for the original reaches the placement.

@@ -73,6 +73,47 @@ spec fn Design.has_overrides_from(self, changes: [Edit]) -> Bool {
   }
 }
 
+// Returns the earliest detach that was made through this link.
+pub spec fn first_detach(changes: [Edit], link: Link) -> Edit? {
+  claim (result is none) == every change in changes { not is_detach_of(change, link) }
+  claim if result is some(detach) { includes(changes, detach) and is_detach_of(detach, link) }
+
+  last = changes.last() else return none
+  if first_detach(changes[..changes.size - 1], link) is some(earlier) { return earlier }
+  if is_detach_of(last, link) { last } else { none }
+}
+
+spec fn is_detach_of(change: Edit, link: Link) -> Bool {
+  change.action is :detach(target, _, _, _) and target == link
+}
+
+// The placement has shown this motif at some time. It shows the one that it was made with, and then
+// the copy of each first detach. It never shows a rival's copy, or any copy of that.
+pub spec fn has_shown(changes: [Edit], link: Link) -> Bool {
+  last = changes.last() else return false
+  earlier = changes[..changes.size - 1]
+  has_shown(earlier, link) or match last.action {
+    :place(_, motif, _, _) => link.placement.origin == last.id and link.motif == motif
+    :detach(ended, _, _, _) => link.placement == ended.placement
+      and link.motif.origin == last.id
+      and has_shown(earlier, ended)
+      and first_detach(earlier, ended) is none
+    else => false
+  }
+}
+
+// A placement keeps each of its links until the first detach through it.
+pub spec fn Design.has_links_from(self, changes: [Edit]) -> Bool {
+  every link: Link {
+    if has_shown(changes, link) {
+      identical(@ended_by.get(link), first_detach(changes, link))
+        and @has_link(link) == (first_detach(changes, link) is none)
+    } else {
+      not @ended_by.has(link) and not @has_link(link)
+    }
+  }
+}
+
 // The placement that an edit made is as its maker put it, until someone removes or detaches it.
 spec fn Design.keeps_placement_from(self, change: Edit, changes: [Edit]) -> Bool {
   id = PlacementId { origin: change.id }

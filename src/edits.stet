@@ -82,8 +82,9 @@ pub spec fn is_grounded(change: Edit, edits: [Edit]) -> Bool {
     :override(link, cell, _) => link.placement.origin < change.id
       and makes_placement(edits, link.placement, cell)
       and link.motif.origin < change.id
-    :detach(link, _, _, _) =>
-      link.placement.origin < change.id and makes_placement(edits, link.placement, none)
+    :detach(link, _, _, _) => link.placement.origin < change.id
+      and makes_placement(edits, link.placement, none)
+      and link.motif.origin < change.id
   }
 }
 
