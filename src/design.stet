@@ -237,7 +237,7 @@ pub fn Design.is_set_aside(self, change: Edit) -> Bool {
     :override(link, _, _) => match @ended_by.get(link)?.action {
       some(:detach(_, _, _, seen)) => not seen.has(change.id)
       // A link that hasn't ended is the placement's own, or is to a copy that lost to a rival.
-      else => @placements[link.placement].link() != link
+      else => @placements.get(link.placement)?.link() != link
     }
     :detach(link, _, _, _) => @ended_by.get(link)?.id != change.id
     :create(_, _, _) | :set(_, _, _) | :place(_, _, _, _) | :remove(_) => false

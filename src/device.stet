@@ -6,6 +6,7 @@
 import ./chart { Chart }
 import ./edits {
   Action, Edit, are_grounded, is_grounded, includes, includes_all, is_oldest_first, new_edit,
+  reports_holding,
 }
 import ./history { History, Seen }
 import ./requests { Request, action_for, grants }
@@ -55,6 +56,8 @@ fn Device.accept(edit self, change: Edit) -> Bool {
 
 pub fn Device.chart(self) -> Chart {
   proved require are_grounded(@history.edits)
+  claim never panics
+  claim terminates
   claim identical(result, Chart.of(@history))
 
   Chart.of(@history)
@@ -63,6 +66,7 @@ pub fn Device.chart(self) -> Chart {
 pub fn Device.make(edit self, request: Request) -> Edit {
   proved require are_grounded(@history.edits)
   claim if succeeds { is_grounded(result, old @history.edits) }
+  claim if succeeds { reports_holding(result, old @history.edits) }
   claim if succeeds { @history.holds(result) } else { identical(@history, old @history) }
   claim if succeeds {
     @has_gained(old self, [result]) and result.id.device == @name

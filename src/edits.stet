@@ -88,6 +88,11 @@ pub spec fn is_grounded(change: Edit, edits: [Edit]) -> Bool {
   }
 }
 
+// If the edit is a detach, it says that its maker held just these edits.
+pub spec fn reports_holding(change: Edit, edits: [Edit]) -> Bool {
+  if change.action is :detach(_, _, _, seen) { seen.sums_up(edits) }
+}
+
 pub spec fn are_grounded(edits: [Edit]) -> Bool {
   every change in edits { is_grounded(change, edits) }
 }

@@ -10,6 +10,7 @@ import ./ledger {
 }
 import ./network { Faults, Network, Packet, happens }
 import ./requests { Request, grants }
+import ./set_aside { just_the_missed_are_set_aside, was_missed }
 
 const max_reboot_ticks = 4
 
@@ -129,8 +130,23 @@ pub fn Group.device(self, name: Str) -> read Device {
 
   claim if succeeds { are_grounded(result.history.edits) }
 
+  // It sets aside every edit that a detach missed, and no other.
+  claim if succeeds {
+    every change in result.history.edits {
+      result.chart().design.is_set_aside(change)
+        == was_missed(@ledger, result.history.edits, change)
+    }
+  }
+
   :running(running) = @machines[name].power else fail Obstacle.device_down
   proof complete_edits_are_grounded(@ledger, @saved_by(name), running.history.edits)
+  spec held = running.history.edits
+  prove every change in held {
+    running.chart().design.is_set_aside(change) == was_missed(@ledger, held, change)
+  } by {
+    just_the_missed_are_set_aside(@ledger, held, change)
+  }
+
   running
 }
 

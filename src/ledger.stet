@@ -1,7 +1,8 @@
 // A record of every edit that was ever made, and of what its maker held. No device has it. It's
 // only there for the proof that a group's edits arrive after those that they depend on.
 import ./edits {
-  Edit, EditId, are_grounded, is_grounded, includes, includes_all, is_oldest_first, stays_grounded,
+  Edit, EditId, are_grounded, is_grounded, includes, includes_all, is_oldest_first, reports_holding,
+  stays_grounded,
 }
 import ./history { Seen, reaches }
 
@@ -28,6 +29,8 @@ pub spec fn Ledger.is_sound(self) -> Bool {
   every id, entry in @entries {
     entry.change.id == id
       and is_grounded(entry.change, entry.basis)
+      and reports_holding(entry.change, entry.basis)
+      and @is_complete(entry.basis)
       and (every held in entry.basis { held.id < id })
       and every other_id, other in @entries {
         if other_id.device == id.device and other_id < id { includes(entry.basis, other.change) }
@@ -56,7 +59,7 @@ pub spec fn Ledger.can_follow(self, held: [Edit], changes: [Edit]) -> Bool {
 }
 
 // This is why one time for each device is enough to say which edits are held.
-proof fn no_edit_is_skipped(ledger: Ledger, edits: [Edit], change: Edit) {
+pub proof fn no_edit_is_skipped(ledger: Ledger, edits: [Edit], change: Edit) {
   require ledger.is_sound(), ledger.is_complete(edits), ledger.has(change)
   claim reaches(edits, change.id) == includes(edits, change)
 }
@@ -119,7 +122,7 @@ pub proof fn any_first_part_can_be_saved(
 
 // A device that holds all of its own edits never uses an id twice.
 pub proof fn new_edit_keeps_it_sound(ledger: Ledger, held: [Edit], change: Edit) {
-  require is_grounded(change, held)
+  require is_grounded(change, held), reports_holding(change, held), ledger.is_complete(held)
   require ledger.is_sound(), every earlier in held { earlier.id < change.id }
   require ledger.is_own_work_kept(change.id.device, held)
   claim not ledger.entries.has(change.id) and ledger.with_edit(change, held).is_sound()

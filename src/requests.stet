@@ -189,6 +189,7 @@ pub spec fn grants(chart: Chart, request: Request, action: Action) -> Bool {
 pub fn action_for(chart: Chart, seen: Seen, request: Request) -> Action {
   claim if succeeds { grants(chart, request, result) }
   claim if succeeds { chart.design.can_apply(result) }
+  claim if succeeds and result is :detach(_, _, _, sent) { identical(sent, Frozen.of(seen)) }
 
   // No valid request is refused.
   claim every action: Action {

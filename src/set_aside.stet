@@ -1,0 +1,43 @@
+// Which edits have to be set aside, in terms of what each detach's maker really held. None of this
+// is built into the program.
+import ./design { Design, first_detach, has_shown }
+import ./edits { Edit, are_grounded, includes, includes_all, is_oldest_first }
+import ./ledger { Ledger, no_edit_is_skipped }
+
+// A detach that took the placement didn't know of this edit, or the edit was made on a copy that
+// lost the placement.
+pub spec fn was_missed(ledger: Ledger, edits: [Edit], change: Edit) -> Bool {
+  match change.action {
+    :override(link, _, _) => not has_shown(edits, link)
+      or (first_detach(edits, link) is some(detach)
+        and not includes(ledger.basis(detach.id), change))
+    :detach(link, _, _, _) =>
+      not has_shown(edits, link) or first_detach(edits, link)?.id != change.id
+    else => false
+  }
+}
+
+pub proof fn just_the_missed_are_set_aside(ledger: Ledger, edits: [Edit], change: Edit) {
+  require ledger.is_sound(), every held in edits { ledger.has(held) }
+  require is_oldest_first(edits), are_grounded(edits), includes(edits, change)
+  claim Design.of(edits).is_set_aside(change) == was_missed(ledger, edits, change)
+
+  if change.action is :override(link, _, _) and first_detach(edits, link) is some(detach) {
+    no_edit_is_skipped(ledger, ledger.basis(detach.id), change)
+  }
+}
+
+// Unless a detach is itself set aside, a member is told of each override or clear that it missed,
+// and is never told to redo one that its maker had.
+pub proof fn nothing_vanishes_unlisted(ledger: Ledger, edits: [Edit], detach: Edit, change: Edit) {
+  require ledger.is_sound(), every held in edits { ledger.has(held) }
+  require is_oldest_first(edits), are_grounded(edits), includes_all(edits, [detach, change])
+  require detach.action is :detach(ended, _, _, _)
+    and change.action is :override(link, _, _)
+    and link == ended
+  claim Design.of(edits).is_set_aside(detach)
+    or Design.of(edits).is_set_aside(change) != includes(ledger.basis(detach.id), change)
+
+  just_the_missed_are_set_aside(ledger, edits, detach)
+  just_the_missed_are_set_aside(ledger, edits, change)
+}
