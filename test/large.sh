@@ -44,3 +44,23 @@ for device in aino eero; do
   test "$(grep -c ' shows ' printed)" -eq 298
   grep -q 'supplied by eero.302: set m1 1,1 x' printed
 done
+
+# The largest motif is detached under the longest delay, while another member clears an override.
+for size in 1000x1000 1x1000000; do
+  cat > largest <<END
+devices d0 d1 d2 d3 d4 d5 d6 d7
+faults loss 30% repeat 10% delay 1000 crash 2%
+d0: blank body $size
+d0: blank sweater $size
+d0: place body in sweater at 1,1 as front
+d0: override front 1,1 o
+settle
+d1: clear front 1,1
+d2: detach front as mine
+settle
+END
+  "$PROGRAM" largest 'd7: status' 'd7: chart sweater' > printed
+  test "$(grep 'set aside' printed | tr -s ' ')" = ' set aside d1.5 clear front 1,1'
+  test "$(count o)" -eq 1
+  test "$(count .)" -eq 999999
+done
