@@ -38,6 +38,5 @@ pub proof fn nothing_vanishes_unlisted(ledger: Ledger, edits: [Edit], detach: Ed
   claim Design.of(edits).is_set_aside(detach)
     or Design.of(edits).is_set_aside(change) != includes(ledger.basis(detach.id), change)
 
-  just_the_missed_are_set_aside(ledger, edits, detach)
   just_the_missed_are_set_aside(ledger, edits, change)
 }
