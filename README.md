@@ -44,7 +44,7 @@ A motif has at most 1,000,000 stitches, counted as rows times columns, in any sh
 | `aino: remove left` | Removes a placement |
 | `aino: chart yoke` | Prints the expanded chart, as Aino's device has it |
 | `aino: trace yoke 3,6` | Follows a stitch through its placements to the edit that supplied it |
-| `aino: status` | Lists motifs, placements (linked, detached or suspended) and edits that were set aside |
+| `aino: status` | Lists motifs, placements (linked, detached or suspended) and edits that were set aside, such as an override or a clear that a detach missed |
 | `aino: log` | Lists the edits that the device holds |
 | `faults loss 30% repeat 10% delay 3 crash 5%` | Sets the faults from here on. Any that's left out is 0, and `delay` is the most extra ticks that a message takes |
 | `split aino`, `heal` | Cuts the named devices off from the rest, or joins all again. `\|` separates several groups. Each `split` replaces the one before |
@@ -52,27 +52,28 @@ A motif has at most 1,000,000 stitches, counted as rows times columns, in any sh
 | `tick 5`, `settle` | Runs the network for 5 ticks, or until the devices that can reach each other agree. No message moves at any other time |
 
 ## How it merges
-Every edit has a Lamport timestamp, such as `aino.11`, and a chart is worked out from a device's edits in that order (src/design.stet, src/layout.stet, src/chart.stet). A detach carries its stitches with it. Devices keep announcing what they've seen, and answer each other with what's missing (src/device.stet).
+Every edit has a Lamport timestamp, such as `aino.11`, and a chart is worked out from a device's edits in that order (src/design.stet, src/layout.stet, src/chart.stet). A detach carries its stitches with it, and a summary of the edits that its maker held. Devices keep announcing what they've seen, and answer each other with what's missing (src/device.stet).
 
-Each action replays its device's history, so long scripts slow down: 11,600 edits to a 400x400 chart on eight devices take about 6 seconds, and nesting motifs 1,000 deep takes 7. A copy needs about 100 bytes for each stitch, even a blank one, so detaching a huge motif can use up the memory. So can settling with a `delay` of billions of ticks.
+Each action replays its device's history, so long scripts slow down: 11,600 edits to a 400x400 chart on eight devices take about 6 seconds, and nesting motifs 1,000 deep takes 7. Detaching a blank of the largest size takes under a second and up to 250 MB, and each further copy needs its own memory. Settling 10,000 edits at once on eight devices with `delay 1000` takes about 15 seconds and 600 MB.
 
 ## What's proved
 - **Motif edits.** After any history, each of a motif's own stitches comes from the latest edit to it. A placement stays linked, and where it was put, until someone detaches or removes it. It has the latest override of each stitch, unless that was cleared. Every stitch of a chart is the override of the latest placement that's shown there, or else what that placement's motif shows, at any depth.
 - **Mirroring.** A placement begins at the corner that it was given, and has each cell of its motif exactly once. `mirrored` reverses the columns, `flipped` reverses the rows, and otherwise they keep their order.
 - **Copies.** A detach carries exactly the stitches that the named placement shows on the maker's device. The copy has that placement's size, and keeps each of those stitches through any history, unless someone sets it on the copy itself. No override that was meant for the original reaches a detached placement.
+- **Edits set aside.** Of two detaches at once, the earlier takes the placement. A device sets aside each override and clear that was made on the placement as it was before that detach, and that the detach's maker didn't hold. It also sets aside the other detach, and the overrides, clears and detaches that were made while the placement showed that one's copy. It sets aside nothing else.
 - **Loops.** No motif is shown inside itself. A placement that isn't removed is suspended exactly when it would close a loop of earlier ones that are shown. Removed and suspended placements aren't shown, and all the others are.
 - **Traces.** A trace ends, and gives the stitch that the chart has, with the edit that supplied it. Its steps go through the placements on top, from the outside in, and end at the motif or the override that holds the stitch.
 - **Requests.** An edit does what its member asked, to the one motif or placement that has the name they gave. A running device accepts every valid request, whatever has happened to the network, and any other leaves its edits as they were. `grants` in src/requests.stet says which are valid.
 - **Agreement.** Devices that hold the same edits work out the same charts and suspend the same placements. If `settle` finishes, all the devices that are on, and that no split keeps apart, have saved the same edits. It's only refused while the loss is 100%.
 - **Crashes and the network.** Whatever is lost, repeated, delayed, split or cut short by a crash, a running device holds just the edits on its disk, and no edit ever leaves a disk. No two edits get one id. A device never holds an edit without all that its maker held, so working out a chart always finishes, and never stops at an unknown motif or placement.
 
-The proofs start from a parsed request, and stop at the stitches and traces that are handed to the printing code. They don't cover running out of memory or time. The network and the disks are the simulated ones, which never alter a message or damage what was saved.
+The proofs start from a parsed request, and stop at the stitches, traces and set-aside edits that are handed to the printing code. They don't cover running out of memory or time. The network and the disks are the simulated ones, which never alter a message or damage what was saved.
 
 ## What's only tested
 - That `settle` does finish, so that edits reach every device.
 - That messages share the memory of the edits that they carry.
-- Which edits are listed as set aside, and whether `status` calls a placement linked or detached.
-- All that's printed, including a trace's "copied by" line and the reason for a refusal. Printing checks at run time that the device holds each edit that it describes, and stops if it doesn't.
-- Reading scripts and carrying out their lines, and that the simulated faults and splits really happen.
+- That `status` prints a row for each edit that's set aside, oldest first, and whether it calls a placement linked or detached.
+- All that's printed, including a trace's "copied by" line and the reason for a refusal. Printing checks at run time that the device holds each edit that a trace names, and stops if it doesn't.
+- Reading scripts, including which sizes and delays are refused, and carrying out their lines, and that the simulated faults and splits really happen.
 
 Random sessions under faults compare every device with a separate model (src/model.tests): its stitches, its printed status and some printed charts and traces whenever its edits change, and whether each request is accepted. Names are never shared in those sessions, so others (src/names.tests) check that each name that's printed, such as `star@aino.3`, means one thing.
