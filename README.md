@@ -54,7 +54,7 @@ A motif has at most 1,000,000 stitches, counted as rows times columns, in any sh
 ## How it merges
 Every edit has a Lamport timestamp, such as `aino.11`, and a chart is worked out from a device's edits in that order (src/design.stet, src/layout.stet, src/chart.stet). A detach carries its stitches with it, and a summary of the edits that its maker held. Devices keep announcing what they've seen, and answer each other with what's missing (src/device.stet).
 
-Each action replays its device's history, so long scripts slow down: 11,600 edits to a 400x400 chart on eight devices take about 6 seconds, and nesting motifs 1,000 deep takes 7. Detaching a blank of the largest size takes under a second and up to 250 MB, and each further copy needs its own memory. Settling 10,000 edits at once on eight devices with `delay 1000` takes about 15 seconds and 600 MB.
+Each action replays its device's history, so long scripts slow down: 11,600 edits to a 400x400 chart on eight devices take about 6 seconds, and nesting motifs 1,000 deep takes 7. Detaching a blank of the largest size takes under a second and about 180 to 250 MB, and each further copy needs its own memory. Settling 10,000 edits at once on eight devices with `delay 1000` takes about 15 seconds and 600 MB.
 
 ## What's proved
 - **Motif edits.** After any history, each of a motif's own stitches comes from the latest edit to it. A placement stays linked, and where it was put, until someone detaches or removes it. It has the latest override of each stitch, unless that was cleared. Every stitch of a chart is the override of the latest placement that's shown there, or else what that placement's motif shows, at any depth.
