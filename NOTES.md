@@ -4,13 +4,15 @@
 None.
 
 ## Rules that must always hold
-1. When I edit a motif, the change shows in every linked placement, except on stitches that are overridden there.
-2. My detached copy keeps exactly the stitches that I saw, whatever arrives later, until someone edits the copy itself.
+1. When I edit a motif, the change shows in every linked placement and every linked repeat, except on stitches that are overridden there.
+2. My detached copy, of a placement or of one repeat, keeps exactly the stitches that I saw, whatever arrives later, until someone edits the copy itself.
 3. No motif is ever shown inside itself, and a placement is only suspended if it would cause that.
-4. Devices that hold the same edits show the same charts and suspend the same placements, in whatever order the edits came.
+4. Devices that hold the same edits show the same charts and suspend the same placements and repeats, in whatever order the edits came.
 5. No edit that a device has shown is lost, whatever crashes, and it reaches every device that can be reached.
 6. A trace names the edit that really supplied the stitch on the chart.
 7. If a detach missed my override or my clear, `status` says so on every device that holds both. It never lists one that the detach's maker had, unless that detach lost the placement to another.
+8. A repeated placement charts just as its repeats would if each were placed by itself.
+9. However edits merge, overriding, detaching or removing one repeat leaves the other repeats' links and overrides alone.
 
 ## Other rules
 - Edits are ordered by Lamport time and then by device name. "Earlier" and "later" mean that order, and not the order of a script's lines.
@@ -27,6 +29,11 @@ None.
 - A detach that lost the placement is listed too, with every override, clear and detach that was made while the placement showed its copy. The list is oldest first, and a removal doesn't change it.
 - `status` lists a new placement of a copy as linked.
 - Removing a placement is final, and beats an override or a detach made at the same time. That detach's copy is still made. Motifs can't be removed or resized, and placements can't be moved.
+- A repeated placement's span is the rows times the columns of the rectangle around all its repeats, including those beyond the edge. A span of exactly 1,000,000 stitches is accepted.
+- `repeat 1x1` is printed as any ordinary placement is, without `repeat` or its gap. Any other gap but `0x0` is printed, even in a direction that has one repeat.
+- A repeat that's wholly beyond the edge can be detached or removed, and nests its motif until it is.
+- A placement whose repeats have all been detached or removed one by one keeps its name and its `linked` row, until it's removed itself.
+- Brackets that don't name a repeat that's still there, or that are given to `override` or `clear`, are refused as an unknown placement is. They never make the script unreadable.
 - If two members choose one name at once, both things are kept, and each has to be called by its full name, such as `star@aino.3`. A removed placement gives up its name, and logs and traces use its full name if any other placement has had the same one.
 - A device that crashes by chance is back within four ticks, or as soon as its member uses it. It may have saved only the first of the edits that it was receiving.
 - Each `split` replaces the one before, so `split aino` and then `split eero` puts Aino back in touch with the rest.
