@@ -11,6 +11,9 @@ pub Cell is Shown {
 pub type Length = Int where 1 <= it < 1 << 31
 pub type Coordinate = Int where -(1 << 31) < it < 1 << 31
 
+// A repeat's corner may be up to a million lengths from the one that a member gave.
+type Corner = Int where -(1 << 31) < it < 1 << 52
+
 pub const max_stitches = 1_000_000
 
 pub data Extent { rows: Length, columns: Length } where rows * columns <= max_stitches
@@ -26,8 +29,8 @@ pub fn Extent.has(self, cell: Cell) -> Bool {
 // The area that a placed grid covers. Its bottom right corner is at `row` and `column` of the outer
 // grid, and it may hang over any edge.
 pub data Frame {
-  row: Coordinate,
-  column: Coordinate,
+  row: Corner,
+  column: Corner,
   extent: Extent,
   is_mirrored: Bool = false,  // left to right
   is_flipped: Bool = false,   // top to bottom
