@@ -4,6 +4,7 @@ import ./edits { MotifId, PlacementId, Stitch, are_grounded }
 import ./grid { Cell }
 import ./history { History, same_edits_give_same_history }
 import ./layout { Layout }
+import ./tiling { Repeat, first_repeat }
 
 pub type Chart { pub readonly design: Design, pub readonly layout: Layout }
   claim @layout.is_layout_of(@design)
@@ -36,7 +37,7 @@ spec fn Chart.shown(self, motif: MotifId, cell: Cell) -> Stitch? {
 
   layer = @layout.top_layer(motif, cell) else return @design.motifs.get(motif)?.stitch(cell)
   placement = try @design.placements.get(layer.placement)
-  if placement.overrides.get(cell) is some(override) { return override }
+  if placement.override_at(first_repeat, cell) is some(override) { return override }
   @shown(layer.motif, layer.frame.inner_cell(cell))
 }
 
@@ -58,7 +59,7 @@ spec fn Chart.leads(self, spot: (MotifId, Cell), step: Step) -> Bool {
   (motif, cell) = spot
   @layout.top_layer(motif, cell) is some(layer)
     and @design.placements.get(layer.placement) is some(placement)
-    and not placement.overrides.has(cell)
+    and placement.override_at(first_repeat, cell) is none
     and step
       == Step { placement: layer.placement, motif: layer.motif, cell: layer.frame.inner_cell(cell) }
 }
@@ -69,7 +70,8 @@ spec fn Chart.holds(self, spot: (MotifId, Cell), holder: Holder, stitch: Stitch)
   on_top = @layout.top_layer(motif, cell)?.placement
   match holder {
     :motif(id) => id == motif and on_top is none and @design.motifs.get(id)?.stitch(cell) == stitch
-    :override(id) => on_top == id and @design.placements.get(id)?.overrides.get(cell) == stitch
+    :override(id) =>
+      on_top == id and @design.placements.get(id)?.override_at(first_repeat, cell) == stitch
   }
 }
 
@@ -95,7 +97,7 @@ pub fn Chart.trace_of(self, top: MotifId, top_cell: Cell) -> Trace {
     invariant every i, step in steps { @leads(spot_after(top, top_cell, steps, i), step) }
     decreases @layout.nesting.height(motif)
 
-    if @design.placements[layer.placement].overrides.get(cell) is some(stitch) {
+    if @design.placements[layer.placement].override_at(first_repeat, cell) is some(stitch) {
       return Trace { stitch, steps, holder: :override(layer.placement) }
     }
 
@@ -114,37 +116,45 @@ pub fn Chart.stitch(self, motif: MotifId, cell: Cell) -> Stitch {
   @trace_of(motif, cell).stitch
 }
 
-// What a placement shows at a cell of its parent, if nothing else covers it.
-spec fn Chart.shown_by(self, placement: Placement, cell: Cell) -> Stitch? {
-  if not placement.frame.covers(cell) { return none }
-  placement.overrides.get(cell) else @shown(placement.motif, placement.frame.inner_cell(cell))
+// What a repeat shows at a cell of its parent, if nothing else covers it.
+spec fn Chart.shown_by(self, placement: Placement, repeat: Repeat, cell: Cell) -> Stitch? {
+  frame = placement.frame(repeat)
+  if not frame.covers(cell) { return none }
+  placement.override_at(repeat, cell)
+    else @shown(placement.motif_at(repeat), frame.inner_cell(cell))
 }
 
-// Laid upright in the placement's frame, these stitches are just the ones that it shows.
-pub spec fn Chart.is_snapshot(self, placement: Placement, stitches: Map<Cell, Stitch>) -> Bool {
+// Laid upright in the repeat's frame, these stitches are just the ones that it shows.
+pub spec fn Chart.is_snapshot(
+  self,
+  placement: Placement,
+  repeat: Repeat,
+  stitches: Map<Cell, Stitch>,
+) -> Bool {
+  frame = placement.frame(repeat)
   every cell: Cell {
-    if placement.frame.covers(cell) {
-      stitches.get(placement.frame.upright().inner_cell(cell)) == @shown_by(placement, cell)
+    if frame.covers(cell) {
+      stitches.get(frame.upright().inner_cell(cell)) == @shown_by(placement, repeat, cell)
     }
   }
 }
 
-// Returns a placement's stitches as they look now, mirrored and overridden, for a detached copy.
+// Returns a repeat's stitches as they look now, mirrored and overridden, for a detached copy.
 // That includes any that another placement covers, or that hang over the parent's edge.
-pub fn Chart.snapshot(self, placement: Placement) -> Map<Cell, Stitch> {
-  proved require @design.motifs.has(placement.motif)
-  claim @is_snapshot(placement, result)
+pub fn Chart.snapshot(self, placement: Placement, repeat: Repeat) -> Map<Cell, Stitch> {
+  proved require @design.motifs.has(placement.motif_at(repeat))
+  claim @is_snapshot(placement, repeat, result)
 
-  frame = placement.frame
+  (motif, frame) = (placement.motif_at(repeat), placement.frame(repeat))
   var stitches = Map<Cell, Stitch>()
   cells = frame.cells()
   for at, cell in cells {
     invariant every done in cells[..at] {
-      stitches.get(frame.upright().inner_cell(done)) == @shown_by(placement, done)
+      stitches.get(frame.upright().inner_cell(done)) == @shown_by(placement, repeat, done)
     }
 
     stitches[frame.upright().inner_cell(cell)] =
-      placement.overrides.get(cell) else @stitch(placement.motif, frame.inner_cell(cell))
+      placement.override_at(repeat, cell) else @stitch(motif, frame.inner_cell(cell))
   }
 
   stitches

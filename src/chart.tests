@@ -1,12 +1,13 @@
 import ./edits { Action, EditId, Link, new_edit }
 import ./grid { Coordinate, Extent, Frame, Length }
+import ./tiling { Tiling }
 
 fn at(time: Int) -> EditId { EditId { time, device: "aino" } }
 fn column(number: Int) -> Cell { Cell { row: 1, column: number } }
 fn strip(columns: Length) -> Extent { Extent { rows: 1, columns } }
 
-fn frame_at(start: Coordinate, columns: Length, is_mirrored: Bool = false) -> Frame {
-  Frame { row: 1, column: start, extent: strip(columns), is_mirrored }
+fn once_at(start: Coordinate, columns: Length, is_mirrored: Bool = false) -> Tiling {
+  Tiling { first: Frame { row: 1, column: start, extent: strip(columns), is_mirrored } }
 }
 
 const pair = MotifId { origin: at(1) }
@@ -22,9 +23,9 @@ fn after(actions: [Action]) -> Chart {
     :create("pair", strip(2), Map.of_pairs([(column(1), Char('a')), (column(2), Char('b'))])),
     :create("band", strip(4), Map()),
     :create("cuff", strip(4), Map()),
-    :place("plain", pair, band, frame_at(1, 2)),
-    :place("mirrored", pair, band, frame_at(3, 2, is_mirrored: true)),
-    :place("edging", band, cuff, frame_at(2, 4)),
+    :place("plain", pair, band, once_at(1, 2)),
+    :place("mirrored", pair, band, once_at(3, 2, is_mirrored: true)),
+    :place("edging", band, cuff, once_at(2, 4)),
   ]
   var history = History()
   for action in start + actions { _ = history.add(new_edit(history.next_id("aino"), action)) }
@@ -62,7 +63,7 @@ test "an override stops a motif edit at one stitch of one placement" {
 
 test "a snapshot is mirrored and overridden, and remembers where its stitches came from" {
   chart = after([:override(Link { placement: mirrored, motif: pair }, column(4), 'o')])
-  expect chart.snapshot(chart.design.placements[mirrored]) == Map.of_pairs([
+  expect chart.snapshot(chart.design.placements[mirrored], first_repeat) == Map.of_pairs([
     (column(1), Stitch { symbol: 'b', source: at(1) }),
     (column(2), Stitch { symbol: 'o', source: at(7) }),
   ])

@@ -7,6 +7,7 @@ import ./edits {
   is_oldest_first, makes_motif, makes_placement,
 }
 import ./grid { Cell, Extent, Frame }
+import ./tiling { Repeat, Tiling }
 
 const blank: Char = '.'
 
@@ -23,17 +24,46 @@ pub fn Motif.stitch(self, cell: Cell) -> Stitch {
   @stitches.get(cell) else Stitch { symbol: blank, source: @id.origin }
 }
 
-pub data Placement {
-  id: PlacementId,
-  name: Text,
-  motif: MotifId,
-  parent: MotifId,
-  frame: Frame,
+// What members have done to one repeat.
+pub data Alterations {
+  detached_as: MotifId? = none,
   overrides: Map<Cell, Stitch> = Map(),  // by the parent's cells
   is_removed: Bool = false,
 }
 
-pub fn Placement.link(self) -> Link { Link { placement: @id, motif: @motif } }
+pub data Placement {
+  id: PlacementId,
+  name: Text,
+  motif: MotifId,  // the one that was placed, whatever has been detached since
+  parent: MotifId,
+  tiling: Tiling,
+  altered: Map<Repeat, Alterations> = Map(),  // A repeat that nobody has touched isn't here.
+  is_removed: Bool = false,
+}
+
+pub fn Placement.has(self, repeat: Repeat) -> Bool {
+  @tiling.has(repeat) and not @is_removed and @altered.get(repeat)?.is_removed != true
+}
+
+pub fn Placement.copy_at(self, repeat: Repeat) -> MotifId? {
+  (try @altered.get(repeat)).detached_as
+}
+
+pub fn Placement.motif_at(self, repeat: Repeat) -> MotifId { @copy_at(repeat) else @motif }
+
+pub fn Placement.link(self, repeat: Repeat) -> Link {
+  Link { placement: @id, repeat, motif: @motif_at(repeat) }
+}
+
+// A copy was taken as it looked, so its mirroring is already in its stitches.
+pub fn Placement.frame(self, repeat: Repeat) -> Frame {
+  frame = @tiling.frame(repeat)
+  if @copy_at(repeat) is none { frame } else { frame.upright() }
+}
+
+pub fn Placement.override_at(self, repeat: Repeat, cell: Cell) -> Stitch? {
+  (try @altered.get(repeat)).overrides.get(cell)
+}
 
 pub type Design {
   pub readonly motifs: Map<MotifId, Motif> = Map(),
@@ -45,9 +75,11 @@ pub type Design {
   claim every id, placement in @placements { placement.id == id }
   claim @placements.entry_list().strictly_sorted((a, b) => a.key.origin < b.key.origin)
   claim every _, placement in @placements {
-    @motifs.has(placement.motif)
-      and @motifs.has(placement.parent)
-      and every cell, _ in placement.overrides { placement.frame.covers(cell) }
+    @motifs.has(placement.motif) and @motifs.has(placement.parent) and every repeat: Repeat {
+      @motifs.has(placement.motif_at(repeat)) and every cell: Cell {
+        if placement.override_at(repeat, cell) is not none { placement.tiling.covers(cell) }
+      }
+    }
   }
 
 // An edit can only name what its maker held, so all that it names comes earlier in `changes`.
@@ -119,12 +151,13 @@ pub fn Design.apply(edit self, change: Edit) {
     identical(@motifs[MotifId { origin: change.id }].stitches, stitches)
   }
 
-  // The first detach of a link leaves the placement showing the copy just as it is.
+  // The first detach of a link leaves the repeat showing the copy just as it is.
   claim if change.action is :detach(link, _, _, _) and (old self).has_link(link) {
     detached = @placements[link.placement]
-    detached.motif.origin == change.id
-      and detached.overrides.is_empty()
-      and detached.frame == (old @placements)[link.placement].frame.upright()
+    detached.motif_at(link.repeat).origin == change.id
+      and (every cell: Cell { detached.override_at(link.repeat, cell) is none })
+      and detached.frame(link.repeat)
+        == (old @placements)[link.placement].frame(link.repeat).upright()
   }
 
   claim every link: Link {
@@ -159,9 +192,9 @@ pub fn Design.apply(edit self, change: Edit) {
     @placements.get(id) is some(after) and is_after(before, change, after)
   }
 
-  claim if change.action is :place(name, motif, parent, frame) {
+  claim if change.action is :place(name, motif, parent, tiling) {
     id = PlacementId { origin: change.id }
-    identical(@placements[id], Placement { id, name, motif, parent, frame })
+    identical(@placements[id], Placement { id, name, motif, parent, tiling })
   }
 
   // Only a motif's stitches ever change.
@@ -192,11 +225,13 @@ pub fn Design.apply(edit self, change: Edit) {
       @motifs[id] = Motif { id, name, extent, stitches }
     }
     :set(motif, cell, symbol) => @motifs[motif].stitches[cell] = Stitch { symbol, source }
-    :place(name, motif, parent, frame) => {
+    :place(name, motif, parent, tiling) => {
       id = PlacementId { origin: source }
-      @placements[id] = Placement { id, name, motif, parent, frame }
+      @placements[id] = Placement { id, name, motif, parent, tiling }
     }
-    :remove(placement) => @placements[placement].is_removed = true
+    :remove(placement, none) => @placements[placement].is_removed = true
+    :remove(placement, some(repeat)) =>
+      @placements[placement].altered.get_or_insert(repeat, Alterations {}).is_removed = true
     :override(link, cell, symbol) => @override(source, link, cell, symbol)
     :detach(link, name, stitches, _) => @detach(change, link, name, stitches)
   }
@@ -206,40 +241,41 @@ fn Design.override(edit self, source: EditId, link: Link, cell: Cell, wanted: Ch
   proved require @covers(link.placement, cell)
 
   edit placement = @placements[link.placement]
-  if placement.link() != link { return }
+  if placement.link(link.repeat) != link { return }
+  edit alterations = placement.altered.get_or_insert(link.repeat, Alterations {})
   if wanted is some(symbol) {
-    placement.overrides[cell] = Stitch { symbol, source }
+    alterations.overrides[cell] = Stitch { symbol, source }
   } else {
-    _ = placement.overrides.swap_remove(cell)
+    _ = alterations.overrides.swap_remove(cell)
   }
 }
 
 fn Design.detach(edit self, change: Edit, link: Link, name: Str, stitches: Map<Cell, Stitch>) {
   edit placement = @placements[link.placement]
   id = MotifId { origin: change.id }
-  extent = placement.frame.extent
+  extent = placement.tiling.first.extent
 
-  // The copy is made even if another one has already taken the placement.
+  // The copy is made even if another one has already taken the repeat.
   @motifs[id] = Motif { id, name, extent, stitches, copied_from: link.placement }
-  if placement.link() != link { return }
+  if placement.link(link.repeat) != link { return }
   @ended_by[link] = change
 
-  // The copy was taken as it looked, so its mirroring and overrides are already in its stitches.
-  placement.motif = id
-  placement.frame = placement.frame.upright()
-  placement.overrides.clear()
+  // The copy was taken as it looked, so the overrides are already in its stitches.
+  edit alterations = placement.altered.get_or_insert(link.repeat, Alterations {})
+  alterations.detached_as = id
+  alterations.overrides.clear()
 }
 
-// Returns true if one of the design's edits missed its placement, because someone who hadn't seen
+// Returns true if one of the design's edits missed its repeat, because someone who hadn't seen
 // it detached that.
 pub fn Design.is_set_aside(self, change: Edit) -> Bool {
   match change.action {
     :override(link, _, _) => match @ended_by.get(link)?.action {
       some(:detach(_, _, _, seen)) => not seen.has(change.id)
-      // A link that hasn't ended is the placement's own, or is to a copy that lost to a rival.
-      else => @placements.get(link.placement)?.link() != link
+      // A link that hasn't ended is the repeat's own, or is to a copy that lost to a rival.
+      else => @placements.get(link.placement)?.link(link.repeat) != link
     }
     :detach(link, _, _, _) => @ended_by.get(link)?.id != change.id
-    :create(_, _, _) | :set(_, _, _) | :place(_, _, _, _) | :remove(_) => false
+    :create(_, _, _) | :set(_, _, _) | :place(_, _, _, _) | :remove(_, _) => false
   }
 }

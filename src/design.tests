@@ -1,5 +1,6 @@
 import ./edits { Action, new_edit }
 import ./history { Seen }
+import ./tiling { Series, first_repeat }
 
 const corner = Cell { row: 1, column: 1 }
 const single = Extent { rows: 1, columns: 1 }
@@ -9,13 +10,18 @@ fn at(time: Int) -> EditId { EditId { time, device: "aino" } }
 const dot = MotifId { origin: at(1) }
 const link = Link { placement: PlacementId { origin: at(3) }, motif: dot }
 
-// A dot is placed in a cuff, and these actions follow, starting at time 4.
+// A dot is repeated twice in a cuff, and these actions follow, starting at time 4.
 fn edits_with(actions: [Action]) -> List<Edit> {
   frame = Frame { row: 1, column: 1, extent: single }
   start: List<Action> = [
     :create("dot", single, Map.of_pairs([(corner, Char('x'))])),
     :create("cuff", single, Map()),
-    :place("spot", dot, MotifId { origin: at(2) }, frame),
+    :place(
+      "spot",
+      dot,
+      MotifId { origin: at(2) },
+      Tiling { first: frame, across: Series { count: 2 } },
+    ),
   ]
   all = start + actions
   List.filled_by(all.size, i => new_edit(at(i + 1), all[i]))
@@ -52,15 +58,15 @@ test "a motif's stitches come from its creation until they're set, and the last 
 
 test "an override outlasts a later motif edit, until it's cleared" {
   overridden = after([:override(link, corner, 'o'), :set(dot, corner, 'a')])
-  expect overridden.spot().overrides.get(corner) == stitch('o', 4)
+  expect overridden.spot().override_at(first_repeat, corner) == stitch('o', 4)
   cleared = after([:override(link, corner, 'o'), :override(link, corner, none)])
-  expect cleared.spot().overrides.is_empty()
+  expect cleared.spot().override_at(first_repeat, corner) is none
 }
 
 test "a copy ignores unseen edits to the original, whether they sort before it or after" {
   design = after([:set(dot, corner, 'a'), detach_seeing(stitch('x', 1)), :set(dot, corner, 'b')])
   expect design.made_at(5) == stitch('x', 1)
-  expect design.spot().motif.origin == at(5)
+  expect design.spot().motif_at(first_repeat).origin == at(5)
 }
 
 test "overrides that a copy's maker didn't see are set aside" {
@@ -69,7 +75,7 @@ test "overrides that a copy's maker didn't see are set aside" {
     detach_seeing(stitch('x', 1)),
     :override(link, corner, 'b'),
   ]
-  expect after(actions).spot().overrides.is_empty()
+  expect after(actions).spot().override_at(first_repeat, corner) is none
   expect set_aside(actions) == [4, 6]
 }
 
@@ -89,7 +95,7 @@ test "an override and a clear that a copy's maker held aren't set aside, though 
 }
 
 test "a removal neither adds to what's set aside nor takes from it" {
-  (override, remove) = (Action.override(link, corner, 'a'), Action.remove(link.placement))
+  (override, remove) = (Action.override(link, corner, 'a'), Action.remove(link.placement, none))
   expect set_aside([remove, override]).is_empty()
   expect set_aside([remove, override, detach_seeing(stitch('x', 1))]) == [5]
   expect set_aside([override, detach_seeing(stitch('x', 1)), remove]) == [4]
@@ -113,12 +119,35 @@ test "two detaches of one link both make a copy, and the earlier one takes the p
   design = after(actions)
   expect design.made_at(4) == stitch('x', 1)
   expect design.made_at(6) == stitch('a', 5)
-  expect design.spot().motif.origin == at(4)
+  expect design.spot().motif_at(first_repeat).origin == at(4)
   expect set_aside(actions) == [6]
 }
 
 test "a copy survives the removal of its placement" {
-  design = after([:remove(link.placement), detach_seeing(stitch('x', 1))])
+  design = after([:remove(link.placement, none), detach_seeing(stitch('x', 1))])
   expect design.spot().is_removed
   expect design.made_at(5) == stitch('x', 1)
+}
+
+const neighbor = Link { ..link, repeat: Repeat { up: 1, across: 2 } }
+const next_cell = Cell { row: 1, column: 2 }
+
+test "detaching or removing one repeat leaves its neighbor linked and overridden" {
+  change = each(detach_seeing(stitch('x', 1)), Action.remove(link.placement, first_repeat))
+  actions: List<Action> = [:override(neighbor, next_cell, 'a'), change]
+  spot = after(actions).spot()
+  expect spot.has(first_repeat) == (change is :detach(_, _, _, _))
+  expect spot.has(neighbor.repeat) and spot.link(neighbor.repeat) == neighbor
+  expect spot.override_at(neighbor.repeat, next_cell) == stitch('a', 4)
+  expect set_aside(actions).is_empty()
+}
+
+test "detaches of different repeats don't compete" {
+  actions: List<Action> = [
+    detach_seeing(stitch('x', 1)),
+    :detach(neighbor, "yours", Map(), Frozen.of(Seen())),
+  ]
+  expect after(actions).spot().motif_at(first_repeat).origin == at(4)
+  expect after(actions).spot().motif_at(neighbor.repeat).origin == at(5)
+  expect set_aside(actions).is_empty()
 }

@@ -7,14 +7,14 @@ pub spec fn Design.can_apply(self, action: Action) -> Bool {
     :create(_, _, _) => true
     :set(motif, _, _) => @motifs.has(motif)
     :place(_, motif, parent, _) => @motifs.has(motif) and @motifs.has(parent)
-    :remove(placement) => @placements.has(placement)
+    :remove(placement, _) => @placements.has(placement)
     :override(link, cell, _) => @covers(link.placement, cell)
     :detach(link, _, _, _) => @placements.has(link.placement)
   }
 }
 
 spec fn Design.covers(self, id: PlacementId, cell: Cell) -> Bool {
-  @placements.get(id) is some(placement) and placement.frame.covers(cell)
+  @placements.get(id) is some(placement) and placement.tiling.covers(cell)
 }
 
 // The design has the motifs and placements that these edits make, and no others.
@@ -64,11 +64,14 @@ spec fn latest_override(changes: [Edit], link: Link, cell: Cell) -> Stitch? {
   latest_override(changes[..changes.size - 1], link, cell)
 }
 
-// Each placement has just the overrides that were made for the motif or the copy that it shows.
+// Each repeat has just the overrides that were made for the motif or the copy that it shows.
 spec fn Design.has_overrides_from(self, changes: [Edit]) -> Bool {
   every _, placement in @placements {
-    every cell: Cell {
-      placement.overrides.get(cell) == latest_override(changes, placement.link(), cell)
+    every repeat: Repeat {
+      every cell: Cell {
+        placement.override_at(repeat, cell)
+          == latest_override(changes, placement.link(repeat), cell)
+      }
     }
   }
 }
@@ -87,7 +90,7 @@ spec fn is_detach_of(change: Edit, link: Link) -> Bool {
   change.action is :detach(target, _, _, _) and target == link
 }
 
-// The placement has shown this motif at some time. It shows the one that it was made with, and then
+// The repeat has shown this motif at some time. It shows the one that it was made with, and then
 // the copy of each first detach. It never shows a rival's copy, or any copy of that.
 pub spec fn has_shown(changes: [Edit], link: Link) -> Bool {
   last = changes.last() else return false
@@ -95,6 +98,7 @@ pub spec fn has_shown(changes: [Edit], link: Link) -> Bool {
   has_shown(earlier, link) or match last.action {
     :place(_, motif, _, _) => link.placement.origin == last.id and link.motif == motif
     :detach(ended, _, _, _) => link.placement == ended.placement
+      and link.repeat == ended.repeat
       and link.motif.origin == last.id
       and has_shown(earlier, ended)
       and first_detach(earlier, ended) is none
@@ -102,7 +106,7 @@ pub spec fn has_shown(changes: [Edit], link: Link) -> Bool {
   }
 }
 
-// A placement keeps each of its links until the first detach through it.
+// A repeat keeps each of its links until the first detach through it.
 pub spec fn Design.has_links_from(self, changes: [Edit]) -> Bool {
   every link: Link {
     if has_shown(changes, link) {
@@ -114,27 +118,43 @@ pub spec fn Design.has_links_from(self, changes: [Edit]) -> Bool {
   }
 }
 
-// The placement that an edit made is as its maker put it, until someone removes or detaches it.
+// Without a repeat, this means the whole placement.
+spec fn is_removal_of(change: Edit, id: PlacementId, repeat: Repeat?) -> Bool {
+  change.action is :remove(target, target_repeat) and target == id and target_repeat == repeat
+}
+
+// Each repeat that an edit placed is as its maker put it, until someone detaches that repeat, or
+// removes it or the whole placement.
 spec fn Design.keeps_placement_from(self, change: Edit, changes: [Edit]) -> Bool {
   id = PlacementId { origin: change.id }
-  if change.action is :place(name, motif, parent, frame) {
-    is_detached = any other in changes {
-      other.action is :detach(link, _, _, _) and link == Link { placement: id, motif }
-    }
-
+  if change.action is :place(name, motif, parent, tiling) {
     @placements.get(id) is some(placement)
       and placement.name == name
+      and placement.motif == motif
       and placement.parent == parent
-      and placement.is_removed
-        == (any other in changes { other.action is :remove(target) and target == id })
-      and if is_detached {
-        placement.frame == frame.upright()
-          and placement.motif.origin > change.id
-          and @motifs.get(placement.motif)?.copied_from == id
-      } else {
-        placement.frame == frame and placement.motif == motif
-      }
+      and placement.tiling == tiling
+      and placement.is_removed == (any other in changes { is_removal_of(other, id, none) })
+      and every repeat: Repeat { @keeps_repeat(placement, repeat, changes) }
   }
+}
+
+spec fn Design.keeps_repeat(self, placement: Placement, repeat: Repeat, changes: [Edit]) -> Bool {
+  (id, tiling) = (placement.id, placement.tiling)
+  is_removed = any other in changes { is_removal_of(other, id, repeat) }
+  is_detached = any other in changes {
+    is_detach_of(other, Link { placement: id, repeat, motif: placement.motif })
+  }
+
+  placement.has(repeat) == (tiling.has(repeat) and not placement.is_removed and not is_removed)
+    and (placement.copy_at(repeat) is not none) == is_detached
+    and if is_detached {
+      placement.frame(repeat) == tiling.frame(repeat).upright()
+        and placement.motif_at(repeat).origin > id.origin
+        and @motifs.get(placement.motif_at(repeat))?.copied_from == id
+    } else {
+      placement.frame(repeat) == tiling.frame(repeat)
+        and placement.motif_at(repeat) == placement.motif
+    }
 }
 
 // A new motif has the size that its maker gave it, and a copy has the size of its placement.
@@ -147,7 +167,7 @@ spec fn Design.has_motif_from(self, change: Edit) -> Bool {
       and motif.copied_from is none
     :detach(link, name, _, _) => made is some(motif)
       and motif.name == name
-      and motif.extent == @placements.get(link.placement)?.frame.extent
+      and motif.extent == @placements.get(link.placement)?.tiling.first.extent
       and motif.copied_from == link.placement
     else => true
   }
@@ -167,7 +187,7 @@ spec fn Design.keeps_copy_from(self, change: Edit, changes: [Edit]) -> Bool {
 }
 
 spec fn Design.has_link(self, link: Link) -> Bool {
-  @placements.get(link.placement)?.link() == link
+  @placements.get(link.placement)?.link(link.repeat) == link
 }
 
 spec fn is_addressed_to(change: Edit, motif: MotifId) -> Bool {
@@ -176,21 +196,25 @@ spec fn is_addressed_to(change: Edit, motif: MotifId) -> Bool {
 
 // What one edit does to a placement that was already there.
 spec fn is_after(before: Placement, change: Edit, after: Placement) -> Bool {
-  overrides = after.overrides
-  match change.action {
-    :remove(id) if id == before.id => identical(after, Placement { ..before, is_removed: true })
-    :override(link, cell, wanted) if link == before.link() => {
-      stitch = wanted.map(symbol => Stitch { symbol, source: change.id })
-      identical(after, Placement { ..before, overrides })
-        and overrides.get(cell) == stitch
-        and every other: Cell {
-          other == cell or overrides.get(other) == before.overrides.get(other)
+  is_removed = before.is_removed or is_removal_of(change, before.id, none)
+  identical(after, Placement { ..before, altered: after.altered, is_removed })
+    and every repeat: Repeat { is_repeat_after(before, change, after, repeat) }
+}
+
+spec fn is_repeat_after(before: Placement, change: Edit, after: Placement, repeat: Repeat) -> Bool {
+  link = before.link(repeat)
+  is_removed = is_removal_of(change, before.id, none) or is_removal_of(change, before.id, repeat)
+  after.has(repeat) == (before.has(repeat) and not is_removed)
+    and if is_detach_of(change, link) {
+      after.copy_at(repeat) == MotifId { origin: change.id }
+        and every cell: Cell { after.override_at(repeat, cell) is none }
+    } else {
+      after.copy_at(repeat) == before.copy_at(repeat) and every cell: Cell {
+        after.override_at(repeat, cell) == match change.action {
+          :override(target, target_cell, wanted) if target == link and target_cell == cell =>
+            wanted.map(symbol => Stitch { symbol, source: change.id })
+          else => before.override_at(repeat, cell)
         }
+      }
     }
-    :detach(link, _, _, _) if link == before.link() => {
-      (motif, frame) = (MotifId { origin: change.id }, before.frame.upright())
-      overrides.is_empty() and identical(after, Placement { ..before, motif, frame, overrides })
-    }
-    else => identical(after, before)
-  }
 }

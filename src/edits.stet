@@ -1,6 +1,7 @@
 // The edits that devices exchange. An edit never changes once it's made.
-import ./grid { Cell, Extent, Frame }
+import ./grid { Cell, Extent }
 import ./history { Seen }
+import ./tiling { Repeat, Tiling, first_repeat }
 
 // A Lamport timestamp. An edit's time is later than that of every edit that its maker held, and the
 // device's name breaks ties, so all devices put all edits in one order.
@@ -19,15 +20,16 @@ pub data PlacementId { origin: EditId }
 // A chart symbol, and the edit that supplied it.
 pub data Stitch { symbol: Char, source: EditId }
 
-// A placement, and the motif that it showed when a member acted on it. Detaching ends a link, which
-// is how an edit that was meant for the original is kept away from the copy.
-pub data Link { placement: PlacementId, motif: MotifId }
+// A placement's repeat, and the motif that it showed when a member acted on it. Detaching ends a
+// link, which is how an edit that was meant for the original is kept away from the copy.
+pub data Link { placement: PlacementId, repeat: Repeat = first_repeat, motif: MotifId }
 
 pub type Action =
   | create(name: Text, extent: Extent, symbols: Map<Cell, Char>)
   | set(motif: MotifId, cell: Cell, symbol: Char)
-  | place(name: Text, motif: MotifId, parent: MotifId, frame: Frame)
-  | remove(PlacementId)
+  | place(name: Text, motif: MotifId, parent: MotifId, tiling: Tiling)
+  // Without a repeat, this removes the whole placement.
+  | remove(placement: PlacementId, repeat: Repeat?)
   // The cell is one of the placement's parent. Without a symbol, this clears an override.
   | override(link: Link, cell: Cell, symbol: Char?)
   // The stitches travel with the edit, so that the copy doesn't depend on what else has arrived.
@@ -64,8 +66,8 @@ pub spec fn makes_motif(edits: [Edit], motif: MotifId) -> Bool {
 pub spec fn makes_placement(edits: [Edit], placement: PlacementId, cell: Cell?) -> Bool {
   any held in edits {
     held.id == placement.origin
-      and held.action is :place(_, _, _, frame)
-      and (if cell is some(inside) { frame.covers(inside) })
+      and held.action is :place(_, _, _, tiling)
+      and (if cell is some(inside) { tiling.covers(inside) })
   }
 }
 
@@ -78,7 +80,8 @@ pub spec fn is_grounded(change: Edit, edits: [Edit]) -> Bool {
       and makes_motif(edits, motif)
       and parent.origin < change.id
       and makes_motif(edits, parent)
-    :remove(placement) => placement.origin < change.id and makes_placement(edits, placement, none)
+    :remove(placement, _) =>
+      placement.origin < change.id and makes_placement(edits, placement, none)
     :override(link, cell, _) => link.placement.origin < change.id
       and makes_placement(edits, link.placement, cell)
       and link.motif.origin < change.id

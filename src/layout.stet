@@ -4,6 +4,7 @@ import ./design { Design, Placement }
 import ./edits { EditId, MotifId, PlacementId }
 import ./grid { Cell, Frame }
 import ./nesting { Nesting, chains_descend }
+import ./tiling { first_repeat }
 
 // A placement that's shown.
 pub data Layer { placement: PlacementId, motif: MotifId, frame: Frame }
@@ -29,13 +30,18 @@ pub spec fn Layout.shows(self, outer: MotifId, inner: MotifId) -> Bool {
 }
 
 fn layer_of(placement: Placement) -> Layer {
-  Layer { placement: placement.id, motif: placement.motif, frame: placement.frame }
+  Layer {
+    placement: placement.id,
+    motif: placement.motif_at(first_repeat),
+    frame: placement.frame(first_repeat),
+  }
 }
 
 // The placement is shown, or else it's suspended and its motif really does contain its parent.
 spec fn Layout.accounts_for(self, placement: Placement) -> Bool {
   @layers_in(placement.parent).has(layer_of(placement))
-    or (@suspended.has(placement.id) and @nesting.contains(placement.motif, placement.parent))
+    or (@suspended.has(placement.id)
+      and @nesting.contains(placement.motif_at(first_repeat), placement.parent))
 }
 
 // No placement that's shown, and was made before `time`, leads out of this set.
@@ -50,7 +56,8 @@ spec fn Layout.is_closed_before(self, time: EditId, motifs: Set<MotifId>) -> Boo
 // The placement would close a loop in which all the others are shown, and are earlier than it.
 spec fn Layout.is_latest_of_a_loop(self, placement: Placement) -> Bool {
   every motifs: Set<MotifId> {
-    if motifs.has(placement.motif) and @is_closed_before(placement.id.origin, motifs) {
+    if motifs.has(placement.motif_at(first_repeat))
+        and @is_closed_before(placement.id.origin, motifs) {
       motifs.has(placement.parent)
     }
   }
@@ -61,8 +68,8 @@ spec fn Layout.shows_only(self, design: Design) -> Bool {
   every parent: MotifId {
     every layer in @layers_in(parent) {
       design.placements.get(layer.placement) is some(placement)
-        and layer.motif == placement.motif
-        and layer.frame == placement.frame
+        and layer.motif == placement.motif_at(first_repeat)
+        and layer.frame == placement.frame(first_repeat)
         and placement.parent == parent
         and not placement.is_removed
         and not @suspended.has(placement.id)
@@ -138,7 +145,7 @@ pub fn Layout.admit(edit self, placement: Placement) {
     }
   }
 
-  if @nesting.link(placement.parent, placement.motif) {
+  if @nesting.link(placement.parent, placement.motif_at(first_repeat)) {
     @layers.get_or_insert(placement.parent, []).push(layer_of(placement))
   } else {
     @suspended.add(placement.id)

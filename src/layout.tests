@@ -1,6 +1,7 @@
 import ./edits { Action, EditId, Link, new_edit }
 import ./grid { Extent }
 import ./history { Seen }
+import ./tiling { Tiling }
 
 const single = Extent { rows: 1, columns: 1 }
 
@@ -9,7 +10,9 @@ fn motif(time: Int) -> MotifId { MotifId { origin: at(time) } }
 fn placement(time: Int) -> PlacementId { PlacementId { origin: at(time) } }
 
 fn place(inner: Int, outer: Int) -> Action {
-  :place("spot", motif(inner), motif(outer), Frame { row: 1, column: 1, extent: single })
+  :place("spot", motif(inner), motif(outer), Tiling {
+    first: Frame { row: 1, column: 1, extent: single },
+  })
 }
 
 // Creates the motifs 1, 2 and 3, and then applies these actions, starting at time 4.
@@ -32,12 +35,13 @@ test "a suspended placement doesn't get another one suspended" {
 
 test "removing or detaching another placement of the loop lifts the suspension" {
   link = Link { placement: placement(4), motif: motif(1) }
-  remedy = each(Action.remove(placement(4)), Action.detach(link, "mine", Map(), Frozen.of(Seen())))
+  remedy =
+    each(Action.remove(placement(4), none), Action.detach(link, "mine", Map(), Frozen.of(Seen())))
   expect suspended_after([place(1, 2), place(2, 1), remedy]).is_empty()
 }
 
 test "a removed placement uncovers what was under it" {
-  layout = after([place(1, 3), place(2, 3), :remove(placement(5))])
+  layout = after([place(1, 3), place(2, 3), :remove(placement(5), none)])
   expect layout.top_layer(motif(3), Cell { row: 1, column: 1 })?.placement == placement(4)
 }
 

@@ -9,6 +9,7 @@ import ./history { History }
 import ./names { motif_label, placement_label }
 import ./requests { check_inside, find_motif }
 import ./script { Query }
+import ./tiling { first_repeat }
 
 pub fn answer(device: Device, query: Query) -> Text {
   proved require are_grounded(device.history.edits)
@@ -83,8 +84,9 @@ fn status(chart: Chart, history: History) -> Text {
 
   for id, placement in design.placements {
     if placement.is_removed { continue }
-    what = "{motif_label(design, placement.motif)} in {motif_label(design, placement.parent)}"
-    where_and_how = "{corner(placement.frame)}{orientation(placement.frame)}"
+    what = "{motif_label(design, placement.motif_at(first_repeat))} in {motif_label(design, placement.parent)}"
+    frame = placement.frame(first_repeat)
+    where_and_how = "{corner(frame)}{orientation(frame)}"
     rows.push([state(chart, placement), placement_label(design, id), "{what} at {where_and_how}"])
   }
 
@@ -99,11 +101,7 @@ fn status(chart: Chart, history: History) -> Text {
 
 fn state(chart: Chart, placement: Placement) -> Text {
   if chart.layout.suspended.has(placement.id) { return "suspended" }
-  if chart.design.motifs[placement.motif].copied_from == placement.id {
-    "detached"
-  } else {
-    "linked"
-  }
+  if placement.copy_at(first_repeat) is not none { "detached" } else { "linked" }
 }
 
 fn corner(frame: Frame) -> Cell { Cell { row: frame.row, column: frame.column } }
@@ -128,11 +126,11 @@ fn command_of(design: Design, change: Edit) -> Text {
     :create(name, extent, symbols) =>
       "{if symbols.is_empty() { "blank" } else { "motif" }} {name} {extent}"
     :set(motif, cell, symbol) => "set {motif_label(design, motif)} {cell} {symbol}"
-    :place(name, motif, parent, frame) => {
+    :place(name, motif, parent, tiling) => {
       what = "{motif_label(design, motif)} in {motif_label(design, parent)}"
-      "place {what} at {corner(frame)} as {name}{orientation(frame)}"
+      "place {what} at {corner(tiling.first)} as {name}{orientation(tiling.first)}"
     }
-    :remove(placement) => "remove {placement_label(design, placement)}"
+    :remove(placement, _) => "remove {placement_label(design, placement)}"
     :override(link, cell, some(symbol)) =>
       "override {placement_label(design, link.placement)} {cell} {symbol}"
     :override(link, cell, none) => "clear {placement_label(design, link.placement)} {cell}"

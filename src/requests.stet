@@ -8,6 +8,7 @@ import ./names {
   could_mean_motif, could_mean_placement, means_motif, means_placement, motif_label, motifs_called,
   placement_label, placements_called,
 }
+import ./tiling { Tiling, first_repeat }
 
 pub data Placing {
   name: Text,
@@ -123,7 +124,7 @@ fn placing_action(chart: Chart, placing: Placing) -> Action {
     fail Refusal.inside_itself(placing.parent)
   }
 
-  :place(name, motif.id, parent.id, frame)
+  :place(name, motif.id, parent.id, Tiling { first: frame })
 }
 
 fn check_new_motif(design: Design, name: Str) {
@@ -136,20 +137,23 @@ spec fn is_new_motif_name(design: Design, name: Str) -> Bool {
 
 // The link is that of the placement which the member named.
 spec fn means_link(design: Design, name: Str, link: Link) -> Bool {
-  means_placement(design, name, link.placement) and design.placements[link.placement].link() == link
+  means_placement(design, name, link.placement)
+    and design.placements[link.placement].link(first_repeat) == link
 }
 
 spec fn grants_placing(chart: Chart, placing: Placing, action: Action) -> Bool {
   design = chart.design
-  action is :place(name, motif, parent, frame)
+  action is :place(name, motif, parent, tiling)
+    and not tiling.is_repeated()
     and name == placing.name
     and (every id: PlacementId { not could_mean_placement(design, name, id) })
     and means_motif(design, placing.motif, motif)
     and means_motif(design, placing.parent, parent)
-    and (frame.row, frame.column) == (placing.row, placing.column)
-    and (frame.is_mirrored, frame.is_flipped) == (placing.is_mirrored, placing.is_flipped)
-    and frame.extent == design.motifs[motif].extent
-    and frame.touches(design.motifs[parent].extent)
+    and (tiling.first.row, tiling.first.column) == (placing.row, placing.column)
+    and (tiling.first.is_mirrored, tiling.first.is_flipped)
+      == (placing.is_mirrored, placing.is_flipped)
+    and tiling.first.extent == design.motifs[motif].extent
+    and tiling.touches(design.motifs[parent].extent)
     and not chart.layout.nesting.contains(motif, parent)
 }
 
@@ -165,7 +169,7 @@ pub spec fn grants(chart: Chart, request: Request, action: Action) -> Bool {
       and design.motifs[motif].extent.has(cell)
       and layout.top_layer(motif, cell) is none
     :place(placing) => grants_placing(chart, placing, action)
-    :remove(name) => action is :remove(placement) and means_placement(design, name, placement)
+    :remove(name) => action is :remove(placement, none) and means_placement(design, name, placement)
     :override(name, cell, symbol) => action is :override(link, _, _)
       and action == :override(link, cell, symbol)
       and means_link(design, name, link)
@@ -175,13 +179,13 @@ pub spec fn grants(chart: Chart, request: Request, action: Action) -> Bool {
     :clear(name, cell) => action is :override(link, _, _)
       and action == :override(link, cell, none)
       and means_link(design, name, link)
-      and design.placements[link.placement].overrides.has(cell)
+      and design.placements[link.placement].override_at(link.repeat, cell) is not none
     :detach(name, copy_name) => action is :detach(link, given_name, stitches, _)
       and given_name == copy_name
       and is_new_motif_name(design, copy_name)
       and means_link(design, name, link)
       and not layout.suspended.has(link.placement)
-      and chart.is_snapshot(design.placements[link.placement], stitches)
+      and chart.is_snapshot(design.placements[link.placement], link.repeat, stitches)
   }
 }
 
@@ -208,22 +212,27 @@ pub fn action_for(chart: Chart, seen: Seen, request: Request) -> Action {
       :set(motif.id, cell, symbol)
     }
     :place(placing) => placing_action(chart, placing)
-    :remove(name) => :remove(find_placement(design, name).id)
+    :remove(name) => :remove(find_placement(design, name).id, none)
     :override(name, cell, symbol) => {
       placement = find_shown_placement(chart, name)
-      if not placement.frame.covers(cell) { fail Refusal.outside(cell, name) }
+      if not placement.frame(first_repeat).covers(cell) { fail Refusal.outside(cell, name) }
       check_visible(chart, design.motifs[placement.parent], cell, placement.id)
-      :override(placement.link(), cell, symbol)
+      :override(placement.link(first_repeat), cell, symbol)
     }
     :clear(name, cell) => {
       placement = find_placement(design, name)
-      if not placement.overrides.has(cell) { fail Refusal.no_override(cell) }
-      :override(placement.link(), cell, none)
+      if placement.override_at(first_repeat, cell) is none { fail Refusal.no_override(cell) }
+      :override(placement.link(first_repeat), cell, none)
     }
     :detach(name, copy_name) => {
       placement = find_shown_placement(chart, name)
       check_new_motif(design, copy_name)
-      :detach(placement.link(), copy_name, chart.snapshot(placement), Frozen.of(seen))
+      :detach(
+        placement.link(first_repeat),
+        copy_name,
+        chart.snapshot(placement, first_repeat),
+        Frozen.of(seen),
+      )
     }
   }
 }

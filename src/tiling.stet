@@ -80,7 +80,12 @@ pub fn Tiling.repeat_at(self, cell: Cell) -> Repeat? {
   }
 }
 
-// Returns true if any of any repeat falls on an outer grid of this size.
+pub spec fn Tiling.covers(self, cell: Cell) -> Bool {
+  opaque
+  @repeat_at(cell) is not none
+}
+
+// Returns true if any part of any repeat falls on an outer grid of this size.
 pub fn Tiling.touches(self, outer: Extent) -> Bool {
   claim result == any repeat: Repeat { @has(repeat) and @frame(repeat).touches(outer) }
 
