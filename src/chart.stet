@@ -3,8 +3,8 @@ import ./design { Design, Placement }
 import ./edits { MotifId, PlacementId, Stitch, are_grounded }
 import ./grid { Cell }
 import ./history { History, same_edits_give_same_history }
-import ./layout { Layout }
-import ./tiling { Repeat, first_repeat }
+import ./layout { Layer, Layout }
+import ./tiling { Repeat }
 
 pub type Chart { pub readonly design: Design, pub readonly layout: Layout }
   claim @layout.is_layout_of(@design)
@@ -21,7 +21,7 @@ pub fn Chart.of(history: History) -> Chart {
   Chart { design, layout }
 }
 
-// Devices that hold the same edits show the same stitches and suspend the same placements.
+// Devices that hold the same edits show the same stitches and suspend the same repeats.
 pub proof fn same_edits_give_same_chart(a: History, b: History) {
   require every held in a.edits { b.holds(held) }
   require every held in b.edits { a.holds(held) }
@@ -31,21 +31,25 @@ pub proof fn same_edits_give_same_chart(a: History, b: History) {
   same_edits_give_same_history(a, b)
 }
 
-// The rule for linked placements. Each shows what its motif shows, except where it's overridden.
+pub fn Chart.top_layer(self, motif: MotifId, cell: Cell) -> Layer? {
+  @layout.top_layer(@design, motif, cell)
+}
+
+// The rule for linked repeats. Each shows what its motif shows, except where it's overridden.
 spec fn Chart.shown(self, motif: MotifId, cell: Cell) -> Stitch? {
   decreases @layout.nesting.height(motif)
 
-  layer = @layout.top_layer(motif, cell) else return @design.motifs.get(motif)?.stitch(cell)
+  layer = @top_layer(motif, cell) else return @design.motifs.get(motif)?.stitch(cell)
   placement = try @design.placements.get(layer.placement)
-  if placement.override_at(first_repeat, cell) is some(override) { return override }
+  if placement.override_at(layer.repeat, cell) is some(override) { return override }
   @shown(layer.motif, layer.frame.inner_cell(cell))
 }
 
 // A step from a motif into one that's placed in it.
-pub data Step { placement: PlacementId, motif: MotifId, cell: Cell }
+pub data Step { placement: PlacementId, repeat: Repeat, motif: MotifId, cell: Cell }
 
 // What holds a stitch, at the end of a trace.
-pub type Holder = motif(MotifId) | override(PlacementId)
+pub type Holder = motif(MotifId) | override(PlacementId, Repeat)
 
 pub data Trace { stitch: Stitch, steps: List<Step>, holder: Holder }
 
@@ -57,21 +61,26 @@ spec fn spot_after(top: MotifId, top_cell: Cell, steps: [Step], count: Int) -> (
 // The step enters the placement that's on top at this spot, which has no override there.
 spec fn Chart.leads(self, spot: (MotifId, Cell), step: Step) -> Bool {
   (motif, cell) = spot
-  @layout.top_layer(motif, cell) is some(layer)
+  @top_layer(motif, cell) is some(layer)
     and @design.placements.get(layer.placement) is some(placement)
-    and placement.override_at(first_repeat, cell) is none
-    and step
-      == Step { placement: layer.placement, motif: layer.motif, cell: layer.frame.inner_cell(cell) }
+    and placement.override_at(layer.repeat, cell) is none
+    and step == Step {
+      placement: layer.placement,
+      repeat: layer.repeat,
+      motif: layer.motif,
+      cell: layer.frame.inner_cell(cell),
+    }
 }
 
 // The stitch that shows at this spot is stored in the holder itself.
 spec fn Chart.holds(self, spot: (MotifId, Cell), holder: Holder, stitch: Stitch) -> Bool {
   (motif, cell) = spot
-  on_top = @layout.top_layer(motif, cell)?.placement
+  on_top = @top_layer(motif, cell)
   match holder {
     :motif(id) => id == motif and on_top is none and @design.motifs.get(id)?.stitch(cell) == stitch
-    :override(id) =>
-      on_top == id and @design.placements.get(id)?.override_at(first_repeat, cell) == stitch
+    :override(id, repeat) => on_top?.placement == id
+      and on_top?.repeat == repeat
+      and @design.placements.get(id)?.override_at(repeat, cell) == stitch
   }
 }
 
@@ -90,20 +99,20 @@ pub fn Chart.trace_of(self, top: MotifId, top_cell: Cell) -> Trace {
   claim terminates
 
   var motif = top, cell = top_cell, steps = List<Step>()
-  while @layout.top_layer(motif, cell) is some(layer) {
+  while @top_layer(motif, cell) is some(layer) {
     invariant @shown(motif, cell) == @shown(top, top_cell)
     invariant @design.motifs.has(motif)
     invariant (motif, cell) == spot_after(top, top_cell, steps, steps.size)
     invariant every i, step in steps { @leads(spot_after(top, top_cell, steps, i), step) }
     decreases @layout.nesting.height(motif)
 
-    if @design.placements[layer.placement].override_at(first_repeat, cell) is some(stitch) {
-      return Trace { stitch, steps, holder: :override(layer.placement) }
+    if @design.placements[layer.placement].override_at(layer.repeat, cell) is some(stitch) {
+      return Trace { stitch, steps, holder: :override(layer.placement, layer.repeat) }
     }
 
     cell = layer.frame.inner_cell(cell)
     motif = layer.motif
-    steps.push(Step { placement: layer.placement, motif, cell })
+    steps.push(Step { placement: layer.placement, repeat: layer.repeat, motif, cell })
   }
 
   Trace { stitch: @design.motifs[motif].stitch(cell), steps, holder: :motif(motif) }

@@ -1,6 +1,6 @@
 import ./edits { Action, EditId, Link, new_edit }
 import ./grid { Coordinate, Extent, Frame, Length }
-import ./tiling { Tiling }
+import ./tiling { Tiling, first_repeat }
 
 fn at(time: Int) -> EditId { EditId { time, device: "aino" } }
 fn column(number: Int) -> Cell { Cell { row: 1, column: number } }
@@ -46,8 +46,8 @@ test "a motif edit reaches mirrored and nested placements" {
   expect chart.trace_of(cuff, column(4)) == Trace {
     stitch: Stitch { symbol: 'x', source: at(7) },
     steps: [
-      Step { placement: edging, motif: band, cell: column(3) },
-      Step { placement: mirrored, motif: pair, cell: column(2) },
+      Step { placement: edging, repeat: first_repeat, motif: band, cell: column(3) },
+      Step { placement: mirrored, repeat: first_repeat, motif: pair, cell: column(2) },
     ],
     holder: :motif(pair),
   }
@@ -58,7 +58,7 @@ test "an override stops a motif edit at one stitch of one placement" {
   chart = after([:override(link, column(4), 'o'), :set(pair, column(2), 'x')])
   expect chart.symbols(band) == "axxa"
   expect chart.symbols(cuff) == ".axo"
-  expect chart.trace_of(cuff, column(4)).holder == :override(edging)
+  expect chart.trace_of(cuff, column(4)).holder == :override(edging, first_repeat)
 }
 
 test "a snapshot is mirrored and overridden, and remembers where its stitches came from" {

@@ -49,6 +49,10 @@ pub fn Placement.copy_at(self, repeat: Repeat) -> MotifId? {
   (try @altered.get(repeat)).detached_as
 }
 
+pub fn Placement.is_linked(self, repeat: Repeat) -> Bool {
+  @has(repeat) and @copy_at(repeat) is none
+}
+
 pub fn Placement.motif_at(self, repeat: Repeat) -> MotifId { @copy_at(repeat) else @motif }
 
 pub fn Placement.link(self, repeat: Repeat) -> Link {
@@ -63,6 +67,33 @@ pub fn Placement.frame(self, repeat: Repeat) -> Frame {
 
 pub fn Placement.override_at(self, repeat: Repeat, cell: Cell) -> Stitch? {
   (try @altered.get(repeat)).overrides.get(cell)
+}
+
+// This stops at the first linked repeat, so it only passes over those that someone has altered.
+fn Placement.has_linked_repeat(self) -> Bool {
+  claim result == any repeat: Repeat { @is_linked(repeat) }
+
+  for up in 1..=@tiling.up.count {
+    for across in 1..=@tiling.across.count {
+      if @is_linked(Repeat { up, across }) { return true }
+    }
+  }
+
+  false
+}
+
+pub spec fn Placement.nests(self, motif: MotifId) -> Bool {
+  any repeat: Repeat { @has(repeat) and @motif_at(repeat) == motif }
+}
+
+// Returns the motif and the copies that the remaining repeats stand for.
+pub fn Placement.nested_motifs(self) -> List<MotifId> {
+  claim every motif: MotifId { result.has(motif) == @nests(motif) }
+
+  var motifs =
+    @altered.filter_map((repeat, _) => if @has(repeat) { @copy_at(repeat) } else { none })
+  if @has_linked_repeat() { motifs.push(@motif) }
+  motifs
 }
 
 pub type Design {

@@ -1,171 +1,252 @@
-// Decides which placements are shown and which are suspended. Placements are admitted oldest first,
-// so the one that's suspended is always the latest of its loop.
+// Decides which repeats are shown and which are suspended. Placements are admitted oldest first, so
+// the one that's suspended is always the latest of its loop.
 import ./design { Design, Placement }
 import ./edits { EditId, MotifId, PlacementId }
 import ./grid { Cell, Frame }
 import ./nesting { Nesting, chains_descend }
-import ./tiling { first_repeat }
+import ./tiling { Repeat, Tiling }
 
-// A placement that's shown.
-pub data Layer { placement: PlacementId, motif: MotifId, frame: Frame }
+// A placement's repeats of one motif or copy. They close the same loops, so they're judged as one.
+pub data Inclusion { placement: PlacementId, parent: MotifId, motif: MotifId }
+
+fn inclusion_of(placement: Placement, motif: MotifId) -> Inclusion {
+  Inclusion { placement: placement.id, parent: placement.parent, motif }
+}
+
+// Where a placement lies in its parent.
+data Area { placement: PlacementId, tiling: Tiling }
+
+fn area_of(placement: Placement) -> Area {
+  Area { placement: placement.id, tiling: placement.tiling }
+}
+
+// A repeat that's shown.
+pub data Layer { placement: PlacementId, repeat: Repeat, motif: MotifId, frame: Frame }
+
+fn layer_of(placement: Placement, repeat: Repeat) -> Layer {
+  Layer {
+    placement: placement.id,
+    repeat,
+    motif: placement.motif_at(repeat),
+    frame: placement.frame(repeat),
+  }
+}
 
 pub type Layout {
-  layers: Map<MotifId, List<Layer>> = Map(),  // by parent, from the bottom up
-  pub readonly suspended: Set<PlacementId> = Set(),
+  areas: Map<MotifId, List<Area>>,  // by parent, from the bottom up
+  shown: ProofOnly<List<Inclusion>> = proof_only([]),
+  pub readonly suspended: Set<Inclusion> = Set(),
   pub readonly nesting: Nesting = Nesting(),
 }
   claim every outer: MotifId {
     every inner: MotifId { @nesting.links(outer, inner) == @shows(outer, inner) }
   }
-  claim every _, layers in @layers {
-    layers.strictly_sorted((a, b) => a.placement.origin < b.placement.origin)
-  }
+  claim every inclusion in @shown { not @is_latest_of_a_loop(inclusion) }
 
-pub spec fn Layout.layers_in(self, parent: MotifId) -> [Layer] {
-  if @layers.get(parent) is some(layers) { layers } else { [] }
-}
+  // What's suspended really does contain its parent.
+  claim every inclusion in @suspended {
+    @is_latest_of_a_loop(inclusion) and @nesting.contains(inclusion.motif, inclusion.parent)
+  }
 
 pub spec fn Layout.shows(self, outer: MotifId, inner: MotifId) -> Bool {
-  any layer in @layers_in(outer) { layer.motif == inner }
+  any inclusion in @shown { inclusion.parent == outer and inclusion.motif == inner }
 }
 
-fn layer_of(placement: Placement) -> Layer {
-  Layer {
-    placement: placement.id,
-    motif: placement.motif_at(first_repeat),
-    frame: placement.frame(first_repeat),
-  }
+spec fn Layout.has_admitted(self, inclusion: Inclusion) -> Bool {
+  @shown.has(inclusion) or @suspended.has(inclusion)
 }
 
-// The placement is shown, or else it's suspended and its motif really does contain its parent.
-spec fn Layout.accounts_for(self, placement: Placement) -> Bool {
-  @layers_in(placement.parent).has(layer_of(placement))
-    or (@suspended.has(placement.id)
-      and @nesting.contains(placement.motif_at(first_repeat), placement.parent))
-}
-
-// No placement that's shown, and was made before `time`, leads out of this set.
+// Nothing that's shown, and was placed before `time`, leads out of this set.
 spec fn Layout.is_closed_before(self, time: EditId, motifs: Set<MotifId>) -> Bool {
-  every parent: MotifId {
-    every layer in @layers_in(parent) {
-      if motifs.has(parent) and layer.placement.origin < time { motifs.has(layer.motif) }
+  every inclusion in @shown {
+    if motifs.has(inclusion.parent) and inclusion.placement.origin < time {
+      motifs.has(inclusion.motif)
     }
   }
 }
 
-// The placement would close a loop in which all the others are shown, and are earlier than it.
-spec fn Layout.is_latest_of_a_loop(self, placement: Placement) -> Bool {
+// The inclusion would close a loop in which all the others are shown, and are earlier than it.
+spec fn Layout.is_latest_of_a_loop(self, inclusion: Inclusion) -> Bool {
   every motifs: Set<MotifId> {
-    if motifs.has(placement.motif_at(first_repeat))
-        and @is_closed_before(placement.id.origin, motifs) {
-      motifs.has(placement.parent)
+    if motifs.has(inclusion.motif) and @is_closed_before(inclusion.placement.origin, motifs) {
+      motifs.has(inclusion.parent)
     }
   }
 }
 
-// Every layer is a placement of the design that's neither removed nor suspended.
-spec fn Layout.shows_only(self, design: Design) -> Bool {
-  every parent: MotifId {
-    every layer in @layers_in(parent) {
-      design.placements.get(layer.placement) is some(placement)
-        and layer.motif == placement.motif_at(first_repeat)
-        and layer.frame == placement.frame(first_repeat)
-        and placement.parent == parent
-        and not placement.is_removed
-        and not @suspended.has(placement.id)
-    }
+// Nothing that has been admitted was placed after `time`.
+spec fn Layout.is_no_later_than(self, time: EditId) -> Bool {
+  every inclusion: Inclusion {
+    if @has_admitted(inclusion) { inclusion.placement.origin <= time }
   }
 }
 
-// Every placement that has been admitted was made before `time`.
-spec fn Layout.is_before(self, time: EditId) -> Bool {
-  (every id in @suspended { id.origin < time }) and every parent: MotifId {
-    every layer in @layers_in(parent) { layer.placement.origin < time }
+// The design has a repeat of this inclusion that nobody has removed.
+spec fn is_wanted(design: Design, inclusion: Inclusion) -> Bool {
+  design.placements.get(inclusion.placement) is some(placement)
+    and placement.parent == inclusion.parent
+    and placement.nests(inclusion.motif)
+}
+
+// Each parent has the areas of its placements, oldest first.
+spec fn are_areas_of(areas: Map<MotifId, List<Area>>, design: Design) -> Bool {
+  has_only_areas_of(areas, design) and every _, placement in design.placements {
+    placement.is_removed or has_area_of(areas, placement)
   }
 }
 
-// Just the placements that would close a loop are suspended, and just the others are shown.
+spec fn has_area_of(areas: Map<MotifId, List<Area>>, placement: Placement) -> Bool {
+  areas.get(placement.parent) is some(stack) and stack.has(area_of(placement))
+}
+
+spec fn has_only_areas_of(areas: Map<MotifId, List<Area>>, design: Design) -> Bool {
+  every parent, stack in areas {
+    stack.strictly_sorted((a, b) => a.placement.origin < b.placement.origin)
+      and every area in stack {
+        design.placements.get(area.placement) is some(placement)
+          and placement.parent == parent
+          and placement.tiling == area.tiling
+      }
+  }
+}
+
+// Just the repeats that would close a loop are suspended, and just the others are shown.
 pub spec fn Layout.is_layout_of(self, design: Design) -> Bool {
-  @shows_only(design) and every id, placement in design.placements {
-    (placement.is_removed or @accounts_for(placement))
-      and @suspended.has(id) == (not placement.is_removed and @is_latest_of_a_loop(placement))
+  are_areas_of(@areas, design) and every inclusion: Inclusion {
+    (wanted, loops) = (is_wanted(design, inclusion), @is_latest_of_a_loop(inclusion))
+    @suspended.has(inclusion) == (wanted and loops)
+      and @shown.has(inclusion) == (wanted and not loops)
   }
+}
+
+fn areas_of(design: Design) -> Map<MotifId, List<Area>> {
+  claim are_areas_of(result, design)
+
+  var areas = Map<MotifId, List<Area>>()
+  for _, placement in design.placements {
+    invariant has_only_areas_of(areas, design)
+    invariant every id, done in design.placements {
+      _rest.has(id) or done.is_removed or has_area_of(areas, done)
+    }
+
+    invariant every id, _ in _rest {
+      every _, stack in areas {
+        every area in stack { area.placement.origin < id.origin }
+      }
+    }
+
+    if not placement.is_removed {
+      areas.get_or_insert(placement.parent, []).push(area_of(placement))
+    }
+  }
+
+  areas
 }
 
 pub fn Layout.of(design: Design) -> Layout {
   claim result.is_layout_of(design)
 
-  var layout = Layout {}
+  var layout = Layout { areas: areas_of(design) }
   for _, placement in design.placements {
-    invariant every id, _ in _rest { layout.is_before(id.origin) }
-    invariant layout.shows_only(design)
-    invariant every id, done in design.placements {
-      _rest.has(id) or done.is_removed or layout.accounts_for(done)
+    invariant are_areas_of(layout.areas, design)
+    invariant every id, _ in _rest { layout.is_no_later_than(id.origin) }
+    invariant every inclusion: Inclusion {
+      layout.has_admitted(inclusion)
+        == (is_wanted(design, inclusion) and not _rest.has(inclusion.placement))
     }
 
-    invariant every id, done in design.placements {
-      _rest.has(id)
-        or layout.suspended.has(id) == (not done.is_removed and layout.is_latest_of_a_loop(done))
-    }
-
-    if not placement.is_removed { layout.admit(placement) }
+    layout.admit_all(placement)
   }
 
   layout
 }
 
-// Shows or suspends a placement that's later than all the others.
-pub fn Layout.admit(edit self, placement: Placement) {
-  proved require @is_before(placement.id.origin)
-  claim @accounts_for(placement)
-  claim every other: Placement {
-    if (old self).accounts_for(other) { @accounts_for(other) }
+fn Layout.admit_all(edit self, placement: Placement) {
+  proved require @is_no_later_than(placement.id.origin)
+  claim identical(@areas, old @areas)
+  claim every other: Inclusion {
+    @has_admitted(other)
+      == ((old self).has_admitted(other)
+        or (other == inclusion_of(placement, other.motif) and placement.nests(other.motif)))
   }
 
-  claim @suspended.has(placement.id) == @is_latest_of_a_loop(placement)
-
-  // Nothing is added but this placement, and the earlier ones are judged as they were.
-  claim every id: PlacementId {
-    id == placement.id or @suspended.has(id) == (old @suspended).has(id)
-  }
-
-  claim every parent: MotifId {
-    every layer: Layer {
-      @layers_in(parent).has(layer)
-        == ((old self).layers_in(parent).has(layer)
-          or (parent == placement.parent
-            and layer == layer_of(placement)
-            and not @suspended.has(placement.id)))
+  motifs = placement.nested_motifs()
+  for at, motif in motifs {
+    invariant identical(@areas, old @areas)
+    invariant every other: Inclusion {
+      @has_admitted(other)
+        == ((old self).has_admitted(other)
+          or (other == inclusion_of(placement, other.motif) and motifs[..at].has(other.motif)))
     }
-  }
 
-  claim every other: Placement {
-    if other.id.origin < placement.id.origin {
-      @is_latest_of_a_loop(other) == (old self).is_latest_of_a_loop(other)
-    }
-  }
-
-  if @nesting.link(placement.parent, placement.motif_at(first_repeat)) {
-    @layers.get_or_insert(placement.parent, []).push(layer_of(placement))
-  } else {
-    @suspended.add(placement.id)
+    @admit(inclusion_of(placement, motif))
   }
 }
 
-// Where placements overlap, the latest is on top.
-pub fn Layout.top_layer(self, parent: MotifId, cell: Cell) -> read Layer? {
-  from self
+// Shows or suspends an inclusion that's no earlier than any of the others.
+fn Layout.admit(edit self, inclusion: Inclusion) {
+  proved require @is_no_later_than(inclusion.placement.origin)
+  claim identical(@areas, old @areas)
+  claim every other: Inclusion {
+    @has_admitted(other) == ((old self).has_admitted(other) or other == inclusion)
+  }
 
-  claim (result is none) == every layer in @layers_in(parent) { not layer.frame.covers(cell) }
-  claim if result is some(layer) { @layers_in(parent).has(layer) and layer.frame.covers(cell) }
-  claim every layer in @layers_in(parent) {
-    if layer.frame.covers(cell) {
-      result is some(top) and layer.placement.origin <= top.placement.origin
+  if @nesting.link(inclusion.parent, inclusion.motif) {
+    @shown = proof_only(@shown + [inclusion])
+  } else {
+    @suspended.add(inclusion)
+  }
+}
+
+// Returns true if the placement has repeats of this motif or copy, and they're suspended.
+pub fn Layout.suspends(self, placement: Placement, motif: MotifId) -> Bool {
+  @suspended.has(inclusion_of(placement, motif))
+}
+
+pub fn Layout.is_shown(self, placement: Placement, repeat: Repeat) -> Bool {
+  placement.has(repeat) and not @suspends(placement, placement.motif_at(repeat))
+}
+
+// The repeat is shown in this parent, and its own frame covers the cell.
+spec fn Layout.is_over(
+  self,
+  placement: Placement,
+  repeat: Repeat,
+  parent: MotifId,
+  cell: Cell,
+) -> Bool {
+  placement.parent == parent
+    and @is_shown(placement, repeat)
+    and placement.frame(repeat).covers(cell)
+}
+
+// Where repeats overlap, the one that was placed latest is on top.
+pub fn Layout.top_layer(self, design: Design, parent: MotifId, cell: Cell) -> Layer? {
+  proved require @is_layout_of(design)
+  claim never panics
+  claim if result is some(layer) {
+    design.placements.get(layer.placement) is some(placement)
+      and layer == layer_of(placement, layer.repeat)
+      and @is_over(placement, layer.repeat, parent, cell)
+  }
+
+  claim every id, placement in design.placements {
+    every repeat: Repeat {
+      if @is_over(placement, repeat, parent, cell) {
+        result is some(top)
+          and (top == layer_of(placement, repeat) or id.origin < top.placement.origin)
+      }
     }
   }
 
-  layers = try @layers.get(parent)
-  layers.last_where(layer => layer.frame.covers(cell))
+  areas = try @areas.get(parent)
+  for area in reverse areas {
+    repeat = area.tiling.repeat_at(cell) else continue
+    placement = design.placements[area.placement]
+    if @is_shown(placement, repeat) { return layer_of(placement, repeat) }
+  }
+
+  none
 }
 
 // No chain of shown placements leads from a motif back to itself.

@@ -1,7 +1,7 @@
 import ./edits { Action, EditId, Link, new_edit }
 import ./grid { Extent }
 import ./history { Seen }
-import ./tiling { Tiling }
+import ./tiling { Series, first_repeat }
 
 const single = Extent { rows: 1, columns: 1 }
 
@@ -9,20 +9,19 @@ fn at(time: Int) -> EditId { EditId { time, device: "aino" } }
 fn motif(time: Int) -> MotifId { MotifId { origin: at(time) } }
 fn placement(time: Int) -> PlacementId { PlacementId { origin: at(time) } }
 
-fn place(inner: Int, outer: Int) -> Action {
-  :place("spot", motif(inner), motif(outer), Tiling {
-    first: Frame { row: 1, column: 1, extent: single },
-  })
+fn place(inner: Int, outer: Int, across: Series = Series {}) -> Action {
+  first = Frame { row: 1, column: 1, extent: single }
+  :place("spot", motif(inner), motif(outer), Tiling { first, across })
 }
 
 // Creates the motifs 1, 2 and 3, and then applies these actions, starting at time 4.
-fn after(actions: [Action]) -> Layout {
+fn after(actions: [Action]) -> Design {
   all = List.filled(3, Action.create("dot", single, Map())) + actions
-  Layout.of(Design.of(List.filled_by(all.size, i => new_edit(at(i + 1), all[i]))))
+  Design.of(List.filled_by(all.size, i => new_edit(at(i + 1), all[i])))
 }
 
 fn suspended_after(actions: [Action]) -> List<Int> {
-  after(actions).suspended.map(id => id.origin.time)
+  Layout.of(after(actions)).suspended.map(inclusion => inclusion.placement.origin.time)
 }
 
 test "only the latest placement of a loop is suspended" {
@@ -40,13 +39,49 @@ test "removing or detaching another placement of the loop lifts the suspension" 
   expect suspended_after([place(1, 2), place(2, 1), remedy]).is_empty()
 }
 
+fn on_top(design: Design, column: Int) -> PlacementId? {
+  Layout.of(design).top_layer(design, motif(3), Cell { row: 1, column })?.placement
+}
+
 test "a removed placement uncovers what was under it" {
-  layout = after([place(1, 3), place(2, 3), :remove(placement(5), none)])
-  expect layout.top_layer(motif(3), Cell { row: 1, column: 1 })?.placement == placement(4)
+  design = after([place(1, 3), place(2, 3), :remove(placement(5), none)])
+  expect on_top(design, 1) == placement(4)
 }
 
 test "the latest placement that's shown is on top" {
-  layout = after([place(1, 3), place(2, 3), place(3, 3)])
-  expect layout.top_layer(motif(3), Cell { row: 1, column: 1 })?.placement == placement(5)
-  expect layout.top_layer(motif(3), Cell { row: 1, column: 2 }) is none
+  design = after([place(1, 3), place(2, 3), place(3, 3)])
+  expect on_top(design, 1) == placement(5)
+  expect on_top(design, 2) is none
+}
+
+test "neither a gap nor a removed repeat covers anything" {
+  design = after([
+    place(1, 3, Series { count: 3 }),
+    place(2, 3, Series { count: 2, gap: 1 }),
+    :remove(placement(5), first_repeat),
+  ])
+  expect on_top(design, each(1, 2)) == placement(4)
+  expect on_top(design, 3) == placement(5)
+}
+
+test "a placement nests its motif until its last linked repeat goes" {
+  link = Link { placement: placement(4), repeat: Repeat { up: 1, across: 2 }, motif: motif(1) }
+  (remove, detach) = (
+    Action.remove(placement(4), first_repeat),
+    Action.detach(link, "mine", Map(), Frozen.of(Seen())),
+  )
+  looped: List<Action> = [place(1, 2, Series { count: 2 }), place(2, 1)]
+  expect suspended_after(looped + [each(remove, detach)]) == [5]
+  expect suspended_after(looped + [remove, detach]).is_empty()
+}
+
+test "a loop suspends the linked repeats, and a detached one stays shown" {
+  link = Link { placement: placement(5), motif: motif(1) }
+  design = after([
+    place(3, 1),
+    place(1, 3, Series { count: 2 }),
+    :detach(link, "mine", Map(), Frozen.of(Seen())),
+  ])
+  expect on_top(design, 1) == placement(5)
+  expect on_top(design, 2) is none
 }

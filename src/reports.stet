@@ -64,7 +64,7 @@ fn explain(chart: Chart, history: History, motif: Motif, cell: Cell) -> Text {
   }
 
   match found.holder {
-    :override(placement) => text.add("  {placement_label(design, placement)} overrides it\n")
+    :override(placement, _) => text.add("  {placement_label(design, placement)} overrides it\n")
     // Only a copy has stitches that are older than itself.
     :motif(holder) => if found.stitch.source < holder.origin {
       text.add("  copied by {describe_id(design, history, holder.origin)}\n")
@@ -100,7 +100,7 @@ fn status(chart: Chart, history: History) -> Text {
 }
 
 fn state(chart: Chart, placement: Placement) -> Text {
-  if chart.layout.suspended.has(placement.id) { return "suspended" }
+  if not chart.layout.is_shown(placement, first_repeat) { return "suspended" }
   if placement.copy_at(first_repeat) is not none { "detached" } else { "linked" }
 }
 

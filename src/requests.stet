@@ -96,7 +96,7 @@ fn find_shown_placement(chart: Chart, name: Str) -> read Placement {
   from chart
 
   placement = find_placement(chart.design, name)
-  if chart.layout.suspended.has(placement.id) { fail Refusal.suspended(name) }
+  if not chart.layout.is_shown(placement, first_repeat) { fail Refusal.suspended(name) }
   placement
 }
 
@@ -108,7 +108,7 @@ pub fn check_inside(design: Design, motif: Motif, cell: Cell) {
 // any.
 fn check_visible(chart: Chart, motif: Motif, cell: Cell, owner: PlacementId?) {
   check_inside(chart.design, motif, cell)
-  if chart.layout.top_layer(motif.id, cell) is some(layer) and layer.placement != owner {
+  if chart.top_layer(motif.id, cell) is some(layer) and layer.placement != owner {
     fail Refusal.covered(cell, placement_label(chart.design, layer.placement))
   }
 }
@@ -167,7 +167,7 @@ pub spec fn grants(chart: Chart, request: Request, action: Action) -> Bool {
       and action == :set(motif, cell, symbol)
       and means_motif(design, name, motif)
       and design.motifs[motif].extent.has(cell)
-      and layout.top_layer(motif, cell) is none
+      and chart.top_layer(motif, cell) is none
     :place(placing) => grants_placing(chart, placing, action)
     :remove(name) => action is :remove(placement, none) and means_placement(design, name, placement)
     :override(name, cell, symbol) => action is :override(link, _, _)
@@ -175,7 +175,7 @@ pub spec fn grants(chart: Chart, request: Request, action: Action) -> Bool {
       and means_link(design, name, link)
       and design.motifs.get(design.placements[link.placement].parent) is some(parent)
       and parent.extent.has(cell)
-      and layout.top_layer(parent.id, cell)?.placement == link.placement
+      and chart.top_layer(parent.id, cell)?.placement == link.placement
     :clear(name, cell) => action is :override(link, _, _)
       and action == :override(link, cell, none)
       and means_link(design, name, link)
@@ -184,7 +184,7 @@ pub spec fn grants(chart: Chart, request: Request, action: Action) -> Bool {
       and given_name == copy_name
       and is_new_motif_name(design, copy_name)
       and means_link(design, name, link)
-      and not layout.suspended.has(link.placement)
+      and layout.is_shown(design.placements[link.placement], link.repeat)
       and chart.is_snapshot(design.placements[link.placement], link.repeat, stitches)
   }
 }

@@ -174,7 +174,8 @@ fn Run.check(edit self, member: Str) {
   expected = Model(known)
   shown = expected.shown()
   chart = device.chart()
-  suspended = chart.layout.suspended.map(id => chart.design.placements[id].name)
+  suspended =
+    chart.layout.suspended.map(inclusion => chart.design.placements[inclusion.placement].name)
   expect suspended
     == expected.placements().filter(placed => not shown.has(placed)).map(placed => placed.name)
   expect chart.design.motifs.map((_, motif) => motif.name) == expected.motifs()
