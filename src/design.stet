@@ -45,6 +45,12 @@ pub fn Placement.has(self, repeat: Repeat) -> Bool {
   @tiling.has(repeat) and not @is_removed and @altered.get(repeat)?.is_removed != true
 }
 
+// A repeat that's removed leaves a gap.
+pub fn Placement.repeat_at(self, cell: Cell) -> Repeat? {
+  repeat = try @tiling.repeat_at(cell)
+  if @has(repeat) { repeat } else { none }
+}
+
 pub fn Placement.copy_at(self, repeat: Repeat) -> MotifId? {
   (try @altered.get(repeat)).detached_as
 }

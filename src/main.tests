@@ -126,3 +126,66 @@ test "a script can have every kind of line" with scenarios {
     expect run_command("- 'aino: chart cuff'", input: input) == CommandResult { stdout }
   })
 }
+
+// Plays a script and some extra lines.
+fn check(input: Str, more: [Str], expected: CommandResult) {
+  arguments = more.map(line => " '{line}'").join("")
+  with_tool(() => { expect run_command("-{arguments}", input: input) == expected })
+}
+
+test "one line repeats a motif up and across, and a trace names the repeat" with scenarios {
+  input = """
+    devices aino eero
+    aino: motif hook ab. c..
+    aino: blank body 5x9
+    aino: place hook in body at 1,0 as field gap 1x1 repeat 2x3 mirrored
+    settle
+    eero: set hook 1,2 o
+    aino: override field 4,5 v
+    aino: set body 3,3 +
+    settle
+    """
+  stdout = """
+    eero: chart body
+        b a . . b a . . b | 5
+        o c . . v c . . o | 4
+        . . . . . . + . . | 3
+        b a . . b a . . b | 2
+        o c . . o c . . o | 1
+        ------------------+
+        9 8 7 6 5 4 3 2 1
+    eero: trace body 5,8
+        body 5,8 is a
+          field[2,3] shows hook 2,3
+          supplied by aino.1: motif hook 2x3
+    eero: trace body 4,5
+        body 4,5 is v
+          field[2,2] overrides it
+          supplied by aino.4: override field 4,5 v
+    eero: status
+        motif   hook   2x3
+        motif   body   5x9
+        linked  field  hook in body at 1,0 mirrored repeat 2x3 gap 1x1
+
+    """
+  check(
+    input,
+    ["eero: chart body", "eero: trace body 5,8", "eero: trace body 4,5", "eero: status"],
+    CommandResult { stdout },
+  )
+}
+
+test "a repeat of 0 makes the script unreadable" with scenarios {
+  input = """
+    devices aino
+    aino: motif dot x
+    aino: blank cuff 1x8
+    aino: place dot in cuff at 1,1 as good repeat 1x2
+    aino: place dot in cuff at 1,3 as bad repeat 0x3
+    """
+  stderr = """
+    motifs: line 5: expected repeats such as 15x30, each from 1 to 1000000, not '0x3'
+
+    """
+  check(input, [], CommandResult { exit_code: 2, stderr })
+}

@@ -2,6 +2,7 @@
 // kept, and each goes by its full name, such as star@aino.3.
 import ./design { Design, Motif, Placement }
 import ./edits { EditId, MotifId, PlacementId }
+import ./tiling { Repeat }
 
 fn full_name(name: Str, origin: EditId) -> Text { "{name}@{origin}" }
 
@@ -80,4 +81,9 @@ pub fn placement_label(design: Design, id: PlacementId) -> Text {
   )
 
   if is_shared { full_name(name, id.origin) } else { name }
+}
+
+pub fn repeat_label(design: Design, id: PlacementId, repeat: Repeat) -> Text {
+  label = placement_label(design, id)
+  if design.placements[id].tiling.is_repeated() { "{label}{repeat}" } else { label }
 }

@@ -6,10 +6,10 @@ import ./device { Device }
 import ./edits { Edit, EditId, are_grounded }
 import ./grid { Cell, Frame }
 import ./history { History }
-import ./names { motif_label, placement_label }
+import ./names { motif_label, placement_label, repeat_label }
 import ./requests { check_inside, find_motif }
 import ./script { Query }
-import ./tiling { first_repeat }
+import ./tiling { Tiling, first_repeat }
 
 pub fn answer(device: Device, query: Query) -> Text {
   proved require are_grounded(device.history.edits)
@@ -59,12 +59,13 @@ fn explain(chart: Chart, history: History, motif: Motif, cell: Cell) -> Text {
   found = chart.trace_of(motif.id, cell)
   var text = "{motif_label(design, motif.id)} {cell} is {found.stitch.symbol}\n"
   for step in found.steps {
-    name = placement_label(design, step.placement)
+    name = repeat_label(design, step.placement, step.repeat)
     text.add("  {name} shows {motif_label(design, step.motif)} {step.cell}\n")
   }
 
   match found.holder {
-    :override(placement, _) => text.add("  {placement_label(design, placement)} overrides it\n")
+    :override(placement, repeat) =>
+      text.add("  {repeat_label(design, placement, repeat)} overrides it\n")
     // Only a copy has stitches that are older than itself.
     :motif(holder) => if found.stitch.source < holder.origin {
       text.add("  copied by {describe_id(design, history, holder.origin)}\n")
@@ -86,7 +87,7 @@ fn status(chart: Chart, history: History) -> Text {
     if placement.is_removed { continue }
     what = "{motif_label(design, placement.motif_at(first_repeat))} in {motif_label(design, placement.parent)}"
     frame = placement.frame(first_repeat)
-    where_and_how = "{corner(frame)}{orientation(frame)}"
+    where_and_how = "{corner(frame)}{orientation(frame)}{repetition(placement.tiling)}"
     rows.push([state(chart, placement), placement_label(design, id), "{what} at {where_and_how}"])
   }
 
@@ -113,6 +114,14 @@ fn orientation(frame: Frame) -> Text {
   words
 }
 
+fn repetition(tiling: Tiling) -> Text {
+  if not tiling.is_repeated() { return "" }
+  Tiling { up, across, .. } = tiling
+  var words = " repeat {up.count}x{across.count}"
+  if up.gap > 0 or across.gap > 0 { words.add(" gap {up.gap}x{across.gap}") }
+  words
+}
+
 fn describe_id(design: Design, history: History, id: EditId) -> Text {
   change = history.find(id) else panic("a chart only names edits that its device holds")
   describe(design, change)
@@ -128,7 +137,8 @@ fn command_of(design: Design, change: Edit) -> Text {
     :set(motif, cell, symbol) => "set {motif_label(design, motif)} {cell} {symbol}"
     :place(name, motif, parent, tiling) => {
       what = "{motif_label(design, motif)} in {motif_label(design, parent)}"
-      "place {what} at {corner(tiling.first)} as {name}{orientation(tiling.first)}"
+      how = "{orientation(tiling.first)}{repetition(tiling)}"
+      "place {what} at {corner(tiling.first)} as {name}{how}"
     }
     :remove(placement, _) => "remove {placement_label(design, placement)}"
     :override(link, cell, some(symbol)) =>

@@ -2,13 +2,13 @@
 import ./chart { Chart }
 import ./design { Design, Motif, Placement }
 import ./edits { Action, Link, MotifId, PlacementId }
-import ./grid { Cell, Coordinate, Extent, Frame }
+import ./grid { Cell, Coordinate, Extent, Frame, max_stitches }
 import ./history { Seen }
 import ./names {
   could_mean_motif, could_mean_placement, means_motif, means_placement, motif_label, motifs_called,
   placement_label, placements_called,
 }
-import ./tiling { Tiling, first_repeat }
+import ./tiling { Repeat, Series, Tiling, first_repeat }
 
 pub data Placing {
   name: Text,
@@ -18,6 +18,8 @@ pub data Placing {
   column: Coordinate,
   is_mirrored: Bool = false,
   is_flipped: Bool = false,
+  up: Series = Series {},
+  across: Series = Series {},
 }
 
 pub type Request =
@@ -36,7 +38,9 @@ pub type Refusal =
   | name_taken(Text)
   | outside(Cell, name: Text)
   | covered(Cell, placement: Text)
+  | no_repeat_at(Cell, placement: Text)
   | off_the_edge
+  | too_large
   | inside_itself(Text)
   | suspended(Text)
   | no_override(Cell)
@@ -49,7 +53,9 @@ pub fn Refusal.message(self) -> Text {
     :name_taken(name) => "the name {name} is taken"
     :outside(cell, name) => "{cell} is outside {name}"
     :covered(cell, placement) => "{cell} is covered by {placement}, so override it there"
+    :no_repeat_at(cell, placement) => "{placement} has no repeat at {cell}"
     :off_the_edge => "none of the placement would be on the chart"
+    :too_large => "a placement can span at most {max_stitches} stitches, gaps included"
     :inside_itself(name) => "that would put {name} inside itself"
     :suspended(name) => "{name} is suspended, and shows no stitches"
     :no_override(cell) => "that placement has no override at {cell}"
@@ -92,12 +98,14 @@ fn find_placement(design: Design, name: Str) -> read Placement {
   }
 }
 
-fn find_shown_placement(chart: Chart, name: Str) -> read Placement {
-  from chart
+// Returns the repeat that an override or a clear is meant for.
+fn pick_repeat(placement: Placement, name: Str, cell: Cell) -> Repeat {
+  if not placement.tiling.is_repeated() { return first_repeat }
+  placement.repeat_at(cell) else fail Refusal.no_repeat_at(cell, name)
+}
 
-  placement = find_placement(chart.design, name)
-  if not chart.layout.is_shown(placement, first_repeat) { fail Refusal.suspended(name) }
-  placement
+fn check_shown(chart: Chart, placement: Placement, repeat: Repeat, name: Str) {
+  if not chart.layout.is_shown(placement, repeat) { fail Refusal.suspended(name) }
 }
 
 pub fn check_inside(design: Design, motif: Motif, cell: Cell) {
@@ -114,17 +122,19 @@ fn check_visible(chart: Chart, motif: Motif, cell: Cell, owner: PlacementId?) {
 }
 
 fn placing_action(chart: Chart, placing: Placing) -> Action {
-  Placing { name, row, column, is_mirrored, is_flipped, .. } = placing
+  Placing { name, row, column, is_mirrored, is_flipped, up, across, .. } = placing
   motif = find_motif(chart.design, placing.motif)
   parent = find_motif(chart.design, placing.parent)
-  frame = Frame { row, column, extent: motif.extent, is_mirrored, is_flipped }
+  first = Frame { row, column, extent: motif.extent, is_mirrored, is_flipped }
+  tiling = Tiling { first, up, across }
+  if tiling.spans_too_much() { fail Refusal.too_large }
   if not placements_called(chart.design, name).is_empty() { fail Refusal.name_taken(name) }
-  if not frame.touches(parent.extent) { fail Refusal.off_the_edge }
+  if not tiling.touches(parent.extent) { fail Refusal.off_the_edge }
   if chart.layout.nesting.contents(motif.id).has(parent.id) {
     fail Refusal.inside_itself(placing.parent)
   }
 
-  :place(name, motif.id, parent.id, Tiling { first: frame })
+  :place(name, motif.id, parent.id, tiling)
 }
 
 fn check_new_motif(design: Design, name: Str) {
@@ -135,16 +145,15 @@ spec fn is_new_motif_name(design: Design, name: Str) -> Bool {
   every id: MotifId { not could_mean_motif(design, name, id) }
 }
 
-// The link is that of the placement which the member named.
+// The link is that of a repeat of the placement which the member named.
 spec fn means_link(design: Design, name: Str, link: Link) -> Bool {
   means_placement(design, name, link.placement)
-    and design.placements[link.placement].link(first_repeat) == link
+    and design.placements[link.placement].link(link.repeat) == link
 }
 
 spec fn grants_placing(chart: Chart, placing: Placing, action: Action) -> Bool {
   design = chart.design
   action is :place(name, motif, parent, tiling)
-    and not tiling.is_repeated()
     and name == placing.name
     and (every id: PlacementId { not could_mean_placement(design, name, id) })
     and means_motif(design, placing.motif, motif)
@@ -153,6 +162,8 @@ spec fn grants_placing(chart: Chart, placing: Placing, action: Action) -> Bool {
     and (tiling.first.is_mirrored, tiling.first.is_flipped)
       == (placing.is_mirrored, placing.is_flipped)
     and tiling.first.extent == design.motifs[motif].extent
+    and (tiling.up, tiling.across) == (placing.up, placing.across)
+    and not tiling.spans_too_much()
     and tiling.touches(design.motifs[parent].extent)
     and not chart.layout.nesting.contains(motif, parent)
 }
@@ -176,14 +187,17 @@ pub spec fn grants(chart: Chart, request: Request, action: Action) -> Bool {
       and design.motifs.get(design.placements[link.placement].parent) is some(parent)
       and parent.extent.has(cell)
       and chart.top_layer(parent.id, cell)?.placement == link.placement
+      and chart.top_layer(parent.id, cell)?.repeat == link.repeat
     :clear(name, cell) => action is :override(link, _, _)
       and action == :override(link, cell, none)
       and means_link(design, name, link)
+      and design.placements[link.placement].repeat_at(cell) == link.repeat
       and design.placements[link.placement].override_at(link.repeat, cell) is not none
     :detach(name, copy_name) => action is :detach(link, given_name, stitches, _)
       and given_name == copy_name
       and is_new_motif_name(design, copy_name)
       and means_link(design, name, link)
+      and link.repeat == first_repeat
       and layout.is_shown(design.placements[link.placement], link.repeat)
       and chart.is_snapshot(design.placements[link.placement], link.repeat, stitches)
   }
@@ -214,18 +228,22 @@ pub fn action_for(chart: Chart, seen: Seen, request: Request) -> Action {
     :place(placing) => placing_action(chart, placing)
     :remove(name) => :remove(find_placement(design, name).id, none)
     :override(name, cell, symbol) => {
-      placement = find_shown_placement(chart, name)
-      if not placement.frame(first_repeat).covers(cell) { fail Refusal.outside(cell, name) }
+      placement = find_placement(design, name)
+      repeat = pick_repeat(placement, name, cell)
+      check_shown(chart, placement, repeat, name)
+      if not placement.frame(repeat).covers(cell) { fail Refusal.outside(cell, name) }
       check_visible(chart, design.motifs[placement.parent], cell, placement.id)
-      :override(placement.link(first_repeat), cell, symbol)
+      :override(placement.link(repeat), cell, symbol)
     }
     :clear(name, cell) => {
       placement = find_placement(design, name)
-      if placement.override_at(first_repeat, cell) is none { fail Refusal.no_override(cell) }
-      :override(placement.link(first_repeat), cell, none)
+      repeat = pick_repeat(placement, name, cell)
+      if placement.override_at(repeat, cell) is none { fail Refusal.no_override(cell) }
+      :override(placement.link(repeat), cell, none)
     }
     :detach(name, copy_name) => {
-      placement = find_shown_placement(chart, name)
+      placement = find_placement(design, name)
+      check_shown(chart, placement, first_repeat, name)
       check_new_motif(design, copy_name)
       :detach(
         placement.link(first_repeat),

@@ -82,3 +82,35 @@ test "a placement that shows a copy can be detached" {
   history.make(place("mine", "yoke", "again"))
   expect answer(:detach(each("low", "again"), "yours"), history) == "accepted"
 }
+
+fn band(across: Series, column: Coordinate = 1) -> Request {
+  :place(Placing { name: "band", motif: "star", parent: "yoke", row: 1, column, across })
+}
+
+test "a repeated placement has to touch the chart, and spans at most a million stitches" {
+  expect answer(band(Series { count: 2, gap: 3 }, column: -1)) == "accepted"
+  expect answer(band(Series { count: 2, gap: 4 }, column: -1))
+    == "none of the placement would be on the chart"
+  expect answer(band(Series { count: 2, gap: 499_996 })) == "accepted"
+  expect answer(band(Series { count: 2, gap: 499_997 }))
+    == "a placement can span at most 1000000 stitches, gaps included"
+}
+
+// The band's repeats begin at columns 1, 4 and 7, so the last is beyond the edge.
+fn answer_with_band(request: Request) -> Text {
+  var history = yoke()
+  history.make(band(Series { count: 3, gap: 1 }))
+  history.make(:override("band", cell(1, 4), 'x'))
+  answer(request, history)
+}
+
+test answer_with_band {
+  :override("band", cell(1, 3), 'x') => "band has no repeat at 1,3"
+  :override("band", cell(1, 7), 'x') => "1,7 is outside yoke"
+  :clear("band", cell(1, 1))         => "that placement has no override at 1,1"
+  :clear("band", cell(1, 3))         => "band has no repeat at 1,3"
+  :clear("band", cell(1, 4))         => "accepted"
+  :clear("band[1,2]", cell(1, 4))    => "there's no placement called band[1,2] on this device"
+  :set("yoke", cell(1, 3), 'x')      => "accepted"
+  :set("yoke", cell(1, 4), 'x')      => "1,4 is covered by band, so override it there"
+}

@@ -3,6 +3,7 @@ import unicode
 import ./grid { Cell, Coordinate, Extent, max_stitches }
 import ./network { Delay, Faults, Percent, max_delay }
 import ./requests { Placing, Request }
+import ./tiling { Count, Gap, max_gap, max_repeats }
 
 pub type Query = chart(motif: Text) | trace(motif: Text, cell: Cell) | status | log
 
@@ -88,7 +89,7 @@ const member_usages: List<Text> = [
   "motif NAME ROW...",
   "blank NAME ROWSxCOLUMNS",
   "set MOTIF ROW,COLUMN STITCH",
-  "place MOTIF in MOTIF at ROW,COLUMN as NAME [mirrored] [flipped]",
+  "place MOTIF in MOTIF at ROW,COLUMN as NAME [mirrored] [flipped] [repeat UPxACROSS [gap ROWSxCOLUMNS]]",
   "remove PLACEMENT",
   "override PLACEMENT ROW,COLUMN STITCH",
   "clear PLACEMENT ROW,COLUMN",
@@ -110,7 +111,9 @@ fn parse_member_command(device: Str, words: [Str]) -> Command {
     ["set", motif, cell, symbol] => :set(motif, parse_cell(cell), parse_symbol(symbol))
     ["place", motif, "in", parent, "at", corner, "as", name, ..] => {
       (row, column) = parse_position(corner)
-      :place(oriented(Placing { name: parse_name(name), motif, parent, row, column }, words[8..]))
+      :place(
+        with_options(Placing { name: parse_name(name), motif, parent, row, column }, words[8..])
+      )
     }
     ["remove", placement] => :remove(placement)
     ["override", placement, cell, symbol] =>
@@ -133,16 +136,47 @@ fn misuse(words: [Str]) -> Mistake {
   expected(wanted, words.join(" "))
 }
 
-fn oriented(take placing: Placing, words: [Str]) -> Placing {
-  for word in words {
-    match word {
+fn with_options(take placing: Placing, words: [Str]) -> Placing {
+  var rest = words
+  while rest is [option, ..] {
+    value = rest.get(1) else ""
+    match option {
       "mirrored" => placing.is_mirrored = true
       "flipped" => placing.is_flipped = true
-      else => fail expected("mirrored or flipped", word)
+      "repeat" => (placing.up.count, placing.across.count) = parse_counts(value)
+      "gap" => (placing.up.gap, placing.across.gap) = parse_gaps(value)
+      else => fail expected("repeat, gap, mirrored or flipped", option)
+    }
+
+    rest = rest[if option is "repeat" | "gap" { 2 } else { 1 }..]
+  }
+
+  for option in ["repeat", "gap"] {
+    if words.count(word => word == option) > 1 {
+      fail Mistake { message: "{option} is given twice" }
     }
   }
 
+  if words.has("gap") and not words.has("repeat") { fail Mistake { message: "gap needs a repeat" } }
   placing
+}
+
+fn parse_counts(word: Str) -> (Count, Count) {
+  if number_pair(word, "x") is some((first, second))
+      and (Count.of(first), Count.of(second)) is (some(up), some(across)) {
+    return (up, across)
+  }
+
+  fail expected("repeats such as 15x30, each from 1 to {max_repeats}", word)
+}
+
+fn parse_gaps(word: Str) -> (Gap, Gap) {
+  if number_pair(word, "x") is some((first, second))
+      and (Gap.of(first), Gap.of(second)) is (some(rows), some(columns)) {
+    return (rows, columns)
+  }
+
+  fail expected("gaps such as 0x1, each from 0 to {max_gap}", word)
 }
 
 // Rows are written as they look, so the last stitch of the last one is at 1,1.

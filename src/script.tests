@@ -1,3 +1,5 @@
+import ./tiling { Series }
+
 fn command(line: Str) -> Command { parse("devices aino eero liisa\n{line}").lines[0].command }
 
 fn mistake(line: Str) -> Text {
@@ -48,7 +50,7 @@ test mistake {
   "aino: set star 1,1 xx"                 => "expected one stitch, not 'xx'"
   "aino: set star 1,1 編"                 => "expected stitches that are each one column wide, not '編'"
   "aino: clear left 1,2147483648"         => "expected a row and a column such as 2,5, not '1,2147483648'"
-  "aino: place a in b at 1,1 as c turned" => "expected mirrored or flipped, not 'turned'"
+  "aino: place a in b at 1,1 as c turned" => "expected repeat, gap, mirrored or flipped, not 'turned'"
   "faults loss 101%"                      => "expected a chance from 0% to 100%, not '101%'"
   "faults delay -1"                       => "expected a number of ticks, not '-1'"
   "faults loss"                           => "expected loss N%, repeat N%, crash N% or delay TICKS, not 'loss'"
@@ -86,4 +88,31 @@ test "the limit is given however far a number is over it" {
 test "positions and ticks aren't held to those limits" {
   expect mistake("aino: place a in b at 2147483647,-2147483647 as c") == "accepted"
   expect command("tick 4294967295") == :tick(4294967295)
+}
+
+const place = "aino: place a in b at 1,1 as c"
+
+test "repeat and gap go in any order with mirrored and flipped" {
+  options = each(
+    "repeat 1000000x3 gap 0x1000000 mirrored flipped",
+    "flipped gap 0x1000000 mirrored repeat 1000000x3 flipped",
+  )
+  :request(_, :place(placing)) = command("{place} {options}") else panic("expected a placing")
+  expect placing.up == Series { count: 1_000_000, gap: 0 }
+  expect placing.across == Series { count: 3, gap: 1_000_000 }
+  expect placing.is_mirrored and placing.is_flipped
+}
+
+test "a repeat or a gap needs two numbers that are in range" {
+  word = each("", "3", "2x", "2x2x2", "-1x2", "2x1000001", "{"9".repeat(30)}x1", "mirrored")
+  expect mistake("{place} repeat {word}")
+    == "expected repeats such as 15x30, each from 1 to 1000000, not '{word}'"
+  expect mistake("{place} repeat 2x2 gap {word}")
+    == "expected gaps such as 0x1, each from 0 to 1000000, not '{word}'"
+}
+
+test "neither repeat nor gap is given twice, and a gap needs a repeat" {
+  expect mistake("{place} repeat 1x1 flipped repeat 1x1") == "repeat is given twice"
+  expect mistake("{place} gap 0x0 repeat 2x2 gap 0x0") == "gap is given twice"
+  expect mistake("{place} gap 0x0") == "gap needs a repeat"
 }
