@@ -1,4 +1,5 @@
 import ./grid { Extent }
+import ./requests { Target }
 import ./network { Faults }
 
 // Each of three members has made a motif, and nothing has been sent yet.
@@ -35,7 +36,11 @@ test "an edit that nobody else has seen survives its device's crash" {
   group.crash("aino")
   group.settle()
   expect group.device("aino") fails Obstacle.device_down
-  expect group.make("aino", :remove("star")) fails Obstacle.device_down
+  expect group.make("aino", :remove(Target {
+    word: "star",
+    placement: "star",
+  })) fails Obstacle.device_down
+
   group.restart("aino")
   expect group.holdings() == [1, 2, 2]
   group.settle()

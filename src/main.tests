@@ -189,3 +189,256 @@ test "a repeat of 0 makes the script unreadable" with scenarios {
     """
   check(input, [], CommandResult { exit_code: 2, stderr })
 }
+
+test "a detach sets aside only the edits to its own repeat" with scenarios {
+  input = """
+    devices aino eero liisa
+    faults loss 30% repeat 10% delay 3 crash 5%
+    aino: motif hook ab c.
+    aino: blank cuff 2x8
+    aino: place hook in cuff at 1,1 as band flipped repeat 1x4
+    settle
+    aino: override band 1,3 m
+    aino: override band 1,1 k
+    aino: set hook 1,1 o
+    eero: detach band[1,3] as eeros
+    liisa: detach band[1,2] as liisas
+    settle
+    """
+  stdout = """
+    aino: chart cuff
+        c o c . c . c o | 2
+        a b a b a b a k | 1
+        ----------------+
+        8 7 6 5 4 3 2 1
+    aino: trace cuff 2,5
+        cuff 2,5 is .
+          band[1,3] shows eeros 2,1
+          copied by eero.4: detach band[1,3] as eeros
+          supplied by aino.1: motif hook 2x2
+    aino: status
+        motif      hook       2x2
+        motif      cuff       2x8
+        copy       eeros      2x2
+        copy       liisas     2x2
+        linked     band       hook in cuff at 1,1 flipped repeat 1x4
+        detached   band[1,2]  liisas in cuff at 1,3
+        detached   band[1,3]  eeros in cuff at 1,5
+        set aside  aino.4     override band 1,3 m
+
+    """
+  check(input, ["aino: chart cuff", "aino: trace cuff 2,5", "aino: status"], CommandResult {
+    stdout,
+  })
+}
+
+test "two detaches of one repeat compete, and the log has brackets where the lines did"
+    with scenarios {
+  input = """
+    devices aino eero
+    aino: motif dot xo
+    aino: blank cuff 2x5
+    aino: place dot in cuff at 1,1 as band repeat 2x2 gap 0x1
+    aino: override band 2,1 v
+    aino: override band 1,4 w
+    settle
+    aino: detach band[2,1] as ainos
+    eero: clear band 2,1
+    eero: detach band[2,1] as eeros
+    eero: override band 2,2 e
+    eero: clear band 1,4
+    settle
+    """
+  stdout = """
+    eero: chart cuff
+        x o . x v | 2
+        x o . x o | 1
+        ----------+
+        5 4 3 2 1
+    eero: status
+        motif      dot        1x2
+        motif      cuff       2x5
+        copy       ainos      1x2
+        copy       eeros      1x2
+        linked     band       dot in cuff at 1,1 repeat 2x2 gap 0x1
+        detached   band[2,1]  ainos in cuff at 2,1
+        set aside  eero.6     clear band 2,1
+        set aside  eero.7     detach band[2,1] as eeros
+        set aside  eero.8     override band 2,2 e
+    eero: log
+        aino.1: motif dot 1x2
+        aino.2: blank cuff 2x5
+        aino.3: place dot in cuff at 1,1 as band repeat 2x2 gap 0x1
+        aino.4: override band 2,1 v
+        aino.5: override band 1,4 w
+        aino.6: detach band[2,1] as ainos
+        eero.6: clear band 2,1
+        eero.7: detach band[2,1] as eeros
+        eero.8: override band 2,2 e
+        eero.9: clear band 1,4
+
+    """
+  check(input, ["eero: chart cuff", "eero: status", "eero: log"], CommandResult { stdout })
+}
+
+test "a removed repeat leaves a gap, even if it was detached at the same time" with scenarios {
+  input = """
+    devices aino eero
+    aino: motif dot xo
+    aino: motif line -
+    aino: blank cuff 1x8
+    aino: place line in cuff at 1,1 as ground repeat 1x8 gap 0x0
+    aino: place dot in cuff at 1,1 as band repeat 1x3 gap 0x1
+    settle
+    aino: remove band[1,2]
+    eero: detach band[1,2] as mine
+    settle
+    eero: override ground 1,4 v
+    """
+  stdout = """
+    eero: chart cuff
+        x o - - v - x o | 1
+        ----------------+
+        8 7 6 5 4 3 2 1
+    eero: status
+        motif    dot        1x2
+        motif    line       1x1
+        motif    cuff       1x8
+        copy     mine       1x2
+        linked   ground     line in cuff at 1,1 repeat 1x8
+        linked   band       dot in cuff at 1,1 repeat 1x3 gap 0x1
+        removed  band[1,2]  from cuff at 1,4
+    eero: remove band  [eero.8]
+    eero: chart cuff
+        - - - - v - - - | 1
+        ----------------+
+        8 7 6 5 4 3 2 1
+    eero: status
+        motif   dot     1x2
+        motif   line    1x1
+        motif   cuff    1x8
+        copy    mine    1x2
+        linked  ground  line in cuff at 1,1 repeat 1x8
+
+    """
+  check(
+    input,
+    ["eero: chart cuff", "eero: status", "eero: remove band", "eero: chart cuff", "eero: status"],
+    CommandResult { stdout },
+  )
+}
+
+test "a loop suspends the linked repeats, and a detached one stays shown" with scenarios {
+  input = """
+    devices aino eero
+    aino: motif leaf ab
+    aino: motif vine 123456
+    settle
+    aino: place vine in leaf at 1,2 as sprig
+    eero: place leaf in vine at 1,1 as leaves repeat 1x3
+    eero: detach leaves[1,2] as kept
+    settle
+    """
+  stdout = """
+    aino: chart vine
+        1 2 a b 5 6 | 1
+        ------------+
+        6 5 4 3 2 1
+    aino: chart leaf
+        6 b | 1
+        ----+
+        2 1
+    aino: status
+        motif      leaf         1x2
+        motif      vine         1x6
+        copy       kept         1x2
+        linked     sprig        vine in leaf at 1,2
+        suspended  leaves       leaf in vine at 1,1 repeat 1x3
+        detached   leaves[1,2]  kept in vine at 1,3
+    aino: remove sprig  [aino.5]
+    aino: chart vine
+        a b a b a b | 1
+        ------------+
+        6 5 4 3 2 1
+
+    """
+  check(
+    input,
+    [
+      "aino: chart vine", "aino: chart leaf", "aino: status", "aino: remove sprig",
+      "aino: chart vine",
+    ],
+    CommandResult { stdout },
+  )
+}
+
+test "a device refuses gaps, missing repeats, and repeats that miss the chart or span too much"
+    with scenarios {
+  input = """
+    devices aino
+    aino: motif dot xo
+    aino: blank cuff 1x8
+    aino: place dot in cuff at 1,1 as band repeat 1x3 gap 0x1
+    aino: remove band[1,3]
+    """
+  stdout = """
+    aino: set cuff 1,7 +  [aino.5]
+    aino: chart cuff
+        . + . x o . x o | 1
+        ----------------+
+        8 7 6 5 4 3 2 1
+
+    """
+  stderr = """
+    motifs: extra line 1: aino: override band 1,3 v: band has no repeat at 1,3
+    motifs: extra line 2: aino: override band 1,7 v: band has no repeat at 1,7
+    motifs: extra line 3: aino: detach band as all: band is repeated, so name one repeat, such as band[1,1]
+    motifs: extra line 4: aino: detach band[2,1] as above: there's no placement called band[2,1] on this device
+    motifs: extra line 5: aino: detach band[1,3] as gone: there's no placement called band[1,3] on this device
+    motifs: extra line 6: aino: place dot in cuff at 1,-1 as astride repeat 1x2 gap 0x8: none of the placement would be on the chart
+    motifs: extra line 7: aino: place dot in cuff at 1,1 as huge repeat 1000x500 gap 0x1: a placement can span at most 1000000 stitches, gaps included
+
+    """
+  check(
+    input,
+    [
+      "aino: override band 1,3 v",
+      "aino: override band 1,7 v",
+      "aino: detach band as all",
+      "aino: detach band[2,1] as above",
+      "aino: detach band[1,3] as gone",
+      "aino: place dot in cuff at 1,-1 as astride repeat 1x2 gap 0x8",
+      "aino: place dot in cuff at 1,1 as huge repeat 1000x500 gap 0x1",
+      "aino: set cuff 1,7 +",
+      "aino: chart cuff",
+    ],
+    CommandResult { exit_code: 1, stdout, stderr },
+  )
+}
+
+test "one of a million repeats is detached, and an edit reaches the rest" with scenarios {
+  input = """
+    devices aino eero
+    aino: motif dot x
+    aino: blank body 1000x1000
+    aino: place dot in body at 1,1 as field repeat 1000x1000
+    settle
+    eero: detach field[500,2] as mine
+    aino: set dot 1,1 o
+    settle
+    """
+  stdout = """
+    eero: trace body 1000,999
+        body 1000,999 is o
+          field[1000,999] shows dot 1,1
+          supplied by aino.4: set dot 1,1 o
+    eero: status
+        motif     dot           1x1
+        motif     body          1000x1000
+        copy      mine          1x1
+        linked    field         dot in body at 1,1 repeat 1000x1000
+        detached  field[500,2]  mine in body at 500,2
+
+    """
+  check(input, ["eero: trace body 1000,999", "eero: status"], CommandResult { stdout })
+}

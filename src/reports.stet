@@ -3,13 +3,13 @@ import unicode
 import ./chart { Chart }
 import ./design { Design, Motif, Placement }
 import ./device { Device }
-import ./edits { Edit, EditId, are_grounded }
+import ./edits { Edit, EditId, MotifId, are_grounded }
 import ./grid { Cell, Frame }
 import ./history { History }
 import ./names { motif_label, placement_label, repeat_label }
 import ./requests { check_inside, find_motif }
 import ./script { Query }
-import ./tiling { Tiling, first_repeat }
+import ./tiling { Repeat, Tiling, first_repeat }
 
 pub fn answer(device: Device, query: Query) -> Text {
   proved require are_grounded(device.history.edits)
@@ -83,12 +83,8 @@ fn status(chart: Chart, history: History) -> Text {
     rows.push([kind, motif_label(design, id), "{motif.extent}"])
   }
 
-  for id, placement in design.placements {
-    if placement.is_removed { continue }
-    what = "{motif_label(design, placement.motif_at(first_repeat))} in {motif_label(design, placement.parent)}"
-    frame = placement.frame(first_repeat)
-    where_and_how = "{corner(frame)}{orientation(frame)}{repetition(placement.tiling)}"
-    rows.push([state(chart, placement), placement_label(design, id), "{what} at {where_and_how}"])
+  for _, placement in design.placements {
+    if not placement.is_removed { rows.append(placement_rows(chart, placement)) }
   }
 
   for change in history.edits {
@@ -100,9 +96,39 @@ fn status(chart: Chart, history: History) -> Text {
   unicode.format_table(rows, [])
 }
 
-fn state(chart: Chart, placement: Placement) -> Text {
-  if not chart.layout.is_shown(placement, first_repeat) { return "suspended" }
-  if placement.copy_at(first_repeat) is not none { "detached" } else { "linked" }
+// A repeated placement has a row of its own, and then one for each repeat that isn't linked.
+fn placement_rows(chart: Chart, placement: Placement) -> List<List<Text>> {
+  Placement { id, motif, parent, tiling, .. } = placement
+  if not tiling.is_repeated() { return [repeat_row(chart, placement, first_repeat)] }
+  state = if chart.layout.suspends(placement, motif) { "suspended" } else { "linked" }
+  details = "{situation(chart.design, motif, parent, tiling.first)}{repetition(tiling)}"
+  var rows: List<List<Text>> = [[state, placement_label(chart.design, id), details]]
+  for repeat in placement.altered.keys().sorted() {
+    if not placement.is_linked(repeat) { rows.push(repeat_row(chart, placement, repeat)) }
+  }
+
+  rows
+}
+
+fn repeat_row(chart: Chart, placement: Placement, repeat: Repeat) -> List<Text> {
+  design = chart.design
+  (label, frame) = (repeat_label(design, placement.id, repeat), placement.frame(repeat))
+  if not placement.has(repeat) {
+    return ["removed", label, "from {motif_label(design, placement.parent)} at {corner(frame)}"]
+  }
+
+  details = situation(design, placement.motif_at(repeat), placement.parent, frame)
+  [state_of(chart, placement, repeat), label, details]
+}
+
+fn state_of(chart: Chart, placement: Placement, repeat: Repeat) -> Text {
+  if not chart.layout.is_shown(placement, repeat) { return "suspended" }
+  if placement.is_linked(repeat) { "linked" } else { "detached" }
+}
+
+fn situation(design: Design, motif: MotifId, parent: MotifId, frame: Frame) -> Text {
+  what = "{motif_label(design, motif)} in {motif_label(design, parent)}"
+  "{what} at {corner(frame)}{orientation(frame)}"
 }
 
 fn corner(frame: Frame) -> Cell { Cell { row: frame.row, column: frame.column } }
@@ -140,10 +166,12 @@ fn command_of(design: Design, change: Edit) -> Text {
       how = "{orientation(tiling.first)}{repetition(tiling)}"
       "place {what} at {corner(tiling.first)} as {name}{how}"
     }
-    :remove(placement, _) => "remove {placement_label(design, placement)}"
+    :remove(placement, none) => "remove {placement_label(design, placement)}"
+    :remove(placement, some(repeat)) => "remove {repeat_label(design, placement, repeat)}"
     :override(link, cell, some(symbol)) =>
       "override {placement_label(design, link.placement)} {cell} {symbol}"
     :override(link, cell, none) => "clear {placement_label(design, link.placement)} {cell}"
-    :detach(link, name, _, _) => "detach {placement_label(design, link.placement)} as {name}"
+    :detach(link, name, _, _) =>
+      "detach {repeat_label(design, link.placement, link.repeat)} as {name}"
   }
 }

@@ -22,14 +22,17 @@ pub data Placing {
   across: Series = Series {},
 }
 
+// A placement, or one repeat of it. `word` is how the member wrote it.
+pub data Target { word: Text, placement: Text, repeat: Repeat? = none }
+
 pub type Request =
   | create(name: Text, extent: Extent, symbols: Map<Cell, Char>)
   | set(motif: Text, cell: Cell, symbol: Char)
   | place(Placing)
-  | remove(placement: Text)
+  | remove(Target)
   | override(placement: Text, cell: Cell, symbol: Char)
   | clear(placement: Text, cell: Cell)
-  | detach(placement: Text, name: Text)
+  | detach(Target, name: Text)
 
 pub type Refusal =
   | no_motif(Text)
@@ -39,6 +42,7 @@ pub type Refusal =
   | outside(Cell, name: Text)
   | covered(Cell, placement: Text)
   | no_repeat_at(Cell, placement: Text)
+  | which_repeat(Text)
   | off_the_edge
   | too_large
   | inside_itself(Text)
@@ -54,6 +58,7 @@ pub fn Refusal.message(self) -> Text {
     :outside(cell, name) => "{cell} is outside {name}"
     :covered(cell, placement) => "{cell} is covered by {placement}, so override it there"
     :no_repeat_at(cell, placement) => "{placement} has no repeat at {cell}"
+    :which_repeat(name) => "{name} is repeated, so name one repeat, such as {name}[1,1]"
     :off_the_edge => "none of the placement would be on the chart"
     :too_large => "a placement can span at most {max_stitches} stitches, gaps included"
     :inside_itself(name) => "that would put {name} inside itself"
@@ -96,6 +101,19 @@ fn find_placement(design: Design, name: Str) -> read Placement {
     [id] => design.placements[id]
     several => fail Refusal.ambiguous(several.map(id => placement_label(design, id)))
   }
+}
+
+fn find_target(design: Design, target: Target) -> read Placement {
+  from design
+
+  if target.repeat is some(repeat) {
+    exists = placements_called(design, target.placement)
+      .any(id => design.placements[id].tiling.is_repeated() and design.placements[id].has(repeat))
+
+    if not exists { fail Refusal.no_placement(target.word) }
+  }
+
+  find_placement(design, target.placement)
 }
 
 // Returns the repeat that an override or a clear is meant for.
@@ -151,6 +169,14 @@ spec fn means_link(design: Design, name: Str, link: Link) -> Bool {
     and design.placements[link.placement].link(link.repeat) == link
 }
 
+// Brackets are only for a repeat that a repeated placement still has.
+spec fn means_target(design: Design, target: Target, id: PlacementId) -> Bool {
+  means_placement(design, target.placement, id)
+    and if target.repeat is some(repeat) {
+      design.placements[id].tiling.is_repeated() and design.placements[id].has(repeat)
+    }
+}
+
 spec fn grants_placing(chart: Chart, placing: Placing, action: Action) -> Bool {
   design = chart.design
   action is :place(name, motif, parent, tiling)
@@ -180,7 +206,9 @@ pub spec fn grants(chart: Chart, request: Request, action: Action) -> Bool {
       and design.motifs[motif].extent.has(cell)
       and chart.top_layer(motif, cell) is none
     :place(placing) => grants_placing(chart, placing, action)
-    :remove(name) => action is :remove(placement, none) and means_placement(design, name, placement)
+    :remove(target) => action is :remove(placement, repeat)
+      and repeat == target.repeat
+      and means_target(design, target, placement)
     :override(name, cell, symbol) => action is :override(link, _, _)
       and action == :override(link, cell, symbol)
       and means_link(design, name, link)
@@ -193,11 +221,13 @@ pub spec fn grants(chart: Chart, request: Request, action: Action) -> Bool {
       and means_link(design, name, link)
       and design.placements[link.placement].repeat_at(cell) == link.repeat
       and design.placements[link.placement].override_at(link.repeat, cell) is not none
-    :detach(name, copy_name) => action is :detach(link, given_name, stitches, _)
+    :detach(target, copy_name) => action is :detach(link, given_name, stitches, _)
       and given_name == copy_name
       and is_new_motif_name(design, copy_name)
-      and means_link(design, name, link)
-      and link.repeat == first_repeat
+      and means_link(design, target.placement, link)
+      and means_target(design, target, link.placement)
+      and (target.repeat is not none) == design.placements[link.placement].tiling.is_repeated()
+      and link.repeat == (target.repeat else first_repeat)
       and layout.is_shown(design.placements[link.placement], link.repeat)
       and chart.is_snapshot(design.placements[link.placement], link.repeat, stitches)
   }
@@ -226,7 +256,7 @@ pub fn action_for(chart: Chart, seen: Seen, request: Request) -> Action {
       :set(motif.id, cell, symbol)
     }
     :place(placing) => placing_action(chart, placing)
-    :remove(name) => :remove(find_placement(design, name).id, none)
+    :remove(target) => :remove(find_target(design, target).id, target.repeat)
     :override(name, cell, symbol) => {
       placement = find_placement(design, name)
       repeat = pick_repeat(placement, name, cell)
@@ -241,16 +271,16 @@ pub fn action_for(chart: Chart, seen: Seen, request: Request) -> Action {
       if placement.override_at(repeat, cell) is none { fail Refusal.no_override(cell) }
       :override(placement.link(repeat), cell, none)
     }
-    :detach(name, copy_name) => {
-      placement = find_placement(design, name)
-      check_shown(chart, placement, first_repeat, name)
+    :detach(target, copy_name) => {
+      placement = find_target(design, target)
+      if target.repeat is none and placement.tiling.is_repeated() {
+        fail Refusal.which_repeat(target.word)
+      }
+
+      repeat = target.repeat else first_repeat
+      check_shown(chart, placement, repeat, target.word)
       check_new_motif(design, copy_name)
-      :detach(
-        placement.link(first_repeat),
-        copy_name,
-        chart.snapshot(placement, first_repeat),
-        Frozen.of(seen),
-      )
+      :detach(placement.link(repeat), copy_name, chart.snapshot(placement, repeat), Frozen.of(seen))
     }
   }
 }

@@ -7,6 +7,8 @@ fn place(motif: Str, parent: Str, name: Str, row: Coordinate = 1) -> Request {
   :place(Placing { name, motif, parent, row, column: 1 })
 }
 
+fn whole(word: Str) -> Target { Target { word, placement: word } }
+
 const small = Extent { rows: 2, columns: 2 }
 
 // A yoke with two stars that overlap in row 2.
@@ -47,8 +49,8 @@ test answer {
   :override("low", cell(2, 1), 'x')  => "2,1 is covered by high, so override it there"
   :override("high", cell(3, 1), 'x') => "3,1 is outside yoke"
   :clear("low", cell(1, 1))          => "that placement has no override at 1,1"
-  :detach("low", "star")             => "the name star is taken"
-  :remove("mid")                     => "there's no placement called mid on this device"
+  :detach(whole("low"), "star")      => "the name star is taken"
+  :remove(whole("mid"))              => "there's no placement called mid on this device"
 }
 
 test "two motifs that were given one name go by their full names" {
@@ -63,24 +65,25 @@ test "two motifs that were given one name go by their full names" {
 test "two placements that were given one name go by their full names" {
   var history = yoke()
   _ = history.add(new_edit(history.next_id("eero"), history.edits[2].action))
-  expect answer(:remove("low"), history) == "that name is shared, so write low@aino.3 or low@eero.5"
-  history.make(:remove("low@aino.3"))
-  expect answer(:remove("low@aino.3"), history)
+  expect answer(:remove(whole("low")), history)
+    == "that name is shared, so write low@aino.3 or low@eero.5"
+  history.make(:remove(whole("low@aino.3")))
+  expect answer(:remove(whole("low@aino.3")), history)
     == "there's no placement called low@aino.3 on this device"
   expect answer(:override("low", cell(1, 1), 'x'), history) == "accepted"
 }
 
 test "a removed placement gives up its name" {
   var history = yoke()
-  history.make(:remove("low"))
+  history.make(:remove(whole("low")))
   expect answer(place("star", "yoke", "low"), history) == "accepted"
 }
 
 test "a placement that shows a copy can be detached" {
   var history = yoke()
-  history.make(:detach("low", "mine"))
+  history.make(:detach(whole("low"), "mine"))
   history.make(place("mine", "yoke", "again"))
-  expect answer(:detach(each("low", "again"), "yours"), history) == "accepted"
+  expect answer(:detach(whole(each("low", "again")), "yours"), history) == "accepted"
 }
 
 fn band(across: Series, column: Coordinate = 1) -> Request {

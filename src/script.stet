@@ -2,8 +2,8 @@
 import unicode
 import ./grid { Cell, Coordinate, Extent, max_stitches }
 import ./network { Delay, Faults, Percent, max_delay }
-import ./requests { Placing, Request }
-import ./tiling { Count, Gap, max_gap, max_repeats }
+import ./requests { Placing, Request, Target }
+import ./tiling { Count, Gap, Repeat, max_gap, max_repeats }
 
 pub type Query = chart(motif: Text) | trace(motif: Text, cell: Cell) | status | log
 
@@ -115,11 +115,11 @@ fn parse_member_command(device: Str, words: [Str]) -> Command {
         with_options(Placing { name: parse_name(name), motif, parent, row, column }, words[8..])
       )
     }
-    ["remove", placement] => :remove(placement)
+    ["remove", placement] => :remove(parse_target(placement))
     ["override", placement, cell, symbol] =>
       :override(placement, parse_cell(cell), parse_symbol(symbol))
     ["clear", placement, cell] => :clear(placement, parse_cell(cell))
-    ["detach", placement, "as", name] => :detach(placement, parse_name(name))
+    ["detach", placement, "as", name] => :detach(parse_target(placement), parse_name(name))
     else => fail misuse(words)
   }
 
@@ -177,6 +177,20 @@ fn parse_gaps(word: Str) -> (Gap, Gap) {
   }
 
   fail expected("gaps such as 0x1, each from 0 to {max_gap}", word)
+}
+
+// A word that doesn't end in a repeat's number is all name, so it's the device that refuses it.
+fn parse_target(word: Str) -> Target {
+  if word.cut('[') is (placement, some(rest)) and repeat_of(rest) is some(repeat) {
+    return Target { word, placement, repeat }
+  }
+
+  Target { word, placement: word }
+}
+
+fn repeat_of(after_bracket: Str) -> Repeat? {
+  (up, across) = try number_pair(try after_bracket.strip_suffix("]"), ",")
+  Repeat { up: try Count.of(up), across: try Count.of(across) }
 }
 
 // Rows are written as they look, so the last stitch of the last one is at 1,1.

@@ -311,3 +311,61 @@ test after_two_ticks {
   "split aino\nheal"         => "tick 2  [tick 2, sent 4, lost 0, repeated 0, crashes 0]"
   "crash aino"               => "tick 2  [tick 2, sent 2, lost 0, repeated 0, crashes 1]"
 }
+
+const bands = """
+  devices aino eero
+  faults loss 40% repeat 20% delay 4 crash 10%
+  aino: motif dot ab
+  aino: blank cuff 2x4
+  aino: place dot in cuff at 1,1 as spot repeat 1x1 gap 2x2
+  settle
+  aino: place dot in cuff at 1,1 as band repeat 1x2
+  eero: place dot in cuff at 1,1 as band repeat 2x10 mirrored
+  settle
+  """
+
+test "repeats of a shared name go by its full name, and are listed by number" (seed: Int) {
+  source = """
+    {bands}
+    aino: remove band@eero.4[2,1]
+    aino: remove band@eero.4[1,10]
+    aino: detach band@eero.4[1,2] as mine
+    eero: remove band@aino.4[1,1]
+    eero: remove band@aino.4[1,2]
+    """
+  expect agreed(source, seed, "trace cuff 1,3").contains("band@eero.4[1,2] shows mine 1,1")
+  expect agreed(source, seed, "status").ends_with("""
+    linked    spot               dot in cuff at 1,1
+    linked    band@aino.4        dot in cuff at 1,1 repeat 1x2
+    removed   band@aino.4[1,1]   from cuff at 1,1
+    removed   band@aino.4[1,2]   from cuff at 1,3
+    linked    band@eero.4        dot in cuff at 1,1 mirrored repeat 2x10
+    detached  band@eero.4[1,2]   mine in cuff at 1,3
+    removed   band@eero.4[1,10]  from cuff at 1,19
+    removed   band@eero.4[2,1]   from cuff at 2,1
+    """)
+}
+
+fn refusal_after_bands(line: Str) -> Text {
+  last_transcript("{bands}\naino: {line}") catch Refusal(refusal) { refusal.message() }
+}
+
+test "brackets that name no repeat are refused as an unknown placement is" {
+  word = each(
+    "spot[1,1]",
+    "none[01,1]",
+    "band[3,1]",
+    "band[0,1]",
+    "band[1,1000001]",
+    "band[1,1",
+    "band[x]",
+    "[1,1]",
+  )
+  expect refusal_after_bands(each("remove {word}", "detach {word} as mine"))
+    == "there's no placement called {word} on this device"
+}
+
+test "a repeat's number doesn't choose between placements of one name" {
+  expect refusal_after_bands("remove band[2,1]")
+    == "that name is shared, so write band@aino.4 or band@eero.4"
+}
