@@ -17,13 +17,45 @@ pub data Placed {
   is_flipped: Bool,
 }
 
+// A repeated placement is just so many ordinary ones, with names such as field[2,3].
+pub data Repeated { whole: Placed, words: Text, repeats: List<Placed> }
+
+// Each pair is upward and then across.
+pub fn Repeated.new(whole: Placed, motif: Grid, counts: (Int, Int), gaps: (Int, Int)) -> Repeated {
+  var repeats = List<Placed>(), row = whole.row
+  for up in 1..=counts.0 {
+    var column = whole.column
+    for across in 1..=counts.1 {
+      repeats.push(Placed { ..whole, name: "{whole.name}[{up},{across}]", row, column })
+      column += motif[0].size + gaps.1
+    }
+
+    row += motif.size + gaps.0
+  }
+
+  var words = " repeat {counts.0}x{counts.1}"
+  if gaps != (0, 0) { words.add(" gap {gaps.0}x{gaps.1}") }
+  Repeated { whole, words, repeats }
+}
+
+pub fn Placed.whole_name(self) -> Text { @name.cut('[').0 }
+
 pub type Deed =
   | created(name: Text, Grid)
   | set(motif: Text, row: Int, column: Int, Mark)
   | placed(Placed)
+  | repeated(Repeated)
   | removed(placement: Text)
   | overrode(placement: Text, showing: Text, row: Int, column: Int, Mark?)
   | detached(placement: Text, showing: Text, name: Text, seen: Grid)
+
+pub fn Deed.placings(self) -> List<Placed> {
+  match self {
+    :placed(placed) => [placed]
+    :repeated(repeated) => repeated.repeats
+    else => []
+  }
+}
 
 // `words` is the edit as a log has it, and `depends_on` is all that its maker held.
 pub data Made { id: Text, order: (Int, Text), words: Text, deed: Deed, depends_on: Set<Text> }
@@ -42,11 +74,25 @@ pub fn Model.motifs(self) -> List<Text> {
   })
 }
 
+pub fn Model.placings(self) -> List<Placed> { @deeds.flat_map(deed => deed.placings()) }
+
+pub fn Model.is_removed(self, placed: Placed) -> Bool {
+  @deeds.has(:removed(placed.name)) or @deeds.has(:removed(placed.whole_name()))
+}
+
+fn Model.has_repeated(self, name: Str) -> Bool {
+  @deeds.any(
+    deed => deed is :repeated(repeated)
+      and repeated.whole.name == name
+      and not @is_removed(repeated.whole)
+  )
+}
+
 // The placements that nobody has removed, each with the motif or copy that it shows now.
 pub fn Model.placements(self) -> List<Placed> {
   var placements = List<Placed>()
-  for deed in @deeds {
-    if deed is :placed(placed) and not @deeds.has(:removed(placed.name)) {
+  for placed in @placings() {
+    if not @is_removed(placed) {
       // A copy holds what its maker saw, so it isn't mirrored again.
       motif = @last_copy(placed.name, placed.motif)
       detached = Placed { ..placed, motif, is_mirrored: false, is_flipped: false }
@@ -149,7 +195,8 @@ fn Model.first_detach(self, placement: Str, motif: Str) -> Made? {
 // Whether the placement showed this motif at some time. It never shows a copy that lost to a rival.
 fn Model.has_shown(self, placement: Str, motif: Str) -> Bool {
   @made.any(made => match made.deed {
-    :placed(placed) => placed.name == placement and placed.motif == motif
+    :placed(_) | :repeated(_) =>
+      made.deed.placings().any(placed => placed.name == placement and placed.motif == motif)
     :detached(target, showing, name, _) => target == placement
       and name == motif
       and @first_detach(target, showing)?.id == made.id
@@ -178,11 +225,34 @@ pub fn Model.why_set_aside(self, made: Made) -> Text? {
 
 fn Model.state(self, placed: Placed, shown: [Placed]) -> Text {
   if not shown.has(placed) { return "suspended" }
-  if @deeds.has(:placed(placed)) { "linked" } else { "detached" }
+  if @placings().has(placed) { "linked" } else { "detached" }
 }
 
 pub fn Placed.orientation(self) -> Text {
   "{if @is_mirrored { " mirrored" } else { "" }}{if @is_flipped { " flipped" } else { "" }}"
+}
+
+fn Placed.spot(self) -> Text { "{@parent} at {@row + 1},{@column + 1}" }
+fn Placed.listed(self) -> Text { "{@name} {@motif} in {@spot()}{@orientation()}" }
+
+fn Model.repeated_status(
+  self,
+  repeated: Repeated,
+  placements: [Placed],
+  shown: [Placed],
+) -> List<Text> {
+  var lines = List<Text>(), state = "linked"
+  for repeat in repeated.repeats {
+    if placements.first_where(now => now.name == repeat.name) is some(placed) {
+      if not shown.has(placed) { state = "suspended" }
+      if placed != repeat { lines.push("detached {placed.listed()}") }
+    } else {
+      lines.push("removed {repeat.name} from {repeat.spot()}")
+    }
+  }
+
+  lines.insert(0, "{state} {repeated.whole.listed()}{repeated.words}")
+  lines
 }
 
 // Returns the lines of a status, with one space between their columns.
@@ -193,10 +263,16 @@ pub fn Model.status(self, shown: [Placed]) -> List<Text> {
     else => none
   })
 
-  for placed in @placements() {
-    what = "{placed.name} {placed.motif} in {placed.parent}"
-    corner = "{placed.row + 1},{placed.column + 1}"
-    lines.push("{@state(placed, shown)} {what} at {corner}{placed.orientation()}")
+  placements = @placements()
+  for deed in @deeds {
+    if deed is :placed(made)
+        and placements.first_where(now => now.name == made.name) is some(placed) {
+      lines.push("{@state(placed, shown)} {placed.listed()}")
+    }
+
+    if deed is :repeated(repeated) and not @is_removed(repeated.whole) {
+      lines.append(@repeated_status(repeated, placements, shown))
+    }
   }
 
   for made in @made {
@@ -215,6 +291,8 @@ pub type Objection =
   | off_the_edge
   | inside_itself
   | no_override
+  | in_a_gap
+  | which_repeat
 
 fn is_on(grid: Grid, row: Int, column: Int) -> Bool { grid.get(row)?.get(column) is not none }
 
@@ -222,6 +300,14 @@ fn is_on(grid: Grid, row: Int, column: Int) -> Bool { grid.get(row)?.get(column)
 fn first_step(grid: Grid, row: Int, column: Int) -> Text? {
   step = try grid[row][column].route.first()
   if step.starts_with("copied by") { none } else { step }
+}
+
+// Returns the repeat of a placement that a position picks.
+pub fn Model.repeat_at(self, name: Str, row: Int, column: Int) -> Placed? {
+  @placements().first_where(
+    placed => placed.whole_name() == name
+      and is_on(@expand(placed.motif, []), row - placed.row, column - placed.column)
+  )
 }
 
 // Returns why a device that knows this much has to refuse a deed. It has to accept any other.
@@ -234,14 +320,20 @@ pub fn Model.objection(self, deed: Deed) -> Objection? {
       if not is_on(grid, row, column) { return :outside }
       if first_step(grid, row, column) is not none { return :covered }
     }
-    :placed(placed) => {
-      if @placements().any(other => other.name == placed.name) { return :name_taken }
+    :placed(placed) | :repeated(Repeated { whole: placed, .. }) => {
+      if @placements().any(other => other.name == placed.name) or @has_repeated(placed.name) {
+        return :name_taken
+      }
+
       if is_within(placed.parent, placed.motif, shown) { return :inside_itself }
       before = @expand(placed.parent, shown)
-      if @expand(placed.parent, shown + [placed]) == before { return :off_the_edge }
+      if @expand(placed.parent, shown + deed.placings()) == before { return :off_the_edge }
     }
-    :removed(_) => if @deeds.has(deed) { return :removed }
+    :removed(name) => if @deeds.has(deed) or @deeds.has(:removed(name.cut('[').0)) {
+      return :removed
+    }
     :overrode(name, _, row, column, mark) => {
+      if @has_repeated(name) { return :in_a_gap }
       placed = @placements().first_where(other => other.name == name) else return :removed
       if mark is none {
         return if @is_overridden(placed, row, column) { none } else { :no_override }
@@ -254,6 +346,7 @@ pub fn Model.objection(self, deed: Deed) -> Objection? {
       if not step.starts_with("{name} ") { return :covered }
     }
     :detached(name, _, copy_name, _) => {
+      if @has_repeated(name) { return :which_repeat }
       placed = @placements().first_where(other => other.name == name) else return :removed
       if not shown.has(placed) { return :suspended }
       if @motifs().has(copy_name) { return :name_taken }

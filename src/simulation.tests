@@ -4,7 +4,7 @@ import random
 import ./device { Device }
 import ./grid { Cell }
 import ./group { Group }
-import ./model { Deed, Grid, Made, Mark, Model, Placed }
+import ./model { Deed, Grid, Made, Mark, Model, Placed, Repeated }
 import ./reports
 import ./script
 import ./session
@@ -12,7 +12,7 @@ import ./session
 const members: List<Text> = ["aino", "eero", "liisa"]
 
 // Clears seldom meet a detach, unless members do little else once they have a placement.
-type Focus = everything | detaching
+type Focus = everything | detaching | repeating
 
 type Run {
   group: Group,
@@ -76,10 +76,7 @@ fn choose_placement(edit rng: random.Rng, known: Model) -> Placed? {
   suspended = placements.filter(placed => not shown.has(placed))
   if not suspended.is_empty() and rng.chance(0.2) { return rng.choice(suspended) }
   if rng.chance(0.95) { return rng.choice(placements.first_items(3)) }
-  rng.choice(known.deeds.filter_map(deed => match deed {
-    :placed(placed) if known.deeds.has(:removed(placed.name)) => placed
-    else => none
-  }))
+  rng.choice(known.placings().filter(placed => known.is_removed(placed)))
 }
 
 // Returns a line of script and what it means. Few motifs and placements are in play at a time, so
@@ -101,7 +98,7 @@ fn choose(
   is_focused = focus is :detaching and not known.placements().is_empty()
   kind = if is_focused { 8 + rng.below(7) } else { rng.below(16) }
   if kind < 4 {
-    taken = known.placements().map(placed => placed.name)
+    taken = known.placements().map(placed => placed.whole_name())
     return new_placement(edit rng, name_among(edit rng, taken, fresh_name), motifs)
   }
 
@@ -124,12 +121,45 @@ fn choose(
   }
 }
 
+// Has a new placement repeat, and lets the position pick the repeat of an override or a clear.
+fn with_repeats(edit rng: random.Rng, known: Model, line: Str, deed: Deed) -> (Text, Deed) {
+  target = line.words().list()[1]
+  whole = target.cut('[').0
+  unbracketed = line.replace(target, whole)
+  match deed {
+    :placed(placed) => {
+      counts = (1 + rng.below(2), 1 + rng.below(3))
+      if counts == (1, 1) { return (line, deed) }
+      gaps = (rng.below(3) / 2, rng.below(3) / 2)
+      repeated = Repeated(placed, known.expand(placed.motif, []), counts, gaps)
+      (line + repeated.words, :repeated(repeated))
+    }
+    :overrode(_, showing, row, column, mark) => {
+      picked = known.repeat_at(whole, row, column)
+      (
+        unbracketed,
+        :overrode(picked?.name else whole, picked?.motif else showing, row, column, mark),
+      )
+    }
+    :removed(_) if rng.chance(0.3) => (unbracketed, :removed(whole))
+    :detached(_, showing, name, seen) if rng.chance(0.1) =>
+      (unbracketed, :detached(whole, showing, name, seen))
+    else => (line, deed)
+  }
+}
+
 fn Run.act(edit self, member: Str) {
   held = held_by(@group.device(member)) catch _ { return }
   known = @known(held)
   time = (known.last()?.order.0 else 0) + 1
   id = "{member}.{time}"
-  (line, deed) = choose(edit @rng, @focus, Model(known), "{member}-{time}", id) else return
+  chosen = choose(edit @rng, @focus, Model(known), "{member}-{time}", id) else return
+  (line, deed) = if @focus is :repeating {
+    with_repeats(edit @rng, Model(known), chosen.0, chosen.1)
+  } else {
+    chosen
+  }
+
   objection = Model(known).objection(deed)
   expect @play("{member}: {line}") == (objection is none)
   if objection is some(reason) {
@@ -176,8 +206,8 @@ fn Run.check(edit self, member: Str) {
   chart = device.chart()
   suspended =
     chart.layout.suspended.map(inclusion => chart.design.placements[inclusion.placement].name)
-  expect suspended
-    == expected.placements().filter(placed => not shown.has(placed)).map(placed => placed.name)
+  hidden = expected.placements().filter(placed => not shown.has(placed))
+  expect suspended == Set.of(hidden.map(placed => placed.whole_name())).keys()
   expect chart.design.motifs.map((_, motif) => motif.name) == expected.motifs()
   for id, motif in chart.design.motifs {
     grid = List.filled_by(motif.extent.rows, row => List.filled_by(motif.extent.columns, column => {
@@ -189,7 +219,8 @@ fn Run.check(edit self, member: Str) {
     expect grid == painted.map(marks => marks.map(mark => Mark { ..mark, route: [] }))
   }
 
-  status = reports.answer(device, :status).lines().map(line => line.words().list().join(" "))
+  printed = reports.answer(device, :status)
+  status = printed.lines().map(line => line.words().list().join(" "))
   expect status == expected.status(shown)
 
   // Each query replays the history, so only one motif is printed and traced at a time.
@@ -197,6 +228,12 @@ fn Run.check(edit self, member: Str) {
     grid = expected.expand(motif, shown)
     check_drawing(device, motif, grid)
     @check_traces(device, expected, motif, grid)
+  }
+
+  for line in printed.lines() {
+    if line.contains("[") or line.contains(" repeat ") {
+      @sights.add("repeats: {line.cut_text("  ").0}")
+    }
   }
 
   if not suspended.is_empty() { @sights.add("a suspension") }
@@ -287,5 +324,23 @@ test "status lists just what each detach missed, in every way that an edit can m
     expect sights.has("an unseen {kind} before")
     expect sights.has("an unseen {kind} after")
     expect sights.has("a rival copy's {kind}")
+  }
+}
+
+test "repeats behave as so many placements of their own, however edits merge" (seed: Int) {
+  set_time_limit(120s)
+  _ = simulate_run(seed, 60, :repeating)
+}
+
+test "longer runs with repeats agree too, and meet every state of a repeat" {
+  set_time_limit(120s)
+  var sights = Set<Text>()
+  for seed in 0..20 { sights.add_all(simulate_run(seed, 200, :repeating)) }
+  for state in ["linked", "suspended", "detached", "removed", "set aside"] {
+    expect sights.has("repeats: {state}")
+  }
+
+  for sight in ["refused: in_a_gap", "refused: which_repeat", "a rival copy", "a deep trace"] {
+    expect sights.has(sight)
   }
 }
