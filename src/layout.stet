@@ -74,10 +74,13 @@ spec fn Layout.is_latest_of_a_loop(self, inclusion: Inclusion) -> Bool {
   }
 }
 
-// Nothing that has been admitted was placed after `time`.
-spec fn Layout.is_no_later_than(self, time: EditId) -> Bool {
+// All that has been admitted is earlier than this placement, or is part of it.
+spec fn Layout.is_ready_for(self, id: PlacementId, parent: MotifId) -> Bool {
   every inclusion: Inclusion {
-    if @has_admitted(inclusion) { inclusion.placement.origin <= time }
+    if @has_admitted(inclusion) {
+      inclusion.placement.origin < id.origin
+        or (inclusion.placement == id and inclusion.parent == parent)
+    }
   }
 }
 
@@ -149,7 +152,7 @@ pub fn Layout.of(design: Design) -> Layout {
   var layout = Layout { areas: areas_of(design) }
   for _, placement in design.placements {
     invariant are_areas_of(layout.areas, design)
-    invariant every id, _ in _rest { layout.is_no_later_than(id.origin) }
+    invariant every id, later in _rest { layout.is_ready_for(id, later.parent) }
     invariant every inclusion: Inclusion {
       layout.has_admitted(inclusion)
         == (is_wanted(design, inclusion) and not _rest.has(inclusion.placement))
@@ -162,7 +165,7 @@ pub fn Layout.of(design: Design) -> Layout {
 }
 
 fn Layout.admit_all(edit self, placement: Placement) {
-  proved require @is_no_later_than(placement.id.origin)
+  proved require @is_ready_for(placement.id, placement.parent)
   claim identical(@areas, old @areas)
   claim every other: Inclusion {
     @has_admitted(other)
@@ -185,12 +188,20 @@ fn Layout.admit_all(edit self, placement: Placement) {
 
 // Shows or suspends an inclusion that's no earlier than any of the others.
 fn Layout.admit(edit self, inclusion: Inclusion) {
-  proved require @is_no_later_than(inclusion.placement.origin)
+  proved require @is_ready_for(inclusion.placement, inclusion.parent)
   claim identical(@areas, old @areas)
   claim every other: Inclusion {
     @has_admitted(other) == ((old self).has_admitted(other) or other == inclusion)
   }
 
+  // What was placed at the same time leads out of the same parent, so it's no part of the loop.
+  prove every motifs: Set<MotifId> {
+    if @is_closed_before(inclusion.placement.origin, motifs) and not motifs.has(inclusion.parent) {
+      @nesting.is_closed(motifs)
+    }
+  }
+
+  prove @is_latest_of_a_loop(inclusion) == @nesting.contains(inclusion.motif, inclusion.parent)
   if @nesting.link(inclusion.parent, inclusion.motif) {
     @shown = proof_only(@shown + [inclusion])
   } else {
@@ -224,6 +235,7 @@ spec fn Layout.is_over(
 pub fn Layout.top_layer(self, design: Design, parent: MotifId, cell: Cell) -> Layer? {
   proved require @is_layout_of(design)
   claim never panics
+  claim if result is some(layer) { @shows(parent, layer.motif) }
   claim if result is some(layer) {
     design.placements.get(layer.placement) is some(placement)
       and layer == layer_of(placement, layer.repeat)
@@ -240,7 +252,13 @@ pub fn Layout.top_layer(self, design: Design, parent: MotifId, cell: Cell) -> La
   }
 
   areas = try @areas.get(parent)
-  for area in reverse areas {
+  for at, area in reverse areas {
+    invariant every above in areas[at..] {
+      every repeat: Repeat {
+        not @is_over(design.placements[above.placement], repeat, parent, cell)
+      }
+    }
+
     repeat = area.tiling.repeat_at(cell) else continue
     placement = design.placements[area.placement]
     if @is_shown(placement, repeat) { return layer_of(placement, repeat) }

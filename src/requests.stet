@@ -116,8 +116,16 @@ fn find_target(design: Design, target: Target) -> read Placement {
   find_placement(design, target.placement)
 }
 
+spec fn picks(placement: Placement, cell: Cell, repeat: Repeat) -> Bool {
+  if not placement.tiling.is_repeated() { return repeat == first_repeat }
+  placement.has(repeat) and placement.frame(repeat).covers(cell)
+}
+
 // Returns the repeat that an override or a clear is meant for.
 fn pick_repeat(placement: Placement, name: Str, cell: Cell) -> Repeat {
+  claim if succeeds { picks(placement, cell, result) }
+  claim if placement.repeat_at(cell) is some(repeat) { succeeds and result == repeat }
+
   if not placement.tiling.is_repeated() { return first_repeat }
   placement.repeat_at(cell) else fail Refusal.no_repeat_at(cell, name)
 }
@@ -140,13 +148,18 @@ fn check_visible(chart: Chart, motif: Motif, cell: Cell, owner: PlacementId?) {
 }
 
 fn placing_action(chart: Chart, placing: Placing) -> Action {
+  claim if succeeds { grants_placing(chart, placing, result) }
+  claim every action: Action {
+    if grants_placing(chart, placing, action) { succeeds }
+  }
+
   Placing { name, row, column, is_mirrored, is_flipped, up, across, .. } = placing
   motif = find_motif(chart.design, placing.motif)
   parent = find_motif(chart.design, placing.parent)
   first = Frame { row, column, extent: motif.extent, is_mirrored, is_flipped }
   tiling = Tiling { first, up, across }
   if tiling.spans_too_much() { fail Refusal.too_large }
-  if not placements_called(chart.design, name).is_empty() { fail Refusal.name_taken(name) }
+  check_new_placement(chart.design, name)
   if not tiling.touches(parent.extent) { fail Refusal.off_the_edge }
   if chart.layout.nesting.contents(motif.id).has(parent.id) {
     fail Refusal.inside_itself(placing.parent)
@@ -156,7 +169,15 @@ fn placing_action(chart: Chart, placing: Placing) -> Action {
 }
 
 fn check_new_motif(design: Design, name: Str) {
+  claim succeeds == is_new_motif_name(design, name)
+
   if not motifs_called(design, name).is_empty() { fail Refusal.name_taken(name) }
+}
+
+fn check_new_placement(design: Design, name: Str) {
+  claim succeeds == every id: PlacementId { not could_mean_placement(design, name, id) }
+
+  if not placements_called(design, name).is_empty() { fail Refusal.name_taken(name) }
 }
 
 spec fn is_new_motif_name(design: Design, name: Str) -> Bool {
@@ -219,7 +240,7 @@ pub spec fn grants(chart: Chart, request: Request, action: Action) -> Bool {
     :clear(name, cell) => action is :override(link, _, _)
       and action == :override(link, cell, none)
       and means_link(design, name, link)
-      and design.placements[link.placement].repeat_at(cell) == link.repeat
+      and picks(design.placements[link.placement], cell, link.repeat)
       and design.placements[link.placement].override_at(link.repeat, cell) is not none
     :detach(target, copy_name) => action is :detach(link, given_name, stitches, _)
       and given_name == copy_name
