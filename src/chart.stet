@@ -133,6 +133,39 @@ spec fn Chart.shown_by(self, placement: Placement, repeat: Repeat, cell: Cell) -
     else @shown(placement.motif_at(repeat), frame.inner_cell(cell))
 }
 
+// Only a later placement can hide any of a repeat that's shown. Its neighbors make no difference.
+pub proof fn each_repeat_charts_by_itself(
+  chart: Chart,
+  id: PlacementId,
+  repeat: Repeat,
+  cell: Cell,
+) {
+  require chart.design.placements.has(id)
+
+  spec placement = chart.design.placements[id]
+
+  require chart.layout.is_over(placement, repeat, placement.parent, cell)
+  require every _, later in chart.design.placements {
+    every other: Repeat {
+      if id.origin < later.id.origin {
+        not chart.layout.is_over(later, other, placement.parent, cell)
+      }
+    }
+  }
+
+  claim chart.stitch(placement.parent, cell) == chart.shown_by(placement, repeat, cell)
+
+  layer = Layer {
+    placement: id,
+    repeat,
+    motif: placement.motif_at(repeat),
+    frame: placement.frame(repeat),
+  }
+
+  prove chart.top_layer(placement.parent, cell) == layer
+  prove chart.shown(placement.parent, cell) == chart.shown_by(placement, repeat, cell)
+}
+
 // Laid upright in the repeat's frame, these stitches are just the ones that it shows.
 pub spec fn Chart.is_snapshot(
   self,

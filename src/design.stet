@@ -126,6 +126,7 @@ pub fn Design.of(changes: [Edit]) -> Design {
   claim result.is_made_by(changes)
   claim result.has_overrides_from(changes)
   claim result.has_links_from(changes)
+  claim result.is_in_order()
   claim every change in changes { result.keeps_placement_from(change, changes) }
   claim every change in changes {
     result.has_motif_from(change) and result.keeps_copy_from(change, changes)
@@ -145,6 +146,7 @@ pub fn Design.of(changes: [Edit]) -> Design {
     invariant design.is_made_by(changes[..at])
     invariant design.has_overrides_from(changes[..at])
     invariant design.has_links_from(changes[..at])
+    invariant design.is_in_order()
     invariant every done in changes[..at] { design.keeps_placement_from(done, changes[..at]) }
     invariant every done in changes[..at] { design.has_motif_from(done) }
     invariant every done in changes[..at] { design.keeps_copy_from(done, changes) }
@@ -210,6 +212,15 @@ pub fn Design.apply(edit self, change: Edit) {
   // After that, no override or detach that was meant for the original reaches the placement.
   claim if change.action is :override(link, _, _) | :detach(link, _, _, _) {
     (old self).has_link(link) or identical(@placements, old @placements)
+  }
+
+  // Whatever is done to one repeat, every other one stays as it was.
+  claim if repeat_named_by(change) is some(target) {
+    every id, before in old @placements {
+      every repeat: Repeat {
+        (id, repeat) == target or is_same_repeat(before, @placements[id], repeat)
+      }
+    }
   }
 
   // No motif, and so no copy, is changed by an edit that was meant for anything else.

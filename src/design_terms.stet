@@ -194,6 +194,32 @@ spec fn is_addressed_to(change: Edit, motif: MotifId) -> Bool {
   change.id == motif.origin or (change.action is :set(target, _, _) and target == motif)
 }
 
+// A placement is later than its parent, and earlier than the copies that are detached from it.
+pub spec fn Design.is_in_order(self) -> Bool {
+  every id, placement in @placements {
+    placement.parent.origin < id.origin and every repeat: Repeat {
+      if placement.copy_at(repeat) is some(detached) { id.origin < detached.origin }
+    }
+  }
+}
+
+spec fn repeat_named_by(change: Edit) -> (PlacementId, Repeat)? {
+  match change.action {
+    :override(link, _, _) | :detach(link, _, _, _) => (link.placement, link.repeat)
+    :remove(placement, some(repeat)) => (placement, repeat)
+    else => none
+  }
+}
+
+spec fn is_same_repeat(before: Placement, after: Placement, repeat: Repeat) -> Bool {
+  after.has(repeat) == before.has(repeat)
+    and after.link(repeat) == before.link(repeat)
+    and after.frame(repeat) == before.frame(repeat)
+    and every cell: Cell {
+      after.override_at(repeat, cell) == before.override_at(repeat, cell)
+    }
+}
+
 // What one edit does to a placement that was already there.
 spec fn is_after(before: Placement, change: Edit, after: Placement) -> Bool {
   is_removed = before.is_removed or is_removal_of(change, before.id, none)

@@ -219,7 +219,7 @@ pub fn Layout.is_shown(self, placement: Placement, repeat: Repeat) -> Bool {
 }
 
 // The repeat is shown in this parent, and its own frame covers the cell.
-spec fn Layout.is_over(
+pub spec fn Layout.is_over(
   self,
   placement: Placement,
   repeat: Repeat,
@@ -274,4 +274,33 @@ pub proof fn no_motif_is_inside_itself(layout: Layout, chain: [MotifId]) {
   claim chain[chain.size - 1] != chain[0]
 
   chains_descend(layout.nesting, chain)
+}
+
+// The proof below needs to know that this set can be made.
+fn set_of_just(motif: MotifId) -> Set<MotifId> {
+  claim never panics
+  claim terminates
+
+  Set.of([motif])
+}
+
+// All that's in a copy was placed after the repeat that shows it, so a loop never suspends that.
+pub proof fn a_detached_repeat_stays_shown(
+  design: Design,
+  layout: Layout,
+  id: PlacementId,
+  repeat: Repeat,
+) {
+  require design.is_in_order(), layout.is_layout_of(design), design.placements.has(id)
+  require design.placements[id].has(repeat), not design.placements[id].is_linked(repeat)
+  claim layout.is_shown(design.placements[id], repeat)
+
+  placement = design.placements[id]
+  detached = placement.motif_at(repeat)
+  prove id.origin < detached.origin
+  prove every inclusion in layout.shown { inclusion.parent.origin < inclusion.placement.origin }
+  alone = set_of_just(detached)
+  prove layout.is_closed_before(id.origin, alone)
+  prove alone.has(detached) and not alone.has(placement.parent)
+  prove not layout.is_latest_of_a_loop(inclusion_of(placement, detached))
 }

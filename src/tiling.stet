@@ -101,3 +101,18 @@ pub fn Tiling.spans_too_much(self) -> Bool {
 
   @up.span(@first.extent.rows) > max_stitches / @across.span(@first.extent.columns)
 }
+
+// The first repeat is at the corner that was given, and each of the others is a gap on from its
+// neighbor. They all have the same size, and are turned the same way.
+pub proof fn repeats_stand_a_gap_apart(tiling: Tiling, a: Repeat, b: Repeat) {
+  spec near = tiling.frame(a)
+  spec far = tiling.frame(b)
+  claim tiling.frame(first_repeat) == tiling.first
+  claim near == Frame { ..tiling.first, row: near.row, column: near.column }
+  claim if b.up == a.up { far.row == near.row }
+  claim if b.up == a.up + 1 { far.row == near.row + near.extent.rows + tiling.up.gap }
+  claim if b.across == a.across { far.column == near.column }
+  claim if b.across == a.across + 1 {
+    far.column == near.column + near.extent.columns + tiling.across.gap
+  }
+}
