@@ -79,6 +79,7 @@ pub fn Placement.override_at(self, repeat: Repeat, cell: Cell) -> Stitch? {
 fn Placement.has_linked_repeat(self) -> Bool {
   claim result == any repeat: Repeat { @is_linked(repeat) }
 
+  if @is_removed { return false }
   for up in 1..=@tiling.up.count {
     for across in 1..=@tiling.across.count {
       if @is_linked(Repeat { up, across }) { return true }

@@ -64,3 +64,26 @@ END
   test "$(count o)" -eq 1
   test "$(count .)" -eq 999999
 done
+
+# A million repeats don't slow 3,000 later edits, and nor do a million that have been removed.
+for rows in 1000 1; do
+  awk -v size="${rows}x$((1000000 / rows))" 'BEGIN {
+    print "devices d0 d1 d2"
+    print "faults loss 30% repeat 10% delay 3 crash 2%"
+    print "d0: motif dot x\nd0: blank body " size
+    print "d0: place dot in body at 1,1 as field repeat " size
+    print "d0: place dot in body at 1,1 as gone repeat " size
+    print "d0: remove gone\nsettle"
+    for (i = 1; i <= 300; i++) {
+      print "d0: remove field[1," i "]"
+      print "d1: detach field[1," i + 300 "] as copy" i
+      print "d2: override field 1," i + 600 " v"
+    }
+    for (i = 0; i < 2100; i++) print "d" i % 3 ": set dot 1,1 o"
+    print "settle"
+  }' > repeats
+  timeout 15 "$PROGRAM" repeats 'd2: status' 'd2: chart body' > printed
+  test "$(grep -c field printed)" -eq 601
+  for stitch in . x v; do test "$(count $stitch)" -eq 300; done
+  test "$(count o)" -eq 999100
+done
