@@ -37,7 +37,7 @@ A motif has at most 1,000,000 stitches, counted as rows times columns, in any sh
 | `aino: motif star .x. xxx .x.` | Makes a motif from its rows, top row first |
 | `aino: blank yoke 9x24` | Makes a motif of 9 rows of 24 `.` |
 | `aino: set star 2,2 o` | Edits a stitch of a motif or a copy |
-| `aino: place star in yoke at 2,5 as left` | Places a motif by its bottom right corner. Add `mirrored` (left to right), `flipped` (top to bottom) or both |
+| `aino: place star in yoke at 2,5 as left` | Places a motif by its bottom right corner. Add `mirrored` (left to right), `flipped` (top to bottom) or both, and `repeat` to [cover an area](#repeats) |
 | `aino: override left 3,6 v` | Changes a stitch in one placement only. The position is in the motif that holds the placement, here the yoke |
 | `aino: clear left 3,6` | Takes that override away |
 | `aino: detach left as my-star` | Replaces the placement's motif with a copy of what Aino sees there |
@@ -51,14 +51,58 @@ A motif has at most 1,000,000 stitches, counted as rows times columns, in any sh
 | `crash aino`, `restart aino` | Turns a device off, losing its memory, or starts it from its disk |
 | `tick 5`, `settle` | Runs the network for 5 ticks, or until the devices that can reach each other agree. No message moves at any other time |
 
+## Repeats
+One line can place a motif many times. In examples/field.knit, three members then change the stars at once:
+
+    aino: place star in body at 1,1 as field repeat 2x3 gap 0x1
+    settle
+    aino: set star 2,2 o
+    aino: remove field[2,2]
+    eero: detach field[1,3] as mine
+    liisa: override field 2,2 v
+    settle
+
+    $ tmp/main examples/field.knit 'eero: chart body' 'eero: status'
+    eero: chart body
+        . x . . . . . . . x . | 6
+        x o x . . . . . x o x | 5
+        . x . . . . . . . x . | 4
+        . x . . . x . . . x . | 3
+        x x x . x o x . x v x | 2
+        . x . . . x . . . x . | 1
+        ----------------------+
+        1 1
+        1 0 9 8 7 6 5 4 3 2 1
+    eero: status
+        motif     star        3x3
+        motif     body        6x11
+        copy      mine        3x3
+        linked    field       star in body at 1,1 repeat 2x3 gap 0x1
+        detached  field[1,3]  mine in body at 1,9
+        removed   field[2,2]  from body at 4,5
+
+`repeat` gives how many up and how many across, each from 1 to 1,000,000. `gap` gives the rows and columns between neighbours, each from 0 to 1,000,000, and is `0x0` if left out. They go in any order with `mirrored` and `flipped`. Any other number, either word twice, or `gap` without `repeat` makes the script unreadable. `repeat 1x1` makes an ordinary placement.
+
+Repeats may hang over an edge or lie beyond it, and a gap covers nothing. A device refuses the placement if no repeat touches the chart, or if it spans over 1,000,000 stitches, gaps included.
+
+`field[2,3]` is the second repeat up and the third from the right, or `field@aino.3[2,3]` if the name is shared. Each is mirrored or flipped where it stands, and behaves as a placement of its own that's as old as the `place`.
+- `override` and `clear` take the name without brackets, since the position picks the repeat. They're refused in a gap.
+- `detach field[2,3] as mine` copies that repeat alone, and sets aside only edits to it. `detach field` is refused.
+- `remove field[2,3]` leaves a gap. `remove field` removes every repeat, detached ones too.
+- A loop suspends the linked repeats, and detached ones stay shown. A placement with no linked repeat left no longer nests its motif.
+- `status` gives the placement one row, followed by its detached and removed repeats. A trace names the repeat.
+
 ## How it merges
 Every edit has a Lamport timestamp, such as `aino.11`, and a chart is worked out from a device's edits in that order (src/design.stet, src/layout.stet, src/chart.stet). A detach carries its stitches with it, and a summary of the edits that its maker held. Devices keep announcing what they've seen, and answer each other with what's missing (src/device.stet).
 
 Each action replays its device's history, so long scripts slow down: 11,600 edits to a 400x400 chart on eight devices take about 6 seconds, and nesting motifs 1,000 deep takes 7. Detaching a blank of the largest size takes under a second and about 180 to 250 MB, and each further copy needs its own memory. Settling 10,000 edits at once on eight devices with `delay 1000` takes about 15 seconds and 600 MB.
 
+Only the repeats that someone has overridden, detached or removed are stored, so the number of repeats doesn't slow edits or `settle`. A 1000x1000 chart of a one-stitch repeat prints in under a second.
+
 ## What's proved
 - **Motif edits.** After any history, each of a motif's own stitches comes from the latest edit to it. A placement stays linked, and where it was put, until someone detaches or removes it. It has the latest override of each stitch, unless that was cleared. Every stitch of a chart is the override of the latest placement that's shown there, or else what that placement's motif shows, at any depth.
 - **Mirroring.** A placement begins at the corner that it was given, and has each cell of its motif exactly once. `mirrored` reverses the columns, `flipped` reverses the rows, and otherwise they keep their order.
+- **Repeats.** The first repeat is at the given corner, and the others are a gap apart, are turned the same way and never overlap. Each is charted by the rule for a placement of its own, and the other items here hold for each repeat. Overriding, detaching or removing one leaves the others' links and overrides alone, however edits merge. No loop suspends a detached repeat.
 - **Copies.** A detach carries exactly the stitches that the named placement shows on the maker's device. The copy has that placement's size, and keeps each of those stitches through any history, unless someone sets it on the copy itself. No override that was meant for the original reaches a detached placement.
 - **Edits set aside.** Of two detaches at once, the earlier takes the placement. A device sets aside each override and clear that was made on the placement as it was before that detach, and that the detach's maker didn't hold. It also sets aside the other detach, and the overrides, clears and detaches that were made while the placement showed that one's copy. It sets aside nothing else.
 - **Loops.** No motif is shown inside itself. A placement that isn't removed is suspended exactly when it would close a loop of earlier ones that are shown. Removed and suspended placements aren't shown, and all the others are.
@@ -71,9 +115,10 @@ The proofs start from a parsed request, and stop at the stitches, traces and set
 
 ## What's only tested
 - That `settle` does finish, so that edits reach every device.
+- That the number of repeats doesn't slow edits or `settle`.
 - That messages share the memory of the edits that they carry.
-- That `status` prints a row for each edit that's set aside, oldest first, and whether it calls a placement linked or detached.
+- That `status` prints a row for each edit that's set aside, oldest first, and for each repeat that's detached or removed, and whether it calls a placement linked, detached or suspended.
 - All that's printed, including a trace's "copied by" line and the reason for a refusal. Printing checks at run time that the device holds each edit that a trace names, and stops if it doesn't.
-- Reading scripts, including which sizes and delays are refused, and carrying out their lines, and that the simulated faults and splits really happen.
+- Reading scripts, including which sizes, delays, repeats and gaps are refused and which repeat a name's brackets mean, and carrying out their lines, and that the simulated faults and splits really happen.
 
-Random sessions under faults compare every device with a separate model (src/model.tests): its stitches, its printed status and some printed charts and traces whenever its edits change, and whether each request is accepted. Names are never shared in those sessions, so others (src/names.tests) check that each name that's printed, such as `star@aino.3`, means one thing.
+Random sessions under faults compare every device with a separate model (src/model.tests): its stitches, its printed status and some printed charts and traces whenever its edits change, and whether each request is accepted. The model places each repeat by itself. Names are never shared in those sessions, so others (src/names.tests) check that each name that's printed, such as `star@aino.3`, means one thing.

@@ -3,6 +3,7 @@ import ./script
 
 const yoke: [u8] = embed "../examples/yoke.knit"
 const looped: [u8] = embed "../examples/loop.knit"
+const field: [u8] = embed "../examples/field.knit"
 
 // Plays a script, and returns the answer to a query, which has to be the same on every device.
 fn agreed(source: Str, seed: Int, query: Str) -> Text {
@@ -29,6 +30,12 @@ const apart = """
 test "an edit, an override and a detach each reach the right star of the yoke" (seed: Int) {
   expect agreed(yoke.utf8_lossy(), seed, "chart yoke").lines()[3]
     == ". x x . x x . . . x . . . x x O x x . . . x . . . x x @ x x . | 4"
+}
+
+test "an edit, an override, a detach and a removal each reach the right repeat" (seed: Int) {
+  chart = agreed(field.utf8_lossy(), seed, "chart body")
+  expect chart.lines()[1] == "x o x . . . . . x o x | 5"
+  expect chart.lines()[4] == "x x x . x o x . x v x | 2"
 }
 
 test "a suspended placement is shown once its loop is broken" (seed: Int) {
