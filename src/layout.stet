@@ -175,7 +175,6 @@ fn Layout.admit_all(edit self, placement: Placement) {
 
   motifs = placement.nested_motifs()
   for at, motif in motifs {
-    invariant identical(@areas, old @areas)
     invariant every other: Inclusion {
       @has_admitted(other)
         == ((old self).has_admitted(other)
@@ -297,10 +296,7 @@ pub proof fn a_detached_repeat_stays_shown(
 
   placement = design.placements[id]
   detached = placement.motif_at(repeat)
-  prove id.origin < detached.origin
   prove every inclusion in layout.shown { inclusion.parent.origin < inclusion.placement.origin }
   alone = set_of_just(detached)
   prove layout.is_closed_before(id.origin, alone)
-  prove alone.has(detached) and not alone.has(placement.parent)
-  prove not layout.is_latest_of_a_loop(inclusion_of(placement, detached))
 }
