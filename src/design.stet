@@ -246,6 +246,10 @@ pub fn Design.apply(edit self, change: Edit) {
     identical(@placements[id], Placement { id, name, motif, parent, tiling })
   }
 
+  claim if (old self).is_in_order() {
+    @is_in_order() or (change.action is :place(_, _, parent, _) and parent.origin >= change.id)
+  }
+
   // Only a motif's stitches ever change.
   claim @has_motif_from(change)
   claim every id, before in old @motifs {
