@@ -158,7 +158,17 @@ pub fn Design.of(changes: [Edit]) -> Design {
     }
 
     prove is_grounded(change, changes[..at])
+    spec before = design
     design.apply(change)
+
+    // Without this step, the proof takes a long search.
+    prove every id, placement in before.placements {
+      every repeat: Repeat {
+        if before.keeps_repeat(placement, repeat, changes[..at]) {
+          design.keeps_repeat(design.placements[id], repeat, changes[..at + 1])
+        }
+      }
+    }
   }
 
   design
@@ -207,6 +217,17 @@ pub fn Design.apply(edit self, change: Edit) {
       @ended_by.get(link) is some(detach) and identical(detach, change)
     } else {
       identical(@ended_by.get(link), (old @ended_by).get(link))
+    }
+  }
+
+  claim every link: Link {
+    @has_link(link) == match change.action {
+      :place(_, motif, _, _) if link.placement.origin == change.id => link.motif == motif
+      :detach(ended, _, _, _)
+        if (old self).has_link(ended)
+          and (link.placement, link.repeat) == (ended.placement, ended.repeat) =>
+            link.motif.origin == change.id
+      else => (old self).has_link(link)
     }
   }
 
