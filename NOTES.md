@@ -1,7 +1,7 @@
 # Notes
 
 ## Open questions
-None.
+- Should a recolour without `in` reach detached copies? Its ticket says "in every motif", "so that the old colour goes from the charts", and doesn't mention copies. SPEC.md and rule 2 say that a copy keeps the stitches that its maker saw, whatever arrives later. The rule is kept, so the old colour stays in those stitches, and on any chart that shows them, until someone writes `recolour x o in COPY`.
 
 ## Rules that must always hold
 1. When I edit a motif, the change shows in every linked placement and every linked repeat, except on stitches that are overridden there.
@@ -13,6 +13,7 @@ None.
 7. If a detach missed my override or my clear, `status` says so on every device that holds both. It never lists one that the detach's maker had, unless that detach lost the placement to another.
 8. A repeated placement charts just as its repeats would if each were placed by itself.
 9. However edits merge, overriding, detaching or removing one repeat leaves the other repeats' links and overrides alone.
+10. A recolour changes no stitch of any other colour, and never changes which stitches are overridden.
 
 ## Other rules
 - Edits are ordered by Lamport time and then by device name. "Earlier" and "later" mean that order, and not the order of a script's lines.
@@ -22,7 +23,10 @@ None.
 - A device refuses a placement that it can see would make a loop. If a merge makes one, the loop's latest placement is suspended, and it's shown again once the loop is broken.
 - A suspended placement shows nothing, and can't be overridden or detached. It can be removed, and its overrides can be cleared.
 - A copy is flat: nested motifs, mirroring and overrides become its own stitches, including any that were hidden or over the edge. It can be placed, overridden and detached like any motif.
-- A copy may be changed on purpose, by any member's edit that names it. They may set its stitches, or place a motif in it, whose later edits then show there.
+- A copy may be changed on purpose, by any member's edit that names it. They may set or recolour its stitches, or place a motif in it, whose later edits then show there.
+- A recolour without `in` skips just those stitches of a copy that are still as they were copied. It does change one that has since been set or recoloured on the copy itself, and the overrides on a placement that shows a copy or is in one.
+- A recolour that a detach missed doesn't reach the copy, and `status` doesn't list it as set aside.
+- A recolour also changes the overrides of a suspended placement.
 - An override that a detach missed never reaches the copy. It stays in the log.
 - Of two detaches at once, the earlier takes the placement. The other's copy stays as a motif that isn't placed anywhere.
 - When a detach takes a placement, `status` lists as set aside every override and clear that was made on the placement as it was before that detach, and that the detach's maker didn't hold. It may be earlier or later than the detach, may have been replaced, and may make no difference to the copy. Each further detach follows the same rule, and takes nothing off the list.
