@@ -15,14 +15,17 @@ pub data Motif {
   id: MotifId,
   name: Text,
   extent: Extent,
-  stitches: Map<Cell, Stitch>,
+  original: Map<Cell, Stitch>,        // as it was created or copied
+  edited: Map<Cell, Stitch> = Map(),  // the cells that have been set since
   copied_from: PlacementId? = none,
 }
 
-// Returns the motif's own stitch, whatever may be placed over it.
-pub fn Motif.stitch(self, cell: Cell) -> Stitch {
-  @stitches.get(cell) else Stitch { symbol: blank, source: @id.origin }
+fn Motif.original_stitch(self, cell: Cell) -> Stitch {
+  @original.get(cell) else Stitch { symbol: blank, source: @id.origin }
 }
+
+// Returns the motif's own stitch, whatever may be placed over it.
+pub fn Motif.stitch(self, cell: Cell) -> Stitch { @edited.get(cell) else @original_stitch(cell) }
 
 // What members have done to one repeat.
 pub data Alterations {
@@ -198,7 +201,8 @@ pub fn Design.apply(edit self, change: Edit) {
 
   // A copy starts with the stitches that its maker sent, whatever this device holds.
   claim if change.action is :detach(_, _, stitches, _) {
-    identical(@motifs[MotifId { origin: change.id }].stitches, stitches)
+    identical(@motifs[MotifId { origin: change.id }].original, stitches)
+      and @motifs[MotifId { origin: change.id }].edited.is_empty()
   }
 
   // The first detach of a link leaves the repeat showing the copy just as it is.
@@ -274,8 +278,7 @@ pub fn Design.apply(edit self, change: Edit) {
   // Only a motif's stitches ever change.
   claim @has_motif_from(change)
   claim every id, before in old @motifs {
-    id.origin == change.id
-      or identical(@motifs[id], Motif { ..before, stitches: @motifs[id].stitches })
+    id.origin == change.id or identical(@motifs[id], Motif { ..before, edited: @motifs[id].edited })
   }
 
   source = change.id
@@ -296,9 +299,9 @@ pub fn Design.apply(edit self, change: Edit) {
         stitches[cell] = Stitch { symbol, source }
       }
 
-      @motifs[id] = Motif { id, name, extent, stitches }
+      @motifs[id] = Motif { id, name, extent, original: stitches }
     }
-    :set(motif, cell, symbol) => @motifs[motif].stitches[cell] = Stitch { symbol, source }
+    :set(motif, cell, symbol) => @motifs[motif].edited[cell] = Stitch { symbol, source }
     :place(name, motif, parent, tiling) => {
       id = PlacementId { origin: source }
       @placements[id] = Placement { id, name, motif, parent, tiling }
@@ -330,7 +333,7 @@ fn Design.detach(edit self, change: Edit, link: Link, name: Str, stitches: Map<C
   extent = placement.tiling.first.extent
 
   // The copy is made even if another one has already taken the repeat.
-  @motifs[id] = Motif { id, name, extent, stitches, copied_from: link.placement }
+  @motifs[id] = Motif { id, name, extent, original: stitches, copied_from: link.placement }
   if placement.link(link.repeat) != link { return }
   @ended_by[link] = change
 
