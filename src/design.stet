@@ -3,8 +3,8 @@
 part design_terms
 
 import ./edits {
-  Action, Edit, EditId, Link, MotifId, PlacementId, Stitch, are_grounded, includes, is_grounded,
-  is_oldest_first, makes_motif, makes_placement,
+  Action, Edit, EditId, Link, MotifId, PlacementId, Recolouring, Stitch, are_grounded, includes,
+  is_grounded, is_oldest_first, makes_motif, makes_placement,
 }
 import ./grid { Cell, Extent, Frame }
 import ./tiling { Repeat, Tiling }
@@ -17,6 +17,8 @@ pub data Motif {
   extent: Extent,
   original: Map<Cell, Stitch>,        // as it was created or copied
   edited: Map<Cell, Stitch> = Map(),  // the cells that have been set since
+  // What each original symbol has become, so that a recolour needn't visit a million cells.
+  recoloured: Map<Char, Stitch> = Map(),
   copied_from: PlacementId? = none,
 }
 
@@ -25,7 +27,31 @@ fn Motif.original_stitch(self, cell: Cell) -> Stitch {
 }
 
 // Returns the motif's own stitch, whatever may be placed over it.
-pub fn Motif.stitch(self, cell: Cell) -> Stitch { @edited.get(cell) else @original_stitch(cell) }
+pub fn Motif.stitch(self, cell: Cell) -> Stitch {
+  if @edited.get(cell) is some(stitch) { return stitch }
+  original = @original_stitch(cell)
+  @recoloured.get(original.symbol) else original
+}
+
+fn Motif.recolour(edit self, source: EditId, recolouring: Recolouring) {
+  if not recolouring.reaches(@id) { return }
+  recolour_all(edit @edited, source, recolouring)
+  recolour_all(edit @recoloured, source, recolouring)
+
+  // A copy keeps the stitches that its maker saw, unless the edit names it.
+  if @copied_from is not none and recolouring.within is none { return }
+  if not @recoloured.has(recolouring.old_symbol) {
+    @recoloured[recolouring.old_symbol] = Stitch { symbol: recolouring.new_symbol, source }
+  }
+}
+
+fn recolour_all<K: Key>(edit stitches: Map<K, Stitch>, source: EditId, recolouring: Recolouring) {
+  for _, edit stitch in stitches {
+    if stitch.symbol == recolouring.old_symbol {
+      stitch = Stitch { symbol: recolouring.new_symbol, source }
+    }
+  }
+}
 
 // What members have done to one repeat.
 pub data Alterations {
@@ -76,6 +102,13 @@ pub fn Placement.frame(self, repeat: Repeat) -> Frame {
 
 pub fn Placement.override_at(self, repeat: Repeat, cell: Cell) -> Stitch? {
   (try @altered.get(repeat)).overrides.get(cell)
+}
+
+fn Placement.recolour(edit self, source: EditId, recolouring: Recolouring) {
+  if not recolouring.reaches(@parent) { return }
+  for _, edit alterations in @altered {
+    recolour_all(edit alterations.overrides, source, recolouring)
+  }
 }
 
 // This stops at the first linked repeat, so it only passes over those that someone has altered.
@@ -311,6 +344,7 @@ pub fn Design.apply(edit self, change: Edit) {
       @placements[placement].altered.get_or_insert(repeat, Alterations {}).is_removed = true
     :override(link, cell, symbol) => @override(source, link, cell, symbol)
     :detach(link, name, stitches, _) => @detach(change, link, name, stitches)
+    :recolour(recolouring) => @recolour(source, recolouring)
   }
 }
 
@@ -343,6 +377,11 @@ fn Design.detach(edit self, change: Edit, link: Link, name: Str, stitches: Map<C
   alterations.overrides.clear()
 }
 
+fn Design.recolour(edit self, source: EditId, recolouring: Recolouring) {
+  for _, edit motif in @motifs { motif.recolour(source, recolouring) }
+  for _, edit placement in @placements { placement.recolour(source, recolouring) }
+}
+
 // Returns true if one of the design's edits missed its repeat, because someone who hadn't seen
 // it detached that.
 pub fn Design.is_set_aside(self, change: Edit) -> Bool {
@@ -353,6 +392,6 @@ pub fn Design.is_set_aside(self, change: Edit) -> Bool {
       else => @placements.get(link.placement)?.link(link.repeat) != link
     }
     :detach(link, _, _, _) => @ended_by.get(link)?.id != change.id
-    :create(_, _, _) | :set(_, _, _) | :place(_, _, _, _) | :remove(_, _) => false
+    :create(_, _, _) | :set(_, _, _) | :place(_, _, _, _) | :remove(_, _) | :recolour(_) => false
   }
 }

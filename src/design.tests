@@ -151,3 +151,51 @@ test "detaches of different repeats don't compete" {
   expect after(actions).spot().motif_at(neighbor.repeat).origin == at(5)
   expect set_aside(actions).is_empty()
 }
+
+fn recolour(old_symbol: Char, new_symbol: Char, within: MotifId? = none) -> Action {
+  :recolour(Recolouring { old_symbol, new_symbol, within })
+}
+
+test "a recolour changes what has its colour at that point, and nothing else" {
+  expect after([recolour('x', 'o')]).made_at(1) == stitch('o', 4)
+  expect after([recolour('x', 'o')]).made_at(2) == stitch('.', 2)
+  expect after([recolour('.', 'o')]).made_at(2) == stitch('o', 4)
+  expect after([recolour('o', 'x')]).made_at(1) == stitch('x', 1)
+  expect after([:set(dot, corner, 'a'), recolour('a', 'o')]).made_at(1) == stitch('o', 5)
+  expect after([:set(dot, corner, 'a'), recolour('x', 'o')]).made_at(1) == stitch('a', 4)
+  expect after([recolour('x', 'o'), :set(dot, corner, 'x')]).made_at(1) == stitch('x', 5)
+}
+
+test "each recolour goes on from the one before" {
+  expect after([recolour('x', 'o'), recolour('o', 'v')]).made_at(1) == stitch('v', 5)
+  expect after([recolour('o', 'v'), recolour('x', 'o')]).made_at(1) == stitch('o', 5)
+  expect after([recolour('x', 'o'), recolour('x', 'v')]).made_at(1) == stitch('o', 4)
+  there_and_back = after([recolour('x', 'o'), recolour('o', 'x'), recolour('x', 'v')])
+  expect there_and_back.made_at(1) == stitch('v', 6)
+}
+
+test "an override is recoloured with the motif that holds its placement, and can still be cleared" {
+  override = Action.override(link, corner, 'x')
+  reaching = each(recolour('x', 'o'), recolour('x', 'o', MotifId { origin: at(2) }))
+  expect after([override, reaching]).spot().override_at(first_repeat, corner) == stitch('o', 5)
+  cleared = after([override, reaching, :override(link, corner, none)])
+  expect cleared.spot().override_at(first_repeat, corner) is none
+  elsewhere = after([override, recolour('x', 'o', dot)])
+  expect elsewhere.spot().override_at(first_repeat, corner) == stitch('x', 4)
+}
+
+test "a copy keeps what its maker saw, unless a recolour names it" {
+  (detach, mine) = (detach_seeing(stitch('x', 1)), MotifId { origin: at(4) })
+  other = each(recolour('x', 'o'), recolour('x', 'o', dot))
+  expect after([detach, other]).made_at(4) == stitch('x', 1)
+  expect after([other, detach]).made_at(5) == stitch('x', 1)
+  expect set_aside([other, detach]).is_empty()
+  expect after([detach, recolour('x', 'o', mine)]).made_at(4) == stitch('o', 5)
+  expect after([detach, other, recolour('x', 'v', mine)]).made_at(4) == stitch('v', 6)
+}
+
+test "a stitch that was changed on the copy itself is recoloured with the whole design" {
+  (detach, mine) = (detach_seeing(stitch('x', 1)), MotifId { origin: at(4) })
+  change = each(Action.set(mine, corner, 'a'), recolour('x', 'a', mine))
+  expect after([detach, change, recolour('a', 'o')]).made_at(4) == stitch('o', 6)
+}

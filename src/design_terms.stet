@@ -10,6 +10,7 @@ pub spec fn Design.can_apply(self, action: Action) -> Bool {
     :remove(placement, _) => @placements.has(placement)
     :override(link, cell, _) => @covers(link.placement, cell)
     :detach(link, _, _, _) => @placements.has(link.placement)
+    :recolour(recolouring) => if recolouring.within is some(motif) { @motifs.has(motif) }
   }
 }
 

@@ -24,6 +24,11 @@ pub data Stitch { symbol: Char, source: EditId }
 // link, which is how an edit that was meant for the original is kept away from the copy.
 pub data Link { placement: PlacementId, repeat: Repeat = first_repeat, motif: MotifId }
 
+// Turns one symbol into another, within one motif or else throughout the design.
+pub data Recolouring { old_symbol: Char, new_symbol: Char, within: MotifId? = none }
+
+pub fn Recolouring.reaches(self, motif: MotifId) -> Bool { @within is none or @within == motif }
+
 pub type Action =
   | create(name: Text, extent: Extent, symbols: Map<Cell, Char>)
   | set(motif: MotifId, cell: Cell, symbol: Char)
@@ -35,6 +40,9 @@ pub type Action =
   // The stitches travel with the edit, so that the copy doesn't depend on what else has arrived.
   // `seen` is what its maker held, since the stitches can't show a clear or what it replaced.
   | detach(link: Link, name: Text, stitches: Map<Cell, Stitch>, seen: Frozen<Seen>)
+  // This lists no stitches, since it also changes those of earlier edits that its maker didn't
+  // hold.
+  | recolour(Recolouring)
 
 // Every device, disk and message that holds an edit shares the one in memory. A slow network may
 // have it on its way hundreds of times at once.
@@ -88,6 +96,9 @@ pub spec fn is_grounded(change: Edit, edits: [Edit]) -> Bool {
     :detach(link, _, _, _) => link.placement.origin < change.id
       and makes_placement(edits, link.placement, none)
       and link.motif.origin < change.id
+    :recolour(recolouring) => if recolouring.within is some(motif) {
+      motif.origin < change.id and makes_motif(edits, motif)
+    }
   }
 }
 

@@ -173,5 +173,13 @@ fn command_of(design: Design, change: Edit) -> Text {
     :override(link, cell, none) => "clear {placement_label(design, link.placement)} {cell}"
     :detach(link, name, _, _) =>
       "detach {repeat_label(design, link.placement, link.repeat)} as {name}"
+    :recolour(recolouring) => {
+      words = "recolour {recolouring.old_symbol} {recolouring.new_symbol}"
+      if recolouring.within is some(motif) {
+        "{words} in {motif_label(design, motif)}"
+      } else {
+        words
+      }
+    }
   }
 }
