@@ -1,7 +1,7 @@
 // Checks what a member asks for against the chart on their device, and turns it into an action.
 import ./chart { Chart }
 import ./design { Design, Motif, Placement }
-import ./edits { Action, Link, MotifId, PlacementId }
+import ./edits { Action, Link, MotifId, PlacementId, Recolouring }
 import ./grid { Cell, Coordinate, Extent, Frame, max_stitches }
 import ./history { Seen }
 import ./names {
@@ -33,6 +33,7 @@ pub type Request =
   | override(placement: Text, cell: Cell, symbol: Char)
   | clear(placement: Text, cell: Cell)
   | detach(Target, name: Text)
+  | recolour(old_symbol: Char, new_symbol: Char, within: Text?)
 
 pub type Refusal =
   | no_motif(Text)
@@ -251,6 +252,12 @@ pub spec fn grants(chart: Chart, request: Request, action: Action) -> Bool {
       and link.repeat == (target.repeat else first_repeat)
       and layout.is_shown(design.placements[link.placement], link.repeat)
       and chart.is_snapshot(design.placements[link.placement], link.repeat, stitches)
+    :recolour(old_symbol, new_symbol, within) => action is :recolour(recolouring)
+      and (recolouring.old_symbol, recolouring.new_symbol) == (old_symbol, new_symbol)
+      and match within {
+        some(name) => recolouring.within is some(motif) and means_motif(design, name, motif)
+        none => recolouring.within is none
+      }
   }
 }
 
@@ -302,6 +309,10 @@ pub fn action_for(chart: Chart, seen: Seen, request: Request) -> Action {
       check_shown(chart, placement, repeat, target.word)
       check_new_motif(design, copy_name)
       :detach(placement.link(repeat), copy_name, chart.snapshot(placement, repeat), Frozen.of(seen))
+    }
+    :recolour(old_symbol, new_symbol, motif) => {
+      within = motif.map(name => find_motif(design, name).id)
+      :recolour(Recolouring { old_symbol, new_symbol, within })
     }
   }
 }

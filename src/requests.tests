@@ -51,6 +51,8 @@ test answer {
   :clear("low", cell(1, 1))          => "that placement has no override at 1,1"
   :detach(whole("low"), "star")      => "the name star is taken"
   :remove(whole("mid"))              => "there's no placement called mid on this device"
+  :recolour('x', 'o', "low")         => "there's no motif called low on this device"
+  :recolour('x', 'o', "star")        => "accepted"
 }
 
 test "two motifs that were given one name go by their full names" {

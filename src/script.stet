@@ -94,6 +94,7 @@ const member_usages: List<Text> = [
   "override PLACEMENT ROW,COLUMN STITCH",
   "clear PLACEMENT ROW,COLUMN",
   "detach PLACEMENT as NAME",
+  "recolour STITCH STITCH [in MOTIF]",
   "chart MOTIF",
   "trace MOTIF ROW,COLUMN",
   "status",
@@ -120,6 +121,8 @@ fn parse_member_command(device: Str, words: [Str]) -> Command {
       :override(placement, parse_cell(cell), parse_symbol(symbol))
     ["clear", placement, cell] => :clear(placement, parse_cell(cell))
     ["detach", placement, "as", name] => :detach(parse_target(placement), parse_name(name))
+    ["recolour", before, after] => parse_recolour(before, after, none)
+    ["recolour", before, after, "in", motif] => parse_recolour(before, after, motif)
     else => fail misuse(words)
   }
 
@@ -207,6 +210,12 @@ fn parse_motif(name: Str, words: [Str]) -> Request {
   }
 
   :create(name, extent, symbols)
+}
+
+fn parse_recolour(before: Str, after: Str, within: Str?) -> Request {
+  (old_symbol, new_symbol) = (parse_symbol(before), parse_symbol(after))
+  if old_symbol == new_symbol { fail expected("two different stitches", "{before} {after}") }
+  :recolour(old_symbol, new_symbol, within)
 }
 
 fn parse_symbols(word: Str) -> List<Char> {

@@ -116,3 +116,16 @@ test "neither repeat nor gap is given twice, and a gap needs a repeat" {
   expect mistake("{place} gap 0x0 repeat 2x2 gap 0x0") == "gap is given twice"
   expect mistake("{place} gap 0x0") == "gap needs a repeat"
 }
+
+test "a recolour takes any two different stitches, and perhaps a motif" {
+  expect command("aino: recolour . #") == :request("aino", :recolour('.', '#', none))
+  expect command("aino: recolour ä Ä in in") == :request("aino", :recolour('ä', 'Ä', "in"))
+  expect mistake("aino: recolour ä a\u{308} in star")
+    == "expected two different stitches, not 'ä ä'"
+  expect mistake("aino: recolour {each("xx o", "o xx")}") == "expected one stitch, not 'xx'"
+}
+
+test "a recolour has no other form" {
+  line = "recolour{each("", " x", " x o star", " x o in", " x o on star", " x o in star dot")}"
+  expect mistake("aino: {line}") == "expected 'recolour STITCH STITCH [in MOTIF]', not '{line}'"
+}
