@@ -48,6 +48,7 @@ pub type Deed =
   | removed(placement: Text)
   | overrode(placement: Text, showing: Text, row: Int, column: Int, Mark?)
   | detached(placement: Text, showing: Text, name: Text, seen: Grid)
+  | recoloured(within: Text?, symbol: Char, Mark)
 
 pub fn Deed.placings(self) -> List<Placed> {
   match self {
@@ -127,6 +128,10 @@ pub fn Model.shown(self) -> List<Placed> {
   shown
 }
 
+fn repainted(grid: Grid, mark: Mark, is_chosen: fn(Mark) -> Bool) -> Grid {
+  grid.map(marks => marks.map(was => if is_chosen(was) { mark } else { was }))
+}
+
 pub fn Model.expand(self, motif: Str, shown: [Placed]) -> Grid {
   var grid: Grid = []
   for made in @made {
@@ -137,6 +142,11 @@ pub fn Model.expand(self, motif: Str, shown: [Placed]) -> Grid {
         grid = seen.map(marks => marks.map(mark => Mark { ..mark, route }))
       }
       :set(name, row, column, mark) if name == motif => grid[row][column] = mark
+      :recoloured(some(name), symbol, mark) if name == motif =>
+        grid = repainted(grid, mark, was => was.symbol == symbol)
+      // So far, only a stitch that's still as it was copied has a route.
+      :recoloured(none, symbol, mark) =>
+        grid = repainted(grid, mark, was => was.symbol == symbol and was.route.is_empty())
       else => {}
     }
   }
@@ -165,11 +175,17 @@ pub fn Model.look(self, placed: Placed, shown: [Placed]) -> Grid {
   if placed.is_flipped { grid.reverse() }
   if placed.is_mirrored { grid = grid.map(marks => marks.reversed()) }
   linked = grid
+  route: List<Text> = ["{placed.name} overrides it"]
   for deed in @deeds {
+    if deed is :recoloured(within, symbol, mark) and (within is none or within == placed.parent) {
+      grid =
+        repainted(grid, Mark { ..mark, route }, was => was.symbol == symbol and was.route == route)
+    }
+
     :overrode(name, showing, row, column, mark) = deed else continue
     if name == placed.name and showing == placed.motif {
       (up, left) = (row - placed.row, column - placed.column)
-      overridden = mark.map(stitch => Mark { ..stitch, route: ["{name} overrides it"] })
+      overridden = mark.map(stitch => Mark { ..stitch, route })
       grid[up][left] = overridden else linked[up][left]
     }
   }
@@ -351,6 +367,7 @@ pub fn Model.objection(self, deed: Deed) -> Objection? {
       if not shown.has(placed) { return :suspended }
       if @motifs().has(copy_name) { return :name_taken }
     }
+    :recoloured(_, _, _) => {}
   }
 
   none

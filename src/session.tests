@@ -376,3 +376,24 @@ test "a repeat's number doesn't choose between placements of one name" {
   expect refusal_after_bands("remove band[2,1]")
     == "that name is shared, so write band@aino.4 or band@eero.4"
 }
+
+test "a recolour of the whole design spares a copy, whether it's earlier or later" (seed: Int) {
+  for member in ["aino", "eero", "liisa"] {
+    source = "{apart}\neero: detach left as mine\n{member}: recolour a o"
+    expect agreed(source, seed, "chart cuff").starts_with("a b b o | 1")
+  }
+}
+
+test "a copy is recoloured by name, and the overrides on its placement aren't" (seed: Int) {
+  source = """
+    {apart}
+    eero: set pair 1,1 a
+    eero: detach left as mine
+    eero: override left 1,3 a
+    eero: recolour a o in mine
+    """
+  expect agreed(source, seed, "chart cuff").starts_with("o a a a | 1")
+  expect agreed(source, seed, "trace cuff 1,4")
+    == "cuff 1,4 is o\n  left shows mine 1,2\n  supplied by eero.8: recolour a o in mine"
+  expect agreed("{source}\neero: recolour a v", seed, "chart cuff").starts_with("o v v v | 1")
+}

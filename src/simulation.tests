@@ -12,7 +12,7 @@ import ./session
 const members: List<Text> = ["aino", "eero", "liisa"]
 
 // Clears seldom meet a detach, unless members do little else once they have a placement.
-type Focus = everything | detaching | repeating
+type Focus = everything | detaching | repeating | recolouring
 
 type Run {
   group: Group,
@@ -61,6 +61,16 @@ fn new_placement(edit rng: random.Rng, name: Str, motifs: [Text]) -> (Text, Deed
   (line, :placed(placed))
 }
 
+// The old colour is one that the motif shows, so that there's usually something to change.
+fn new_recolour(edit rng: random.Rng, known: Model, motif: Str, mark: Mark) -> (Text, Deed)? {
+  marks = known.expand(motif, known.shown()).flat_map(row => row)
+  symbol = (try rng.choice(marks)).symbol
+  if symbol == mark.symbol { return none }
+  line = "recolour {symbol} {mark.symbol}"
+  if rng.chance(0.5) { return (line, :recoloured(none, symbol, mark)) }
+  ("{line} in {motif}", :recoloured(motif, symbol, mark))
+}
+
 fn name_among(edit rng: random.Rng, taken: [Text], fresh: Str) -> Text {
   if rng.chance(0.05) and rng.choice(taken) is some(name) { name } else { fresh }
 }
@@ -93,6 +103,11 @@ fn choose(
   if all.size < 3 { return new_motif(edit rng, name, source) }
   motifs = all.first_items(3) + all.last_items(1)
   mark = Mark { symbol: letter(edit rng), source }
+  if focus is :recolouring and rng.chance(0.25) {
+    motif = try rng.choice(motifs)
+    return new_recolour(edit rng, known, motif, mark)
+  }
+
   (row, column) = (position(edit rng), position(edit rng))
   cell = "{row + 1},{column + 1}"
   is_focused = focus is :detaching and not known.placements().is_empty()
@@ -154,7 +169,7 @@ fn Run.act(edit self, member: Str) {
   time = (known.last()?.order.0 else 0) + 1
   id = "{member}.{time}"
   chosen = choose(edit @rng, @focus, Model(known), "{member}-{time}", id) else return
-  (line, deed) = if @focus is :repeating {
+  (line, deed) = if @focus is :repeating | :recolouring {
     with_repeats(edit @rng, Model(known), chosen.0, chosen.1)
   } else {
     chosen
@@ -260,6 +275,11 @@ fn Run.check_traces(edit self, device: Device, expected: Model, motif: Str, grid
       }
 
       if mark.route.count(line => line.contains(" shows ")) > 1 { @sights.add("a deep trace") }
+      if expected.account_of(mark).contains(": recolour ") and mark.route is [.., last] {
+        for way in ["shows", "overrides it", "copied by"] {
+          if last.contains(way) { @sights.add("recoloured: {way}") }
+        }
+      }
     }
   }
 }
@@ -343,4 +363,16 @@ test "longer runs with repeats agree too, and meet every state of a repeat" {
   for sight in ["refused: in_a_gap", "refused: which_repeat", "a rival copy", "a deep trace"] {
     expect sights.has(sight)
   }
+}
+
+test "recolours act at their place in the order of edits, on every device" (seed: Int) {
+  set_time_limit(120s)
+  _ = simulate_run(seed, 60, :recolouring)
+}
+
+test "longer runs with recolours agree too, and trace them to motifs, overrides and copies" {
+  set_time_limit(120s)
+  var sights = Set<Text>()
+  for seed in 0..20 { sights.add_all(simulate_run(seed, 200, :recolouring)) }
+  for way in ["shows", "overrides it", "copied by"] { expect sights.has("recoloured: {way}") }
 }
