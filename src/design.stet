@@ -34,7 +34,6 @@ pub fn Motif.stitch(self, cell: Cell) -> Stitch {
 }
 
 fn Motif.recolour(edit self, source: EditId, recolouring: Recolouring) {
-  if not recolouring.reaches(@id) { return }
   recolour_all(edit @edited, source, recolouring)
   recolour_all(edit @recoloured, source, recolouring)
 
@@ -378,7 +377,12 @@ fn Design.detach(edit self, change: Edit, link: Link, name: Str, stitches: Map<C
 }
 
 fn Design.recolour(edit self, source: EditId, recolouring: Recolouring) {
-  for _, edit motif in @motifs { motif.recolour(source, recolouring) }
+  if recolouring.within is some(id) {
+    @motifs[id].recolour(source, recolouring)
+  } else {
+    for _, edit motif in @motifs { motif.recolour(source, recolouring) }
+  }
+
   for _, edit placement in @placements { placement.recolour(source, recolouring) }
 }
 

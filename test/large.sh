@@ -87,3 +87,18 @@ for rows in 1000 1; do
   for stitch in . x v; do test "$(count $stitch)" -eq 300; done
   test "$(count o)" -eq 999100
 done
+
+# A recolour doesn't visit each stitch, so 3,000 of them are quick on the largest blank and field.
+awk 'BEGIN {
+  print "devices d0 d1 d2"
+  print "faults loss 30% repeat 10% delay 3 crash 2%"
+  print "d0: motif dot x\nd0: blank body 1000x1000"
+  print "d0: place dot in body at 1,1 as field repeat 1000x500 gap 0x1"
+  print "d0: override field 1,1 .\nd0: detach field[1,2] as mine"
+  for (i = 0; i < 1500; i++) print "d0: recolour . w\nd0: recolour w . in body"
+  print "settle\nd1: recolour . v\nd2: recolour x o\nsettle"
+}' > recolours
+timeout 15 "$PROGRAM" recolours 'd0: chart body' > printed
+test "$(count v)" -eq 500001
+test "$(count o)" -eq 499998
+test "$(count x)" -eq 1
