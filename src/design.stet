@@ -318,6 +318,7 @@ pub fn Design.apply(edit self, change: Edit) {
     :create(name, extent, symbols) => {
       id = MotifId { origin: source }
       var stitches = Map<Cell, Stitch>()
+      stitches.reserve(symbols.size)
       for cell, symbol in symbols {
         invariant every other: Cell {
           stitches.get(other)
