@@ -34,6 +34,9 @@ pub fn Motif.stitch(self, cell: Cell) -> Stitch {
 }
 
 fn Motif.recolour(edit self, source: EditId, recolouring: Recolouring) {
+  proved require recolouring.reaches(@id)
+  claim @is_recoloured(old self, source, recolouring)
+
   recolour_all(edit @edited, source, recolouring)
   recolour_all(edit @recoloured, source, recolouring)
 
@@ -45,6 +48,10 @@ fn Motif.recolour(edit self, source: EditId, recolouring: Recolouring) {
 }
 
 fn recolour_all<K: Key>(edit stitches: Map<K, Stitch>, source: EditId, recolouring: Recolouring) {
+  claim every key: K {
+    stitches.get(key) == recoloured((old stitches).get(key), source, recolouring)
+  }
+
   for _, edit stitch in stitches {
     if stitch.symbol == recolouring.old_symbol {
       stitch = Stitch { symbol: recolouring.new_symbol, source }
@@ -104,8 +111,14 @@ pub fn Placement.override_at(self, repeat: Repeat, cell: Cell) -> Stitch? {
 }
 
 fn Placement.recolour(edit self, source: EditId, recolouring: Recolouring) {
+  claim @is_recoloured(old self, source, recolouring)
+
   if not recolouring.reaches(@parent) { return }
   for _, edit alterations in @altered {
+    invariant every repeat, before in old @altered {
+      _rest.has(repeat) or @altered[repeat].is_recoloured(before, source, recolouring)
+    }
+
     recolour_all(edit alterations.overrides, source, recolouring)
   }
 }
@@ -171,7 +184,7 @@ pub fn Design.of(changes: [Edit]) -> Design {
   // Each of a motif's own stitches comes from the latest edit that gave it a value.
   claim every motif: MotifId {
     every cell: Cell {
-      result.motifs.get(motif)?.stitch(cell) == latest_stitch(changes, motif, cell)
+      result.motifs.get(motif)?.own_stitch(cell) == latest_stitch(changes, motif, cell)
     }
   }
 
@@ -188,7 +201,7 @@ pub fn Design.of(changes: [Edit]) -> Design {
     invariant every done in changes[..at] { design.keeps_copy_from(done, changes) }
     invariant every motif: MotifId {
       every cell: Cell {
-        design.motifs.get(motif)?.stitch(cell) == latest_stitch(changes[..at], motif, cell)
+        design.motifs.get(motif)?.own_stitch(cell) == latest_stitch(changes[..at], motif, cell)
       }
     }
 
@@ -233,8 +246,8 @@ pub fn Design.apply(edit self, change: Edit) {
 
   // A copy starts with the stitches that its maker sent, whatever this device holds.
   claim if change.action is :detach(_, _, stitches, _) {
-    identical(@motifs[MotifId { origin: change.id }].original, stitches)
-      and @motifs[MotifId { origin: change.id }].edited.is_empty()
+    made = @motifs[MotifId { origin: change.id }]
+    identical(made.original, stitches) and made.edited.is_empty() and made.recoloured.is_empty()
   }
 
   // The first detach of a link leaves the repeat showing the copy just as it is.
@@ -289,9 +302,13 @@ pub fn Design.apply(edit self, change: Edit) {
   // No stitch changes unless the edit gives it a new value.
   claim every motif: MotifId {
     every cell: Cell {
-      @motifs.get(motif)?.stitch(cell)
-        == (stitch_from(change, motif, cell) else (old @motifs).get(motif)?.stitch(cell))
+      @motifs.get(motif)?.own_stitch(cell)
+        == stitch_after((old @motifs).get(motif)?.own_stitch(cell), change, motif, cell)
     }
+  }
+
+  claim if change.action is :recolour(recolouring) {
+    @differs_only_in(old self, recolouring.old_symbol)
   }
 
   claim every id, before in old @placements {
@@ -310,7 +327,11 @@ pub fn Design.apply(edit self, change: Edit) {
   // Only a motif's stitches ever change.
   claim @has_motif_from(change)
   claim every id, before in old @motifs {
-    id.origin == change.id or identical(@motifs[id], Motif { ..before, edited: @motifs[id].edited })
+    id.origin == change.id or identical(@motifs[id], Motif {
+      ..before,
+      edited: @motifs[id].edited,
+      recoloured: @motifs[id].recoloured,
+    })
   }
 
   source = change.id
@@ -378,13 +399,39 @@ fn Design.detach(edit self, change: Edit, link: Link, name: Str, stitches: Map<C
 }
 
 fn Design.recolour(edit self, source: EditId, recolouring: Recolouring) {
+  claim every id: MotifId { @motifs.has(id) == (old @motifs).has(id) }
+  claim every id: PlacementId { @placements.has(id) == (old @placements).has(id) }
+  claim every id, before in old @motifs {
+    if recolouring.reaches(id) {
+      @motifs[id].is_recoloured(before, source, recolouring)
+    } else {
+      identical(@motifs[id], before)
+    }
+  }
+
+  claim every id, before in old @placements {
+    @placements[id].is_recoloured(before, source, recolouring)
+  }
+
   if recolouring.within is some(id) {
     @motifs[id].recolour(source, recolouring)
   } else {
-    for _, edit motif in @motifs { motif.recolour(source, recolouring) }
+    for _, edit motif in @motifs {
+      invariant every id, before in old @motifs {
+        _rest.has(id) or @motifs[id].is_recoloured(before, source, recolouring)
+      }
+
+      motif.recolour(source, recolouring)
+    }
   }
 
-  for _, edit placement in @placements { placement.recolour(source, recolouring) }
+  for _, edit placement in @placements {
+    invariant every id, before in old @placements {
+      _rest.has(id) or @placements[id].is_recoloured(before, source, recolouring)
+    }
+
+    placement.recolour(source, recolouring)
+  }
 }
 
 // Returns true if one of the design's edits missed its repeat, because someone who hadn't seen

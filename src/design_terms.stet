@@ -44,13 +44,54 @@ spec fn stitch_from(change: Edit, motif: MotifId, cell: Cell) -> Stitch? {
   }
 }
 
-spec fn latest_stitch(changes: [Edit], motif: MotifId, cell: Cell) -> Stitch? {
-  last = changes.last() else return none
-  stitch_from(last, motif, cell) else latest_stitch(changes[..changes.size - 1], motif, cell)
+// One of a motif's own stitches, and whether it's still the one that a detach put there.
+spec data OwnStitch { stitch: Stitch, is_as_copied: Bool }
+
+spec fn Motif.own_stitch(self, cell: Cell) -> OwnStitch {
+  is_changed = @edited.has(cell) or @recoloured.has(@original_stitch(cell).symbol)
+  OwnStitch { stitch: @stitch(cell), is_as_copied: @copied_from is not none and not is_changed }
 }
 
-// Returns the latest override that was made through this link, unless it has been cleared.
-spec fn latest_override(changes: [Edit], link: Link, cell: Cell) -> Stitch? {
+spec fn recoloured(before: Stitch?, source: EditId, recolouring: Recolouring) -> Stitch? {
+  if before?.symbol != recolouring.old_symbol { return before }
+  Stitch { symbol: recolouring.new_symbol, source }
+}
+
+spec fn OwnStitch.recoloured(
+  self,
+  motif: MotifId,
+  source: EditId,
+  recolouring: Recolouring,
+) -> OwnStitch {
+  is_reached = if recolouring.within is some(named) { named == motif } else { not @is_as_copied }
+  if not is_reached or @stitch.symbol != recolouring.old_symbol { return self }
+  OwnStitch { stitch: Stitch { symbol: recolouring.new_symbol, source }, is_as_copied: false }
+}
+
+spec fn stitch_after(before: OwnStitch?, change: Edit, motif: MotifId, cell: Cell) -> OwnStitch? {
+  if stitch_from(change, motif, cell) is some(given) {
+    return OwnStitch { stitch: given, is_as_copied: change.action is :detach(_, _, _, _) }
+  }
+
+  :recolour(recolouring) = change.action else return before
+  before?.recoloured(motif, change.id, recolouring)
+}
+
+spec fn latest_stitch(changes: [Edit], motif: MotifId, cell: Cell) -> OwnStitch? {
+  last = changes.last() else return none
+  stitch_after(latest_stitch(changes[..changes.size - 1], motif, cell), last, motif, cell)
+}
+
+// What becomes of an override that an edit neither replaces nor takes away.
+spec fn override_after(before: Stitch?, change: Edit, parent: MotifId) -> Stitch? {
+  :recolour(recolouring) = change.action else return before
+  if recolouring.within is some(named) and named != parent { return before }
+  recoloured(before, change.id, recolouring)
+}
+
+// Returns the latest override that was made through this link, unless it has been cleared, as later
+// recolours have left it.
+spec fn latest_override(changes: [Edit], link: Link, parent: MotifId, cell: Cell) -> Stitch? {
   claim if result is not none {
     any change in changes { change.action is :override(target, _, _) and target == link }
   }
@@ -62,7 +103,7 @@ spec fn latest_override(changes: [Edit], link: Link, cell: Cell) -> Stitch? {
     return Stitch { symbol: try wanted, source: last.id }
   }
 
-  latest_override(changes[..changes.size - 1], link, cell)
+  override_after(latest_override(changes[..changes.size - 1], link, parent, cell), last, parent)
 }
 
 // Each repeat has just the overrides that were made for the motif or the copy that it shows.
@@ -71,7 +112,7 @@ spec fn Design.has_overrides_from(self, changes: [Edit]) -> Bool {
     every repeat: Repeat {
       every cell: Cell {
         placement.override_at(repeat, cell)
-          == latest_override(changes, placement.link(repeat), cell)
+          == latest_override(changes, placement.link(repeat), placement.parent, cell)
       }
     }
   }
@@ -175,13 +216,19 @@ spec fn Design.has_motif_from(self, change: Edit) -> Bool {
 }
 
 // The copy that a detach made still has each stitch that its maker sent, unless one of the changes
-// sets that stitch on the copy itself.
+// names the copy itself, and sets that stitch or recolours its symbol.
 spec fn Design.keeps_copy_from(self, change: Edit, changes: [Edit]) -> Bool {
   id = MotifId { origin: change.id }
   if change.action is :detach(_, _, stitches, _) {
     every cell, sent in stitches {
-      @motifs.get(id)?.stitch(cell) == sent or any other in changes {
-        other.action is :set(motif, target, _) and motif == id and target == cell
+      kept = OwnStitch { stitch: sent, is_as_copied: true }
+      @motifs.get(id)?.own_stitch(cell) == kept or any other in changes {
+        match other.action {
+          :set(motif, target, _) => motif == id and target == cell
+          :recolour(recolouring) =>
+            recolouring.within == id and recolouring.old_symbol == sent.symbol
+          else => false
+        }
       }
     }
   }
@@ -192,7 +239,11 @@ spec fn Design.has_link(self, link: Link) -> Bool {
 }
 
 spec fn is_addressed_to(change: Edit, motif: MotifId) -> Bool {
-  change.id == motif.origin or (change.action is :set(target, _, _) and target == motif)
+  change.id == motif.origin or match change.action {
+    :set(target, _, _) => target == motif
+    :recolour(recolouring) => recolouring.within is none or recolouring.within == motif
+    else => false
+  }
 }
 
 // A placement is later than its parent, and earlier than the copies that are detached from it.
@@ -240,8 +291,60 @@ spec fn is_repeat_after(before: Placement, change: Edit, after: Placement, repea
         after.override_at(repeat, cell) == match change.action {
           :override(target, target_cell, wanted) if target == link and target_cell == cell =>
             wanted.map(symbol => Stitch { symbol, source: change.id })
-          else => before.override_at(repeat, cell)
+          else => override_after(before.override_at(repeat, cell), change, before.parent)
         }
       }
     }
+}
+
+spec fn Motif.is_recoloured(self, before: Motif, source: EditId, recolouring: Recolouring) -> Bool {
+  identical(self, Motif { ..before, edited: @edited, recoloured: @recoloured })
+    and every cell: Cell {
+      @own_stitch(cell) == before.own_stitch(cell).recoloured(@id, source, recolouring)
+    }
+}
+
+spec fn Alterations.is_recoloured(
+  self,
+  before: Alterations,
+  source: EditId,
+  recolouring: Recolouring,
+) -> Bool {
+  identical(self, Alterations { ..before, overrides: @overrides }) and every cell: Cell {
+    @overrides.get(cell) == recoloured(before.overrides.get(cell), source, recolouring)
+  }
+}
+
+spec fn Placement.is_recoloured(
+  self,
+  before: Placement,
+  source: EditId,
+  recolouring: Recolouring,
+) -> Bool {
+  identical(self, Placement { ..before, altered: @altered }) and every repeat: Repeat {
+    @has(repeat) == before.has(repeat)
+      and @copy_at(repeat) == before.copy_at(repeat)
+      and every cell: Cell {
+        was = before.override_at(repeat, cell)
+        @override_at(repeat, cell)
+          == if recolouring.reaches(@parent) { recoloured(was, source, recolouring) } else { was }
+      }
+  }
+}
+
+// A stitch of any other colour is as it was, down to the edit that supplied it, and the same
+// stitches are overridden.
+spec fn Design.differs_only_in(self, before: Design, symbol: Char) -> Bool {
+  every cell: Cell {
+    (every id, motif in before.motifs {
+      motif.stitch(cell).symbol == symbol or @motifs.get(id)?.stitch(cell) == motif.stitch(cell)
+    })
+      and every id, placement in before.placements {
+        every repeat: Repeat {
+          was = placement.override_at(repeat, cell)
+          now = @placements.get(id)?.override_at(repeat, cell)
+          if was?.symbol == symbol { now is not none } else { now == was }
+        }
+      }
+  }
 }
