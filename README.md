@@ -42,6 +42,7 @@ A motif has at most 1,000,000 stitches, counted as rows times columns, in any sh
 | `aino: clear left 3,6` | Takes that override away |
 | `aino: detach left as my-star` | Replaces the placement's motif with a copy of what Aino sees there |
 | `aino: remove left` | Removes a placement |
+| `aino: recolour x o` | Turns `x` into `o` throughout the design, [except in what a detach copied](#changing-a-colour). Add `in star` to change one motif |
 | `aino: chart yoke` | Prints the expanded chart, as Aino's device has it |
 | `aino: trace yoke 3,6` | Follows a stitch through its placements to the edit that supplied it |
 | `aino: status` | Lists motifs, placements (linked, detached or suspended) and edits that were set aside, such as an override or a clear that a detach missed |
@@ -92,6 +93,32 @@ Repeats may hang over an edge or lie beyond it, and a gap covers nothing. A devi
 - A loop suspends the linked repeats, and detached ones stay shown. A placement with no linked repeat left no longer nests its motif.
 - `status` gives the placement one row, followed by its detached and removed repeats. A trace names the repeat.
 
+## Changing a colour
+`recolour x o` turns `x` into `o` in every motif and every override, hidden ones too. `recolour x o in star` changes only the star's own stitches, and the overrides on the placements that are directly in it. It doesn't go into the motifs that are placed there.
+
+**A detached copy keeps the stitches that its maker saw, unless the line names it,** as `recolour x o in mine` does. Without `in`, only the stitches that have since been set or recoloured on the copy itself can change. So here Eero's copy, at the bottom left, keeps its `x`:
+
+    $ tmp/main examples/field.knit 'aino: recolour x w' 'aino: chart body' 'aino: trace body 1,2'
+    aino: recolour x w  [aino.6]
+    aino: chart body
+        . w . . . . . . . w . | 6
+        w o w . . . . . w o w | 5
+        . w . . . . . . . w . | 4
+        . x . . . w . . . w . | 3
+        x x x . w o w . w v w | 2
+        . x . . . w . . . w . | 1
+        ----------------------+
+        1 1
+        1 0 9 8 7 6 5 4 3 2 1
+    aino: trace body 1,2
+        body 1,2 is w
+          field[1,1] shows star 1,2
+          supplied by aino.6: recolour x w
+
+Any two different stitches will do, including a blank's `.`. The same stitch twice, or any other form of the line, makes the script unreadable. A device refuses an unknown or shared name, and accepts a recolour that finds nothing to change.
+
+A recolour is one edit, and acts at its place in the order of edits. It changes what is `x` at that point, even through an earlier edit that its maker didn't hold, and what a later edit makes `x` stays `x`. A recoloured override is still an override, and `clear` takes it away.
+
 ## How it merges
 Every edit has a Lamport timestamp, such as `aino.11`, and a chart is worked out from a device's edits in that order (src/design.stet, src/layout.stet, src/chart.stet). A detach carries its stitches with it, and a summary of the edits that its maker held. Devices keep announcing what they've seen, and answer each other with what's missing (src/device.stet).
 
@@ -99,11 +126,14 @@ Each action replays its device's history, so long scripts slow down: 11,600 edit
 
 Only the repeats that someone has overridden, detached or removed are stored, so the number of repeats doesn't slow edits or `settle`. A 1000x1000 chart of a one-stitch repeat prints in under a second.
 
+A recolour takes no longer on a large motif than on a small one: 3,000 recolours of a 1000x1000 blank take under a second. But each replay of it visits every motif, `set` stitch and override that it reaches, so 1,000 recolours that each change 2,000 motifs take about 20 seconds.
+
 ## What's proved
-- **Motif edits.** After any history, each of a motif's own stitches comes from the latest edit to it. A placement stays linked, and where it was put, until someone detaches or removes it. It has the latest override of each stitch, unless that was cleared. Every stitch of a chart is the override of the latest placement that's shown there, or else what that placement's motif shows, at any depth.
+- **Motif edits.** After any history, each of a motif's own stitches comes from the latest edit that made, set or recoloured it. A placement stays linked, and where it was put, until someone detaches or removes it. It has the latest override of each stitch, as later recolours left it, unless that was cleared. Every stitch of a chart is the override of the latest placement that's shown there, or else what that placement's motif shows, at any depth.
 - **Mirroring.** A placement begins at the corner that it was given, and has each cell of its motif exactly once. `mirrored` reverses the columns, `flipped` reverses the rows, and otherwise they keep their order.
 - **Repeats.** The first repeat is at the given corner, and the others are a gap apart, are turned the same way and never overlap. Each is charted by the rule for a placement of its own, and the other items here hold for each repeat. Overriding, detaching or removing one leaves the others' links and overrides alone, however edits merge. No loop suspends a detached repeat.
-- **Copies.** A detach carries exactly the stitches that the named placement shows on the maker's device. The copy has that placement's size, and keeps each of those stitches through any history, unless someone sets it on the copy itself. No override that was meant for the original reaches a detached placement.
+- **Copies.** A detach carries exactly the stitches that the named placement shows on the maker's device. The copy has that placement's size, and keeps each of those stitches through any history, unless someone sets or recolours it by an edit that names the copy. No override that was meant for the original reaches a detached placement.
+- **Recolours.** A recolour gives the new colour to each stitch and override that it reaches, and that has the old one at its place in the order of edits. It changes no stitch of any other colour, nor any that it doesn't reach, and never changes which stitches are overridden.
 - **Edits set aside.** Of two detaches at once, the earlier takes the placement. A device sets aside each override and clear that was made on the placement as it was before that detach, and that the detach's maker didn't hold. It also sets aside the other detach, and the overrides, clears and detaches that were made while the placement showed that one's copy. It sets aside nothing else.
 - **Loops.** No motif is shown inside itself. A placement that isn't removed is suspended exactly when it would close a loop of earlier ones that are shown. Removed and suspended placements aren't shown, and all the others are.
 - **Traces.** A trace ends, and gives the stitch that the chart has, with the edit that supplied it. Its steps go through the placements on top, from the outside in, and end at the motif or the override that holds the stitch.
@@ -115,10 +145,10 @@ The proofs start from a parsed request, and stop at the stitches, traces and set
 
 ## What's only tested
 - That `settle` does finish, so that edits reach every device.
-- That the number of repeats doesn't slow edits or `settle`.
+- That the number of repeats doesn't slow edits or `settle`, and that a motif's size doesn't slow a recolour.
 - That messages share the memory of the edits that they carry.
 - That `status` prints a row for each edit that's set aside, oldest first, and for each repeat that's detached or removed, and whether it calls a placement linked, detached or suspended.
 - All that's printed, including a trace's "copied by" line and the reason for a refusal. Printing checks at run time that the device holds each edit that a trace names, and stops if it doesn't.
-- Reading scripts, including which sizes, delays, repeats and gaps are refused and which repeat a name's brackets mean, and carrying out their lines, and that the simulated faults and splits really happen.
+- Reading scripts, including which sizes, delays, repeats, gaps and recolours are refused and which repeat a name's brackets mean, and carrying out their lines, and that the simulated faults and splits really happen.
 
 Random sessions under faults compare every device with a separate model (src/model.tests): its stitches, its printed status and some printed charts and traces whenever its edits change, and whether each request is accepted. The model places each repeat by itself. Names are never shared in those sessions, so others (src/names.tests) check that each name that's printed, such as `star@aino.3`, means one thing.
