@@ -129,23 +129,27 @@ Only the repeats that someone has overridden, detached or removed are stored, so
 A recolour takes no longer on a large motif than on a small one: 3,000 recolours of a 1000x1000 blank take under a second. But each replay of it visits every motif, `set` stitch and override that it reaches, so 1,000 recolours that each change 2,000 motifs take about 20 seconds.
 
 ## What's proved
-- **Motif edits.** After any history, each of a motif's own stitches comes from the latest edit that made, set or recoloured it. A placement stays linked, and where it was put, until someone detaches or removes it. It has the latest override of each stitch, as later recolours left it, unless that was cleared. Every stitch of a chart is the override of the latest placement that's shown there, or else what that placement's motif shows, at any depth.
+"Earlier" and "latest" mean [the order of edits](#how-it-merges), which may differ from the order of a script's lines.
+
+- **Motif edits.** Each of a motif's own stitches comes from the latest edit that made, set or recoloured it. A placement stays linked, and where it was put, until someone detaches or removes it. Where placements overlap, the chart has the latest one that's shown. A placement shows its motif, at any depth, except where it's overridden. There it shows the latest override, with any later recolours, until that's cleared.
 - **Mirroring.** A placement begins at the corner that it was given, and has each cell of its motif exactly once. `mirrored` reverses the columns, `flipped` reverses the rows, and otherwise they keep their order.
 - **Repeats.** The first repeat is at the given corner, and the others are a gap apart, are turned the same way and never overlap. Each is charted by the rule for a placement of its own, and the other items here hold for each repeat. Overriding, detaching or removing one leaves the others' links and overrides alone, however edits merge. No loop suspends a detached repeat.
-- **Copies.** A detach carries exactly the stitches that the named placement shows on the maker's device. The copy has that placement's size, and keeps each of those stitches through any history, unless someone sets or recolours it by an edit that names the copy. No override that was meant for the original reaches a detached placement.
-- **Recolours.** A recolour gives the new colour to each stitch and override that it reaches, and that has the old one at its place in the order of edits. It changes no stitch of any other colour, nor any that it doesn't reach, and never changes which stitches are overridden.
-- **Edits set aside.** Of two detaches at once, the earlier takes the placement. A device sets aside each override and clear that was made on the placement as it was before that detach, and that the detach's maker didn't hold. It also sets aside the other detach, and the overrides, clears and detaches that were made while the placement showed that one's copy. It sets aside nothing else.
+- **Copies.** A detach copies exactly the stitches that the placement has on its maker's device, including any that are covered or over the edge. The copy has that placement's size. It keeps each stitch until someone sets or recolours it by an edit that names the copy, though a new override or placement can cover it. No override that was meant for the original reaches a detached placement.
+- **Recolours.** `recolour x o` changes every stitch and override that is `x` at its place in the order of edits, except a copy's stitches that are still as they were copied. With `in star`, it changes just those among the star's own stitches and the overrides directly in it, even if the star is a copy. It changes no other stitch, and never changes which stitches are overridden.
+- **Edits set aside.** Of two detaches at once, the earlier takes the placement. A `set` or a recolour is never set aside. A device sets aside just these:
+  - each override or clear that was made on the placement as it was before a detach took it, and that the detach's maker didn't hold
+  - a detach that lost the placement, and each override, clear or detach that was made while the placement showed the loser's copy
 - **Loops.** No motif is shown inside itself. A placement that isn't removed is suspended exactly when it would close a loop of earlier ones that are shown. Removed and suspended placements aren't shown, and all the others are.
 - **Traces.** A trace ends, and gives the stitch that the chart has, with the edit that supplied it. Its steps go through the placements on top, from the outside in, and end at the motif or the override that holds the stitch.
 - **Requests.** An edit does what its member asked, to the one motif or placement that has the name they gave. A running device accepts every valid request, whatever has happened to the network, and any other leaves its edits as they were. `grants` in src/requests.stet says which are valid.
 - **Agreement.** Devices that hold the same edits work out the same charts and suspend the same placements. If `settle` finishes, all the devices that are on, and that no split keeps apart, have saved the same edits. It's only refused while the loss is 100%.
 - **Crashes and the network.** Whatever is lost, repeated, delayed, split or cut short by a crash, a running device holds just the edits on its disk, and no edit ever leaves a disk. No two edits get one id. A device never holds an edit without all that its maker held, so working out a chart always finishes, and never stops at an unknown motif or placement.
 
-The proofs start from a parsed request, and stop at the stitches, traces and set-aside edits that are handed to the printing code. They don't cover running out of memory or time. The network and the disks are the simulated ones, which never alter a message or damage what was saved.
+The proofs start from a parsed request, and stop at the stitches, traces and set-aside edits that are handed to the printing code. They don't cover running out of memory or time. The network and the disks are the simulated ones, which never alter a message or damage what was saved. A crash can cut short the saving of edits that arrived, but never of one that a member is making.
 
 ## What's only tested
-- That `settle` does finish, so that edits reach every device.
-- That the number of repeats doesn't slow edits or `settle`, and that a motif's size doesn't slow a recolour.
+- That edits do reach every device: `settle` finishes, `heal` ends a split, and a device that crashes by chance comes back.
+- That the number of repeats doesn't slow edits or `settle`, and that a blank's size doesn't slow a recolour. The size of a copy or a written-out motif does slow every edit (see REVIEWS.md).
 - That messages share the memory of the edits that they carry.
 - That `status` prints a row for each edit that's set aside, oldest first, and for each repeat that's detached or removed, and whether it calls a placement linked, detached or suspended.
 - All that's printed, including a trace's "copied by" line and the reason for a refusal. Printing checks at run time that the device holds each edit that a trace names, and stops if it doesn't.
