@@ -55,3 +55,53 @@ Each of these follows NOTES.md, but could put a wrong stitch in a sweater. In ea
 - 4,000 random scripts, on two to four devices, against a model that I wrote for this review. They mixed every kind of edit with shared names, repeats, loops, splits and faults. Every refusal, edit id, chart, trace, status and log matched, and the devices always ended with the same edits.
 - Input from a link, a pipe, a folder, an empty or missing file and the program's own output. Text with a BOM, CRLF, bare CR, NUL or bad UTF-8, and stitches that are accented, invisible, `#` or `|`. Names that are also keywords, positions and repeats at their limits, and a full output device.
 - Size: 2,500 placements in a 1000x1000 chart (1 s), 2,000 detached repeats (5 s), 1000x1000 motifs nested 30 deep (2 s), and up to 20 devices at 99% loss and 100% crashes (15 s at most).
+
+## 2027-01-08, again, at cc07d77
+One more bug of speed, which is minor because it takes extreme faults. I saw no wrong chart, trace or status, no lost edit and no panic. The code hasn't changed since the review above, so its bug is still open.
+
+### Bug: `settle` takes minutes when a long history meets heavy loss and crashes
+Input: two members each set 1,500 stitches, under faults that a script may ask for.
+
+    awk 'BEGIN {
+      print "devices aino eero\naino: blank body 200x100\nsettle"
+      print "faults loss 99% crash 100%"
+      for (i = 0; i < 3000; i++)
+        printf "%s: set body %d,%d x\n", i % 2 ? "eero" : "aino", i / 100 + 1, i % 100 + 1
+      print "settle"
+    }' | tmp/main -
+
+Right answer: it ends in seconds. The simulation needs 2.2 million ticks to settle, but as many ticks under the same faults take 0.5 s after two `set` lines, and the 3,000 edits take 0.1 s under either fault alone. README.md's slowest `settle` is 15 s, for 10,000 edits on eight devices, and it doesn't warn of loss or crashes.
+
+What it did: it took **6 to 7 minutes**, in both of two runs. The chart was then right.
+
+| Devices | Edits | Faults | Time |
+|-|-|-|-|
+| 2 | 100 | `loss 99% crash 100%` | 2 s |
+| 2 | 1,000 | `loss 99% crash 100%` | 47 s |
+| 2 | 3,000 | `loss 99% crash 100%` | 373 and 416 s |
+| 8 | 1,000 | `loss 99% crash 100%` | 331 s |
+| 2 | 10,000 | `loss 99% crash 50%` | 192 s |
+| 2 | 10,000 | `loss 99% crash 10%` | 10 s |
+| 2 | 10,000 | `loss 90% crash 50%` | 1 s |
+
+### For the owner to decide
+These go on from the four above. Each follows the written rules, but loses a stitch that a member saw, with exit code 0. They start from this script, and end with `settle`.
+
+    devices aino eero
+    aino: motif star xx
+    aino: blank band 1x4
+    aino: place star in band at 1,1 as inner
+    aino: blank yoke 1x6
+    aino: place band in yoke at 1,1 as front
+    settle
+
+5. **Should `status` list an override that the detach of an outer placement missed?** After `aino: override inner 1,1 v` and `eero: detach front as mine`, the `v` goes from the yoke, and nothing is set aside. It stays in the band. NOTES.md's rule 7, "If a detach missed my override or my clear, `status` says so", reads as if it covered this. But its detailed rule, like the ticket, only covers an override on the very placement that's detached.
+6. **Should a member be told that someone else's recolour got there first?** After `aino: recolour x o` and `eero: recolour x w`, the stitches that Eero saw turn to `w` are `o`, and nothing is set aside. His edit is the later one, which would win if it were a `set`, but it finds no `x`.
+7. **Should `status` list a `set` on a copy that lost its placement?** After `aino: detach front as a`, `eero: detach front as e` and `eero: set e 1,1 v`, the `v` goes from the yoke. It stays in `e`, which isn't placed anywhere. `status` lists the lost detach but not the `set`, so whoever redoes the list by hand misses that stitch.
+
+### What I tried
+- The last ticket's "same answers, as fast as before", against a build of f1dc721. 2,000 random scripts with faults, splits and crashes gave the same output, errors and exit codes. Of 14 large scripts, none was as much as a second slower.
+- 1,000 random scripts with recolours, each played with no faults and twice under random faults, seeds and restarts, and read on a different device each time. The refusals, status, log, charts and traces were the same.
+- The 23 given cases and README.md's three transcripts, which all match. Over 100,000 ticks, loss, repeats and crashes come at the rates that are asked for.
+- The command line: seeds at both limits, extra lines that are empty, hold a line break or aren't UTF-8, and a whole script given as extra lines. Real knitting symbols as stitches, and a `#` partway through a line, which is a stitch and not a comment.
+- Long scripts, which are slow but end within a minute: 10,000 placements with their chart, status and log (14 s), 20,000 traces (12 s), 1,000 recolours of 5,000 `set` stitches (26 s), 5,000 edits with a `settle` after each on eight devices (31 s), and `tick 2000` on 30 devices that hold 3,000 edits, with `delay 1000` (52 s and 1 GB). 100 devices settle 1,000 edits in a second.
