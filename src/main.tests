@@ -730,3 +730,202 @@ test "a recolour to the same stitch makes the script unreadable" with scenarios 
   stderr = "motifs: line 3: expected two different stitches, not 'x x'\n"
   check(input, ["aino: chart star"], CommandResult { exit_code: 2, stderr })
 }
+
+test "a set on a copy whose detach lost is listed, and still takes effect" with scenarios {
+  input = """
+    devices aino eero
+    aino: motif star xx
+    aino: blank yoke 1x4
+    aino: place star in yoke at 1,1 as left
+    settle
+    aino: detach left as a
+    eero: detach left as e
+    eero: set e 1,1 v
+    settle
+    """
+  stdout = """
+    aino: status
+        motif      star    1x2
+        motif      yoke    1x4
+        copy       a       1x2
+        copy       e       1x2
+        detached   left    a in yoke at 1,1
+        set aside  eero.4  detach left as e
+        set aside  eero.5  set e 1,1 v
+    eero: status
+        motif      star    1x2
+        motif      yoke    1x4
+        copy       a       1x2
+        copy       e       1x2
+        detached   left    a in yoke at 1,1
+        set aside  eero.4  detach left as e
+        set aside  eero.5  set e 1,1 v
+    eero: chart yoke
+        . . x x | 1
+        --------+
+        4 3 2 1
+    aino: trace e 1,1
+        e 1,1 is v
+          supplied by eero.5: set e 1,1 v
+
+    """
+  check(
+    input,
+    ["aino: status", "eero: status", "eero: chart yoke", "aino: trace e 1,1"],
+    CommandResult { stdout },
+  )
+}
+
+test "a recolour or a placement in a losing copy is listed, and nothing else is" with scenarios {
+  input = """
+    devices aino eero
+    aino: motif star xx
+    aino: blank yoke 1x4
+    aino: place star in yoke at 1,1 as left
+    settle
+    aino: detach left as a
+    eero: detach left as e
+    aino: set a 1,1 k
+    eero: recolour x o in e
+    eero: motif dot d
+    eero: place dot in e at 1,2 as spot
+    eero: override spot 1,2 v
+    eero: recolour o w
+    eero: place e in yoke at 1,3 as far
+    settle
+    """
+  stdout = """
+    aino: status
+        motif      star    1x2
+        motif      yoke    1x4
+        copy       a       1x2
+        copy       e       1x2
+        motif      dot     1x1
+        detached   left    a in yoke at 1,1
+        linked     spot    dot in e at 1,2
+        linked     far     e in yoke at 1,3
+        set aside  eero.4  detach left as e
+        set aside  eero.5  recolour x o in e
+        set aside  eero.7  place dot in e at 1,2 as spot
+    aino: chart yoke
+        v w x k | 1
+        --------+
+        4 3 2 1
+
+    """
+  check(input, ["aino: status", "aino: chart yoke"], CommandResult { stdout })
+}
+
+test "a change to a losing copy isn't listed once its maker knows, even after a crash"
+    with scenarios {
+  input = """
+    devices aino eero
+    aino: motif star xx
+    aino: blank yoke 1x4
+    aino: place star in yoke at 1,1 as left
+    settle
+    aino: detach left as a
+    eero: detach left as e
+    eero: set e 1,1 v
+    settle
+    crash eero
+    restart eero
+    eero: set e 1,1 w
+    eero: remove left
+    eero: place e in yoke at 1,1 as again
+    eero: recolour x o in e
+    settle
+    """
+  stdout = """
+    aino: status
+        motif      star    1x2
+        motif      yoke    1x4
+        copy       a       1x2
+        copy       e       1x2
+        linked     again   e in yoke at 1,1
+        set aside  eero.4  detach left as e
+        set aside  eero.5  set e 1,1 v
+    aino: chart yoke
+        . . o w | 1
+        --------+
+        4 3 2 1
+
+    """
+  check(input, ["aino: status", "aino: chart yoke"], CommandResult { stdout })
+}
+
+test "any member's change to a losing copy is listed, even if it was replaced" with scenarios {
+  input = """
+    devices aino eero liisa
+    aino: motif star xx
+    aino: blank yoke 1x4
+    aino: place star in yoke at 1,1 as left
+    settle
+    split aino
+    aino: detach left as a
+    eero: detach left as e
+    settle
+    split liisa
+    settle
+    eero: set e 1,1 k
+    liisa: set e 1,2 u
+    liisa: set e 1,2 v
+    heal
+    settle
+    """
+  stdout = """
+    aino: status
+        motif      star     1x2
+        motif      yoke     1x4
+        copy       a        1x2
+        copy       e        1x2
+        detached   left     a in yoke at 1,1
+        set aside  eero.4   detach left as e
+        set aside  liisa.5  set e 1,2 u
+        set aside  liisa.6  set e 1,2 v
+    aino: chart e
+        v k | 1
+        ----+
+        2 1
+
+    """
+  check(input, ["aino: status", "aino: chart e"], CommandResult { stdout })
+}
+
+test "work on a copy of a losing copy is listed, and work on another repeat isn't" with scenarios {
+  input = """
+    devices aino eero
+    aino: motif star xx
+    aino: blank yoke 1x4
+    aino: place star in yoke at 1,1 as row repeat 1x2
+    settle
+    aino: detach row[1,1] as a
+    eero: detach row[1,1] as e
+    eero: detach row[1,1] as f
+    eero: set f 1,1 v
+    eero: detach row[1,2] as g
+    eero: set g 1,1 w
+    settle
+    """
+  stdout = """
+    aino: status
+        motif      star      1x2
+        motif      yoke      1x4
+        copy       a         1x2
+        copy       e         1x2
+        copy       f         1x2
+        copy       g         1x2
+        linked     row       star in yoke at 1,1 repeat 1x2
+        detached   row[1,1]  a in yoke at 1,1
+        detached   row[1,2]  g in yoke at 1,3
+        set aside  eero.4    detach row[1,1] as e
+        set aside  eero.5    detach row[1,1] as f
+        set aside  eero.6    set f 1,1 v
+    aino: chart yoke
+        x w x x | 1
+        --------+
+        4 3 2 1
+
+    """
+  check(input, ["aino: status", "aino: chart yoke"], CommandResult { stdout })
+}
