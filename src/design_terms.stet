@@ -148,6 +148,27 @@ pub spec fn has_shown(changes: [Edit], link: Link) -> Bool {
   }
 }
 
+// The edit is a detach that came second, or was made through a link that its repeat never had.
+pub spec fn is_losing_detach(changes: [Edit], detach: Edit) -> Bool {
+  detach.action is :detach(link, _, _, _)
+    and (not has_shown(changes, link) or first_detach(changes, link)?.id != detach.id)
+}
+
+// The edit is a set of this motif, a recolour in it or a placement in it.
+spec fn is_made_in(change: Edit, motif: MotifId) -> Bool {
+  match change.action {
+    :set(target, _, _) | :place(_, _, target, _) => target == motif
+    :recolour(recolouring) => recolouring.within == motif
+    :create(_, _, _) | :remove(_, _) | :override(_, _, _) | :detach(_, _, _, _) => false
+  }
+}
+
+pub spec fn changes_losing_copy(changes: [Edit], change: Edit) -> Bool {
+  any detach in changes {
+    is_made_in(change, MotifId { origin: detach.id }) and is_losing_detach(changes, detach)
+  }
+}
+
 // A repeat keeps each of its links until the first detach through it.
 pub spec fn Design.has_links_from(self, changes: [Edit]) -> Bool {
   every link: Link {

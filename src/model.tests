@@ -221,6 +221,21 @@ fn Model.has_shown(self, placement: Str, motif: Str) -> Bool {
   })
 }
 
+// Whether the deed is a set, a recolour or a placement in a copy that its placement never showed.
+pub fn Model.is_in_rival_copy(self, deed: Deed) -> Bool {
+  motif = match deed {
+    :set(name, _, _, _) | :recoloured(some(name), _, _) => name
+    :placed(placed) | :repeated(Repeated { whole: placed, .. }) => placed.parent
+    else => return false
+  }
+
+  @deeds.any(
+    other => other is :detached(placement, _, name, _)
+      and name == motif
+      and not @has_shown(placement, name)
+  )
+}
+
 // Returns why an edit is set aside, if it is.
 pub fn Model.why_set_aside(self, made: Made) -> Text? {
   match made.deed {
@@ -233,7 +248,10 @@ pub fn Model.why_set_aside(self, made: Made) -> Text? {
         return "an unseen {kind} {if made.order < detach.order { "before" } else { "after" }}"
       }
     }
-    else => {}
+    else => if @is_in_rival_copy(made.deed) {
+      maker = Model(@made.filter(other => made.depends_on.has(other.id)))
+      if not maker.is_in_rival_copy(made.deed) { return "a rival copy's {made.words.cut(' ').0}" }
+    }
   }
 
   none

@@ -1,19 +1,19 @@
 // Which edits have to be set aside, in terms of what each detach's maker really held. None of this
 // is built into the program.
-import ./design { Design, first_detach, has_shown }
+import ./design { Design, changes_losing_copy, first_detach, has_shown, is_losing_detach }
 import ./edits { Edit, are_grounded, includes, includes_all, is_oldest_first }
 import ./ledger { Ledger, no_edit_is_skipped }
 
 // A detach that took the placement didn't know of this edit, or the edit was made on a copy that
-// lost the placement.
+// lost the placement, by a member who didn't know that yet.
 pub spec fn was_missed(ledger: Ledger, edits: [Edit], change: Edit) -> Bool {
   match change.action {
     :override(link, _, _) => not has_shown(edits, link)
       or (first_detach(edits, link) is some(detach)
         and not includes(ledger.basis(detach.id), change))
-    :detach(link, _, _, _) =>
-      not has_shown(edits, link) or first_detach(edits, link)?.id != change.id
-    else => false
+    :detach(_, _, _, _) => is_losing_detach(edits, change)
+    else => changes_losing_copy(edits, change)
+      and not changes_losing_copy(ledger.basis(change.id), change)
   }
 }
 
@@ -37,6 +37,31 @@ pub proof fn nothing_vanishes_unlisted(ledger: Ledger, edits: [Edit], detach: Ed
     and link == ended
   claim Design.of(edits).is_set_aside(detach)
     or Design.of(edits).is_set_aside(change) != includes(ledger.basis(detach.id), change)
+
+  just_the_missed_are_set_aside(ledger, edits, change)
+}
+
+// When a detach is set aside, a member is told of each change to its copy, and is never told to
+// redo one that was made on a device that already listed the detach.
+pub proof fn no_work_on_a_copy_vanishes_unlisted(
+  ledger: Ledger,
+  edits: [Edit],
+  known: [Edit],
+  detach: Edit,
+  change: Edit,
+) {
+  require ledger.is_sound(), every held in edits { ledger.has(held) }
+  require is_oldest_first(edits), are_grounded(edits), includes_all(edits, [detach, change])
+  require detach.action is :detach(_, _, _, _)
+  require match change.action {
+    :set(motif, _, _) | :place(_, _, motif, _) => motif.origin == detach.id
+    :recolour(recolouring) => recolouring.within?.origin == detach.id
+    else => false
+  }
+
+  require identical(known, ledger.basis(change.id)), is_oldest_first(known), are_grounded(known)
+  claim Design.of(edits).is_set_aside(change)
+    == (Design.of(edits).is_set_aside(detach) and not Design.of(known).is_set_aside(detach))
 
   just_the_missed_are_set_aside(ledger, edits, change)
 }

@@ -11,8 +11,9 @@ import ./session
 
 const members: List<Text> = ["aino", "eero", "liisa"]
 
-// Clears seldom meet a detach, unless members do little else once they have a placement.
-type Focus = everything | detaching | repeating | recolouring
+// Clears seldom meet a detach, unless members do little else once they have a placement. And
+// they seldom change a copy that loses, unless they mostly work on the latest copies.
+type Focus = everything | detaching | repeating | recolouring | copies
 
 type Run {
   group: Group,
@@ -101,9 +102,14 @@ fn choose(
   all = known.motifs()
   name = name_among(edit rng, all, fresh_name)
   if all.size < 3 { return new_motif(edit rng, name, source) }
-  motifs = all.first_items(3) + all.last_items(1)
+  motifs = if focus is :copies {
+    copy all.last_items(3)
+  } else {
+    all.first_items(3) + all.last_items(1)
+  }
+
   mark = Mark { symbol: letter(edit rng), source }
-  if focus is :recolouring and rng.chance(0.25) {
+  if focus is :recolouring | :copies and rng.chance(0.25) {
     motif = try rng.choice(motifs)
     return new_recolour(edit rng, known, motif, mark)
   }
@@ -111,7 +117,12 @@ fn choose(
   (row, column) = (position(edit rng), position(edit rng))
   cell = "{row + 1},{column + 1}"
   is_focused = focus is :detaching and not known.placements().is_empty()
-  kind = if is_focused { 8 + rng.below(7) } else { rng.below(16) }
+  kind = if is_focused {
+    8 + rng.below(7)
+  } else {
+    rng.below(if focus is :copies { 22 } else { 16 })
+  }
+
   if kind < 4 {
     taken = known.placements().map(placed => placed.whole_name())
     return new_placement(edit rng, name_among(edit rng, taken, fresh_name), motifs)
@@ -169,7 +180,7 @@ fn Run.act(edit self, member: Str) {
   time = (known.last()?.order.0 else 0) + 1
   id = "{member}.{time}"
   chosen = choose(edit @rng, @focus, Model(known), "{member}-{time}", id) else return
-  (line, deed) = if @focus is :repeating | :recolouring {
+  (line, deed) = if @focus is :repeating | :recolouring | :copies {
     with_repeats(edit @rng, Model(known), chosen.0, chosen.1)
   } else {
     chosen
@@ -187,6 +198,7 @@ fn Run.act(edit self, member: Str) {
 
     @made.push(Made { id, order: (time, member), words, deed, depends_on: held })
     @sights.add(line.cut(' ').0)
+    if Model(known).is_in_rival_copy(deed) { @sights.add("a knowing {line.cut(' ').0}") }
   }
 }
 
@@ -375,4 +387,21 @@ test "longer runs with recolours agree too, and trace them to motifs, overrides 
   var sights = Set<Text>()
   for seed in 0..20 { sights.add_all(simulate_run(seed, 200, :recolouring)) }
   for way in ["shows", "overrides it", "copied by"] { expect sights.has("recoloured: {way}") }
+}
+
+test "status lists just the changes to a copy that were made before it was known to lose" (
+  seed: Int,
+) {
+  set_time_limit(120s)
+  _ = simulate_run(seed, 100, :copies)
+}
+
+test "longer runs agree too, and change losing copies in every way, knowingly or not" {
+  set_time_limit(120s)
+  var sights = Set<Text>()
+  for seed in 0..20 { sights.add_all(simulate_run(seed, 150, :copies)) }
+  for kind in ["set", "recolour", "place"] {
+    expect sights.has("a rival copy's {kind}")
+    expect sights.has("a knowing {kind}")
+  }
 }
