@@ -14,6 +14,7 @@
 8. A repeated placement charts just as its repeats would if each were placed by itself.
 9. However edits merge, overriding, detaching or removing one repeat leaves the other repeats' links and overrides alone.
 10. A recolour changes no stitch of any other colour, and never changes which stitches are overridden.
+11. If I changed a copy before my device knew that its detach had lost, `status` lists that change on every device that holds it and knows. It never lists one for that reason if I made it afterwards.
 
 ## Other rules
 - Edits are ordered by Lamport time and then by device name. "Earlier" and "later" mean that order, and not the order of a script's lines.
@@ -31,6 +32,7 @@
 - Of two detaches at once, the earlier takes the placement. The other's copy stays as a motif that isn't placed anywhere.
 - When a detach takes a placement, `status` lists as set aside every override and clear that was made on the placement as it was before that detach, and that the detach's maker didn't hold. It may be earlier or later than the detach, may have been replaced, and may make no difference to the copy. Each further detach follows the same rule, and takes nothing off the list.
 - A detach that lost the placement is listed too, with every override, clear and detach that was made while the placement showed its copy. The list is oldest first, and a removal doesn't change it.
+- With such a detach, `status` lists each `set` of its copy, `recolour` in it and `place` in it, by any member, even one that has been replaced, unless the maker's device already listed the detach. Those edits still take effect in the copy. It doesn't add a recolour without `in`, a placement of the copy elsewhere, or an edit to a placement inside the copy.
 - `status` lists a new placement of a copy as linked.
 - Removing a placement is final, and beats an override or a detach made at the same time. That detach's copy is still made. Motifs can't be removed or resized, and placements can't be moved.
 - A repeated placement's span is the rows times the columns of the rectangle around all its repeats, including those beyond the edge. A span of exactly 1,000,000 stitches is accepted.

@@ -15,6 +15,7 @@ pub data Motif {
   id: MotifId,
   name: Text,
   extent: Extent,
+  made_by: Edit,
   original: Map<Cell, Stitch>,        // as it was created or copied
   edited: Map<Cell, Stitch> = Map(),  // the cells that have been set since
   // What each original symbol has become, so that a recolour needn't visit a million cells.
@@ -353,7 +354,7 @@ pub fn Design.apply(edit self, change: Edit) {
         stitches[cell] = Stitch { symbol, source }
       }
 
-      @motifs[id] = Motif { id, name, extent, original: stitches }
+      @motifs[id] = Motif { id, name, extent, made_by: change, original: stitches }
     }
     :set(motif, cell, symbol) => @motifs[motif].edited[cell] = Stitch { symbol, source }
     :place(name, motif, parent, tiling) => {
@@ -388,7 +389,15 @@ fn Design.detach(edit self, change: Edit, link: Link, name: Str, stitches: Map<C
   extent = placement.tiling.first.extent
 
   // The copy is made even if another one has already taken the repeat.
-  @motifs[id] = Motif { id, name, extent, original: stitches, copied_from: link.placement }
+  @motifs[id] = Motif {
+    id,
+    name,
+    extent,
+    made_by: change,
+    original: stitches,
+    copied_from: link.placement,
+  }
+
   if placement.link(link.repeat) != link { return }
   @ended_by[link] = change
 
@@ -434,8 +443,17 @@ fn Design.recolour(edit self, source: EditId, recolouring: Recolouring) {
   }
 }
 
+// Returns true if the edit is a detach that didn't get its repeat.
+fn Design.has_lost(self, detach: Edit) -> Bool {
+  detach.action is :detach(link, _, _, _) and @ended_by.get(link)?.id != detach.id
+}
+
+pub fn Design.is_in_losing_copy(self, action: Action) -> Bool {
+  action.made_in() is some(id) and @motifs.get(id) is some(motif) and @has_lost(motif.made_by)
+}
+
 // Returns true if one of the design's edits missed its repeat, because someone who hadn't seen
-// it detached that.
+// it detached that, or was made in a losing copy before its maker knew that the copy had lost.
 pub fn Design.is_set_aside(self, change: Edit) -> Bool {
   match change.action {
     :override(link, _, _) => match @ended_by.get(link)?.action {
@@ -443,7 +461,9 @@ pub fn Design.is_set_aside(self, change: Edit) -> Bool {
       // A link that hasn't ended is the repeat's own, or is to a copy that lost to a rival.
       else => @placements.get(link.placement)?.link(link.repeat) != link
     }
-    :detach(link, _, _, _) => @ended_by.get(link)?.id != change.id
-    :create(_, _, _) | :set(_, _, _) | :place(_, _, _, _) | :remove(_, _) | :recolour(_) => false
+    :detach(_, _, _, _) => @has_lost(change)
+    :set(_, _, _) | :place(_, _, _, _) | :recolour(_) =>
+      @is_in_losing_copy(change.action) and not change.knew_copy_had_lost
+    :create(_, _, _) | :remove(_, _) => false
   }
 }

@@ -169,6 +169,11 @@ pub spec fn changes_losing_copy(changes: [Edit], change: Edit) -> Bool {
   }
 }
 
+pub proof fn losing_copies_are_found(changes: [Edit], change: Edit) {
+  require is_oldest_first(changes), are_grounded(changes)
+  claim Design.of(changes).is_in_losing_copy(change.action) == changes_losing_copy(changes, change)
+}
+
 // A repeat keeps each of its links until the first detach through it.
 pub spec fn Design.has_links_from(self, changes: [Edit]) -> Bool {
   every link: Link {
@@ -225,10 +230,12 @@ spec fn Design.has_motif_from(self, change: Edit) -> Bool {
   made = @motifs.get(MotifId { origin: change.id })
   match change.action {
     :create(name, extent, _) => made is some(motif)
+      and identical(motif.made_by, change)
       and motif.name == name
       and motif.extent == extent
       and motif.copied_from is none
     :detach(link, name, _, _) => made is some(motif)
+      and identical(motif.made_by, change)
       and motif.name == name
       and motif.extent == @placements.get(link.placement)?.tiling.first.extent
       and motif.copied_from == link.placement

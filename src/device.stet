@@ -4,6 +4,7 @@
 //
 // Whoever runs a device has to save the edits that it returns, in order, before using it again.
 import ./chart { Chart }
+import ./design { changes_losing_copy, losing_copies_are_found }
 import ./edits {
   Action, Edit, are_grounded, is_grounded, includes, includes_all, is_oldest_first, new_edit,
   reports_holding,
@@ -67,6 +68,10 @@ pub fn Device.make(edit self, request: Request) -> Edit {
   proved require are_grounded(@history.edits)
   claim if succeeds { is_grounded(result, old @history.edits) }
   claim if succeeds { reports_holding(result, old @history.edits) }
+  claim if succeeds {
+    result.knew_copy_had_lost == changes_losing_copy(old @history.edits, result)
+  }
+
   claim if succeeds { @history.holds(result) } else { identical(@history, old @history) }
   claim if succeeds {
     @has_gained(old self, [result]) and result.id.device == @name
@@ -81,8 +86,11 @@ pub fn Device.make(edit self, request: Request) -> Edit {
     if grants((old self).chart(), request, action) { succeeds }
   }
 
-  action = action_for(@chart(), @seen, request)
-  change = new_edit(@history.next_id(@name), action)
+  chart = @chart()
+  action = action_for(chart, @seen, request)
+  knew_copy_had_lost = chart.design.is_in_losing_copy(action)
+  change = new_edit(@history.next_id(@name), action, knew_copy_had_lost)
+  proof losing_copies_are_found(@history.edits, change)
   _ = @accept(change)
   change
 }

@@ -44,14 +44,27 @@ pub type Action =
   // hold.
   | recolour(Recolouring)
 
+// Returns the motif that a set, a placement or a recolour with `in` is made in.
+pub fn Action.made_in(self) -> MotifId? {
+  match self {
+    :set(motif, _, _) | :place(_, _, motif, _) => motif
+    :recolour(recolouring) => recolouring.within
+    :create(_, _, _) | :remove(_, _) | :override(_, _, _) | :detach(_, _, _, _) => none
+  }
+}
+
 // Every device, disk and message that holds an edit shares the one in memory. A slow network may
 // have it on its way hundreds of times at once.
 pub type Edit = Frozen<StampedAction>
 
-pub data StampedAction { id: EditId, action: Action }
+pub data StampedAction {
+  id: EditId,
+  action: Action,
+  knew_copy_had_lost: Bool,  // It was made in a copy whose detach its device had already set aside.
+}
 
-pub fn new_edit(take id: EditId, take action: Action) -> Edit {
-  Frozen.of(StampedAction { id, action })
+pub fn new_edit(take id: EditId, take action: Action, knew_copy_had_lost: Bool = false) -> Edit {
+  Frozen.of(StampedAction { id, action, knew_copy_had_lost })
 }
 
 pub spec fn includes(edits: [Edit], change: Edit) -> Bool {

@@ -1,7 +1,7 @@
 // Runs a knitting group's devices on a simulated network, with a disk for each, and crashes them.
 import random
 import ./device { Device }
-import ./edits { Action, Edit, EditId, are_grounded, stays_grounded, includes, includes_all }
+import ./edits { Action, Edit, EditId, are_grounded, includes, includes_all }
 import ./history { Seen, reaches }
 import ./ledger {
   Ledger, an_answer_can_follow, any_first_part_can_be_saved, complete_edits_are_grounded,
@@ -166,16 +166,15 @@ pub fn Group.make(edit self, name: Str, request: Request) -> Edit {
   }
 
   claim if succeeds {
-    identical(@ledger.basis(result.id), (old self).saved_by(name))
+    includes_all(@ledger.basis(result.id), (old self).saved_by(name))
+      and includes_all((old self).saved_by(name), @ledger.basis(result.id))
   }
 
-  spec basis = @saved_by(name)
   edit machine = @machines[name]
   :running(running) = edit machine.power else fail Obstacle.device_down
-  spec held = running.history.edits
-  proof complete_edits_are_grounded(@ledger, basis, held)
+  spec basis = running.history.edits
+  proof complete_edits_are_grounded(@ledger, machine.disk.edits, basis)
   change = running.make(request)
-  proof stays_grounded(change, held, basis)
   proof new_edit_keeps_it_sound(@ledger, basis, change)
   machine.disk.append([change])
   @ledger = proof_only(@ledger.with_edit(change, basis))

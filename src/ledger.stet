@@ -1,5 +1,6 @@
 // A record of every edit that was ever made, and of what its maker held. No device has it. It's
 // only there for the proof that a group's edits arrive after those that they depend on.
+import ./design { changes_losing_copy }
 import ./edits {
   Edit, EditId, are_grounded, is_grounded, includes, includes_all, is_oldest_first, reports_holding,
   stays_grounded,
@@ -19,7 +20,7 @@ pub spec fn Ledger.has(self, change: Edit) -> Bool {
   @entries.get(change.id) is some(entry) and identical(entry.change, change)
 }
 
-// Returns the edits that an edit's maker held.
+// Returns the edits that an edit's maker held, oldest first.
 pub spec fn Ledger.basis(self, id: EditId) -> [Edit] {
   if @entries.get(id) is some(entry) { entry.basis } else { [] }
 }
@@ -30,6 +31,8 @@ pub spec fn Ledger.is_sound(self) -> Bool {
     entry.change.id == id
       and is_grounded(entry.change, entry.basis)
       and reports_holding(entry.change, entry.basis)
+      and entry.change.knew_copy_had_lost == changes_losing_copy(entry.basis, entry.change)
+      and is_oldest_first(entry.basis)
       and @is_complete(entry.basis)
       and (every held in entry.basis { held.id < id })
       and every other_id, other in @entries {
@@ -125,6 +128,7 @@ pub proof fn new_edit_keeps_it_sound(ledger: Ledger, held: [Edit], change: Edit)
   require is_grounded(change, held), reports_holding(change, held), ledger.is_complete(held)
   require ledger.is_sound(), every earlier in held { earlier.id < change.id }
   require ledger.is_own_work_kept(change.id.device, held)
+  require is_oldest_first(held), change.knew_copy_had_lost == changes_losing_copy(held, change)
   claim not ledger.entries.has(change.id) and ledger.with_edit(change, held).is_sound()
 }
 

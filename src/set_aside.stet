@@ -1,8 +1,10 @@
 // Which edits have to be set aside, in terms of what each detach's maker really held. None of this
 // is built into the program.
-import ./design { Design, changes_losing_copy, first_detach, has_shown, is_losing_detach }
-import ./edits { Edit, are_grounded, includes, includes_all, is_oldest_first }
-import ./ledger { Ledger, no_edit_is_skipped }
+import ./design {
+  Design, changes_losing_copy, first_detach, has_shown, is_losing_detach, losing_copies_are_found,
+}
+import ./edits { Edit, MotifId, are_grounded, includes, includes_all, is_oldest_first, makes_motif }
+import ./ledger { Ledger, complete_edits_are_grounded, no_edit_is_skipped }
 
 // A detach that took the placement didn't know of this edit, or the edit was made on a copy that
 // lost the placement, by a member who didn't know that yet.
@@ -22,6 +24,7 @@ pub proof fn just_the_missed_are_set_aside(ledger: Ledger, edits: [Edit], change
   require is_oldest_first(edits), are_grounded(edits), includes(edits, change)
   claim Design.of(edits).is_set_aside(change) == was_missed(ledger, edits, change)
 
+  losing_copies_are_found(edits, change)
   if change.action is :override(link, _, _) and first_detach(edits, link) is some(detach) {
     no_edit_is_skipped(ledger, ledger.basis(detach.id), change)
   }
@@ -59,9 +62,13 @@ pub proof fn no_work_on_a_copy_vanishes_unlisted(
     else => false
   }
 
-  require identical(known, ledger.basis(change.id)), is_oldest_first(known), are_grounded(known)
+  require identical(known, ledger.basis(change.id))
   claim Design.of(edits).is_set_aside(change)
     == (Design.of(edits).is_set_aside(detach) and not Design.of(known).is_set_aside(detach))
 
+  complete_edits_are_grounded(ledger, known, known)
+  prove includes(known, detach) by { prove makes_motif(known, MotifId { origin: detach.id }) }
+  prove changes_losing_copy(edits, change) == is_losing_detach(edits, detach)
+  prove changes_losing_copy(known, change) == is_losing_detach(known, detach)
   just_the_missed_are_set_aside(ledger, edits, change)
 }

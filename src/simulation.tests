@@ -322,9 +322,13 @@ test "longer runs agree too, and meet every kind of edit and conflict" {
   for seed in 0..20 { sights.add_all(simulate_run(seed, 250)) }
   expect sights.keys().sorted() == [
     "a deep trace",
+    "a knowing place",
+    "a knowing set",
     "a nested override",
     "a rival copy",
     "a rival copy's override",
+    "a rival copy's place",
+    "a rival copy's set",
     "a suspension",
     "an unseen clear after",
     "an unseen clear before",
