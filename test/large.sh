@@ -102,3 +102,37 @@ timeout 15 "$PROGRAM" recolours 'd0: chart body' > printed
 test "$(count v)" -eq 500001
 test "$(count o)" -eq 499998
 test "$(count x)" -eq 1
+
+# A million stitches that were written out or copied don't slow later edits, even to those stitches.
+awk 'BEGIN {
+  for (i = 0; i < 1000; i++) row = row "."
+  printf "devices aino\naino: motif mine"
+  for (i = 0; i < 1000; i++) printf " %s", row
+  print "\naino: motif dot x"
+}' > written
+cat > copied <<END
+devices aino
+aino: blank body 1000x1000
+aino: blank sweater 1000x1000
+aino: place body in sweater at 1,1 as front
+aino: detach front as mine
+aino: motif dot x
+END
+again() { awk -v times="$1" -v lines="$2" 'BEGIN { while (times-- > 0) print lines }'; }
+for start in written copied; do
+  edits=$(grep -c aino: $start)
+  for motif in dot mine; do
+    again 1000 "aino: set $motif 1,1 o" | cat $start - > sets
+    timeout 10 "$PROGRAM" sets "aino: trace $motif 1,1" > printed
+    diff - printed <<END
+aino: trace $motif 1,1
+    $motif 1,1 is o
+      supplied by aino.$((edits + 1000)): set $motif 1,1 o
+END
+  done
+  for where in '' ' in mine'; do
+    again 1500 "aino: recolour . w$where\naino: recolour w .$where" | cat $start - > recolours
+    timeout 10 "$PROGRAM" recolours 'aino: chart mine' > printed
+    test "$(count .)" -eq 1000000
+  done
+done
