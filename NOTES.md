@@ -15,6 +15,7 @@
 9. However edits merge, overriding, detaching or removing one repeat leaves the other repeats' links and overrides alone.
 10. A recolour changes no stitch of any other colour, and never changes which stitches are overridden.
 11. If I changed a copy before my device knew that its detach had lost, `status` lists that change on every device that holds it and knows. It never lists one for that reason if I made it afterwards.
+12. The count of stitches that were written out or copied doesn't slow a later `set` or recolour.
 
 ## Other rules
 - Edits are ordered by Lamport time and then by device name. "Earlier" and "later" mean that order, and not the order of a script's lines.

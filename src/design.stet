@@ -15,8 +15,8 @@ pub data Motif {
   id: MotifId,
   name: Text,
   extent: Extent,
+  // Its original stitches stay in this edit, so that a replay needn't copy a million of them.
   made_by: Edit,
-  original: Map<Cell, Stitch>,        // as it was created or copied
   edited: Map<Cell, Stitch> = Map(),  // the cells that have been set since
   // What each original symbol has become, so that a recolour needn't visit a million cells.
   recoloured: Map<Char, Stitch> = Map(),
@@ -24,7 +24,14 @@ pub data Motif {
 }
 
 fn Motif.original_stitch(self, cell: Cell) -> Stitch {
-  @original.get(cell) else Stitch { symbol: blank, source: @id.origin }
+  match @made_by.action {
+    :create(_, _, symbols) if symbols.get(cell) is some(symbol) => Stitch {
+      symbol,
+      source: @id.origin,
+    }
+    :detach(_, _, stitches, _) if stitches.get(cell) is some(stitch) => stitch
+    else => Stitch { symbol: blank, source: @id.origin }
+  }
 }
 
 // Returns the motif's own stitch, whatever may be placed over it.
@@ -246,9 +253,9 @@ pub fn Design.apply(edit self, change: Edit) {
   }
 
   // A copy starts with the stitches that its maker sent, whatever this device holds.
-  claim if change.action is :detach(_, _, stitches, _) {
+  claim if change.action is :detach(_, _, _, _) {
     made = @motifs[MotifId { origin: change.id }]
-    identical(made.original, stitches) and made.edited.is_empty() and made.recoloured.is_empty()
+    identical(made.made_by, change) and made.edited.is_empty() and made.recoloured.is_empty()
   }
 
   // The first detach of a link leaves the repeat showing the copy just as it is.
@@ -337,24 +344,9 @@ pub fn Design.apply(edit self, change: Edit) {
 
   source = change.id
   match change.action {
-    :create(name, extent, symbols) => {
+    :create(name, extent, _) => {
       id = MotifId { origin: source }
-      var stitches = Map<Cell, Stitch>()
-      stitches.reserve(symbols.size)
-      for cell, symbol in symbols {
-        invariant every other: Cell {
-          stitches.get(other)
-            == if _rest.has(other) {
-              none
-            } else {
-              symbols.get(other).map(given => Stitch { symbol: given, source })
-            }
-        }
-
-        stitches[cell] = Stitch { symbol, source }
-      }
-
-      @motifs[id] = Motif { id, name, extent, made_by: change, original: stitches }
+      @motifs[id] = Motif { id, name, extent, made_by: change }
     }
     :set(motif, cell, symbol) => @motifs[motif].edited[cell] = Stitch { symbol, source }
     :place(name, motif, parent, tiling) => {
@@ -365,7 +357,7 @@ pub fn Design.apply(edit self, change: Edit) {
     :remove(placement, some(repeat)) =>
       @placements[placement].altered.get_or_insert(repeat, Alterations {}).is_removed = true
     :override(link, cell, symbol) => @override(source, link, cell, symbol)
-    :detach(link, name, stitches, _) => @detach(change, link, name, stitches)
+    :detach(link, name, _, _) => @detach(change, link, name)
     :recolour(recolouring) => @recolour(source, recolouring)
   }
 }
@@ -383,21 +375,13 @@ fn Design.override(edit self, source: EditId, link: Link, cell: Cell, wanted: Ch
   }
 }
 
-fn Design.detach(edit self, change: Edit, link: Link, name: Str, stitches: Map<Cell, Stitch>) {
+fn Design.detach(edit self, change: Edit, link: Link, name: Str) {
   edit placement = @placements[link.placement]
   id = MotifId { origin: change.id }
   extent = placement.tiling.first.extent
 
   // The copy is made even if another one has already taken the repeat.
-  @motifs[id] = Motif {
-    id,
-    name,
-    extent,
-    made_by: change,
-    original: stitches,
-    copied_from: link.placement,
-  }
-
+  @motifs[id] = Motif { id, name, extent, made_by: change, copied_from: link.placement }
   if placement.link(link.repeat) != link { return }
   @ended_by[link] = change
 
