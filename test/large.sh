@@ -136,3 +136,18 @@ END
     test "$(count .)" -eq 1000000
   done
 done
+
+# A long history settles though nearly every message is lost, and devices crash whenever they can.
+for rows in 10 30; do
+  awk -v edits=$((rows * 100)) 'BEGIN {
+    print "devices aino eero\naino: blank body 200x100\nsettle"
+    print "faults loss 99% crash 100%"
+    for (i = 0; i < edits; i++)
+      printf "%s: set body %d,%d x\n", i % 2 ? "eero" : "aino", i / 100 + 1, i % 100 + 1
+  }' > crashes
+  timeout 10 "$PROGRAM" crashes settle 'aino: chart body' 'eero: chart body' \
+    'aino: trace body 10,100' 'eero: trace body 10,99' > printed
+  test "$(count x)" -eq $((2 * rows * 100))
+  grep -q 'supplied by eero.501: set body 10,100 x' printed
+  grep -q 'supplied by aino.501: set body 10,99 x' printed
+done
