@@ -2,6 +2,7 @@
 // give the same answers on any machine.
 import runtime
 import ./group { Group }
+import ./network { Faults }
 import ./script
 import ./session
 
@@ -64,4 +65,19 @@ test "no later line does more work because a motif or a copy is large" (deeds: D
   lines = deeds.map(deed => "{deed.lines}\n").join("")
   small = work_after(design_with(origin, 2), lines)
   expect work_after(design_with(origin, 40), lines) <= small + small / 10
+}
+
+// Each member has set this many stitches, and every device has restarted since it got them all.
+fn history_of(stitches: Int) -> Text {
+  sets = "aino: set dot 1,1 a\neero: set dot 1,1 e\nliisa: set dot 1,1 l\n".repeat(stitches)
+  "aino: motif dot x\nsettle\n{sets}settle\ntick 2\nrestart aino\nrestart eero\nrestart liisa"
+}
+
+test "ticks that save nothing do no more work after a long history, whatever the faults" (
+  faults: Faults,
+) {
+  Faults { loss, repeat, delay, crash } = faults
+  lines = "faults loss {loss}% repeat {repeat}% delay {delay} crash {crash}%\ntick {delay + 50}"
+  short = work_after(history_of(1), lines)
+  expect work_after(history_of(100), lines) <= short + short / 10
 }
