@@ -36,14 +36,26 @@ pub spec fn Device.has_gained(self, before: Device, changes: [Edit]) -> Bool {
     and every held in @history.edits { before.history.holds(held) or includes(changes, held) }
 }
 
+// The device has taken in these edits, and no others.
+pub spec fn Device.has_loaded(self, saved: [Edit]) -> Bool {
+  includes_all(saved, @history.edits) and every change in saved { @has_taken(change) }
+}
+
 // Starts a device from the edits on its disk, which are all that a crash leaves.
 pub fn Device.start(name: Str, saved: [Edit]) -> Device {
-  claim result.name == name and includes_all(saved, result.history.edits)
-  claim every change in saved { result.has_taken(change) }
+  claim result.name == name and result.has_loaded(saved)
 
   var device = Device { name }
-  for change in saved { _ = device.accept(change) }
+  device.load(saved)
   device
+}
+
+pub fn Device.load(edit self, saved: [Edit]) {
+  claim includes_all(@history.edits, old @history.edits)
+  claim every held in @history.edits { (old @history).holds(held) or includes(saved, held) }
+  claim every change in saved { @has_taken(change) }
+
+  for change in saved { _ = @accept(change) }
 }
 
 // Returns false if the edit was already held.
@@ -126,8 +138,8 @@ pub fn Device.receive(edit self, message: Message) -> Reaction {
 
   match message {
     :seen(theirs) => {
-      missing = @history.missing_from(theirs)
-      if missing.is_empty() { :nothing } else { :reply(:missing(missing)) }
+      // Most announcements lack nothing, and that's known without going through the history.
+      if theirs.has_all(@seen) { :nothing } else { :reply(:missing(@history.missing_from(theirs))) }
     }
     :missing(changes) => {
       var fresh = List<Edit>()

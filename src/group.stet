@@ -14,8 +14,26 @@ import ./set_aside { just_the_missed_are_set_aside, was_missed }
 
 const max_reboot_ticks = 4
 
-type Disk { edits: List<Edit> = [], seen: Seen = Seen() }
+// A device may restart a million times between two writes. So its disk keeps it as it last started,
+// and a restart only reads the edits that have been saved since.
+type Disk {
+  edits: List<Edit> = [],
+  seen: Seen = Seen(),
+  checkpoint: Device,
+  checkpoint_size: Size = 0,
+}
   claim @seen.sums_up(@edits)
+  claim @checkpoint_size <= @edits.size and @checkpoint.has_loaded(@edits[..@checkpoint_size])
+
+fn Disk.start(edit self) -> Device {
+  // Nothing outlasts a crash but the edits that were saved.
+  claim result.has_loaded(@edits) and identical(@edits, old @edits)
+  claim result.name == @checkpoint.name == (old @checkpoint).name
+
+  @checkpoint.load(@edits[@checkpoint_size..])
+  @checkpoint_size = @edits.size
+  @checkpoint
+}
 
 fn Disk.append(edit self, changes: [Edit]) {
   claim identical(@edits, old @edits + changes)
@@ -31,7 +49,12 @@ fn Disk.append(edit self, changes: [Edit]) {
 // A device that crashes by chance comes back by itself. One that's told to crash stays off.
 type Power = running(Device) | rebooting(until: Int) | off
 
-type Machine { power: Power, disk: Disk = Disk {} }
+type Machine { power: Power, disk: Disk }
+
+fn Machine.new(name: Str) -> Machine {
+  device = Device.start(name, [])
+  Machine { power: :running(device), disk: Disk { checkpoint: device } }
+}
 
 fn Machine.reboot(edit self, now: Int, edit rng: random.Rng) {
   @power = :rebooting(now + 1 + rng.below(max_reboot_ticks))
@@ -39,11 +62,12 @@ fn Machine.reboot(edit self, now: Int, edit rng: random.Rng) {
 
 // A device that's running holds just what its disk does.
 spec fn Machine.is_saved(self, name: Str) -> Bool {
-  if @power is :running(running) {
-    running.name == name
-      and includes_all(@disk.edits, running.history.edits)
-      and includes_all(running.history.edits, @disk.edits)
-  }
+  @disk.checkpoint.name == name
+    and if @power is :running(running) {
+      running.name == name
+        and includes_all(@disk.edits, running.history.edits)
+        and includes_all(running.history.edits, @disk.edits)
+    }
 }
 
 pub table Obstacle | message: Str {
@@ -104,7 +128,7 @@ spec fn Group.is_safe(self, packet: Packet) -> Bool {
 }
 
 pub fn Group.new(names: [Text], seed: Int) -> Group {
-  machines = Map.of(names, name => (name, Machine { power: :running(Device.start(name, [])) }))
+  machines = Map.of(names, name => (name, Machine(name)))
   Group {
     network: Network(random.stream(seed, 0)),
     names: machines.keys(),
@@ -206,7 +230,7 @@ pub fn Group.restart(edit self, name: Str) {
   }
 
   edit machine = @machines[name]
-  machine.power = :running(Device.start(name, machine.disk.edits))
+  machine.power = :running(machine.disk.start())
 }
 
 // Brings back a device that crashed by chance, without waiting for it.

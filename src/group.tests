@@ -101,11 +101,11 @@ test "a crash can cut a write short at any point, and the rest comes later" {
     expect group.crashes == 1
     expect group.device("eero") fails Obstacle.device_down
     group.wake("eero")
-    saved = copy group.device("eero").history.edits
+    saved = copy group.device("eero").history.edits.value
     expect saved == made[..saved.size]
     counts.add(saved.size)
     group.settle()
-    expect group.device("eero").history.edits == made
+    expect group.device("eero").history.edits.value == made
   }
 
   expect counts == Set.of([0, 1, 2, 3])

@@ -1,7 +1,8 @@
 // The edits that one device holds, in the order that all devices agree on.
 import ./edits { Edit, EditId, includes, includes_all, is_oldest_first }
 
-pub type History { pub readonly edits: List<Edit> = [] }
+// Copies of a history share its list until one of them changes, so that a device restarts quickly.
+pub type History { pub readonly edits: Frozen<List<Edit>> = Frozen.of(List<Edit>()) }
   claim @edits.strictly_sorted((a, b) => a.id < b.id)
 
 pub fn History.new() -> History {
@@ -39,7 +40,7 @@ pub fn History.add(edit self, change: Edit) -> Bool {
 
   at = @position(change.id)
   if at < @edits.size and @edits[at].id == change.id { return false }
-  @edits.insert(at, change)
+  @edits.edit_value(held => held.insert(at, change))
   true
 }
 
@@ -67,6 +68,16 @@ pub fn Seen.new() -> Seen { Seen {} }
 
 pub fn Seen.has(self, id: EditId) -> Bool {
   @latest.get(id.device) is some(time) and id.time <= time
+}
+
+pub fn Seen.has_all(self, other: Seen) -> Bool {
+  claim if result {
+    every id: EditId {
+      if other.has(id) { @has(id) }
+    }
+  }
+
+  other.latest.all((device, time) => @has(EditId { time, device }))
 }
 
 // The edits include this one, or a later one from the same device.

@@ -32,7 +32,7 @@ test "the order of arrival makes no difference" (arrivals: List<(Member, Time)>)
 test "another device is sent just what it lacks" {
   history = history_of([(:eero, 1), (:aino, 2), (:eero, 2), (:aino, 3)])
   var seen = Seen()
-  expect history.missing_from(seen) == history.edits
+  expect history.missing_from(seen) == history.edits.value
   seen.add(made("eero", 2).id)
   seen.add(made("eero", 1).id)
   expect ids(history.missing_from(seen)) == "aino.2 aino.3"
