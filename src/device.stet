@@ -143,9 +143,7 @@ pub fn Device.receive(edit self, message: Message) -> Reaction {
     }
     :missing(changes) => {
       var fresh = List<Edit>()
-      for at, change in changes {
-        invariant @has_gained(old self, fresh) and includes_all(changes[..at], fresh)
-
+      for change in changes {
         if @accept(change) { fresh.push(change) }
       }
 

@@ -39,11 +39,7 @@ fn Disk.append(edit self, changes: [Edit]) {
   claim identical(@edits, old @edits + changes)
 
   @edits.extend(changes)
-  for at, change in changes {
-    invariant @seen.sums_up(old @edits + changes[..at])
-
-    @seen.add(change.id)
-  }
+  for change in changes { @seen.add(change.id) }
 }
 
 // A device that crashes by chance comes back by itself. One that's told to crash stays off.
