@@ -45,7 +45,7 @@ A motif has at most 1,000,000 stitches, counted as rows times columns, in any sh
 | `aino: recolour x o` | Turns `x` into `o` throughout the design, [except in what a detach copied](#changing-a-colour). Add `in star` to change one motif |
 | `aino: chart yoke` | Prints the expanded chart, as Aino's device has it |
 | `aino: trace yoke 3,6` | Follows a stitch through its placements to the edit that supplied it |
-| `aino: status` | Lists motifs, placements (linked, detached or suspended) and edits that were set aside, such as an override or a clear that a detach missed |
+| `aino: status` | Lists motifs, placements (linked, detached or suspended) and edits that were set aside, such as an override or a clear that a detach missed, or [work on a copy that lost](#what-status-sets-aside) |
 | `aino: log` | Lists the edits that the device holds |
 | `faults loss 30% repeat 10% delay 3 crash 5%` | Sets the faults from here on. Any that's left out is 0, and `delay` is the most extra ticks that a message takes |
 | `split aino`, `heal` | Cuts the named devices off from the rest, or joins all again. `\|` separates several groups. Each `split` replaces the one before |
@@ -119,14 +119,19 @@ Any two different stitches will do, including a blank's `.`. The same stitch twi
 
 A recolour is one edit, and acts at its place in the order of edits. It changes what is `x` at that point, even through an earlier edit that its maker didn't hold, and what a later edit makes `x` stays `x`. A recoloured override is still an override, and `clear` takes it away.
 
+## What status sets aside
+If two members detach one placement at once, the earlier detach takes it, and the other's copy leaves that spot. `status` lists the detach that lost, and with it each `set` of its copy, `recolour` in it and `place` in it, by any member, so that they can be redone. Those edits still take effect in the copy. One that's made on a device that already lists the detach isn't listed.
+
 ## How it merges
 Every edit has a Lamport timestamp, such as `aino.11`, and a chart is worked out from a device's edits in that order (src/design.stet, src/layout.stet, src/chart.stet). A detach carries its stitches with it, and a summary of the edits that its maker held. Devices keep announcing what they've seen, and answer each other with what's missing (src/device.stet).
 
-Each action replays its device's history, so long scripts slow down: 11,600 edits to a 400x400 chart on eight devices take about 6 seconds, and nesting motifs 1,000 deep takes 7. Detaching a blank of the largest size takes under a second and about 180 to 250 MB, and each further copy needs its own memory. Settling 10,000 edits at once on eight devices with `delay 1000` takes about 15 seconds and 600 MB.
+Each action replays its device's history, so long scripts slow down: 11,600 edits to a 400x400 chart on eight devices take about 6 seconds, and nesting motifs 1,000 deep takes 7. Detaching a blank of the largest size takes under a second and about 100 MB, and each further copy needs its own memory. Settling 10,000 edits at once on eight devices with `delay 1000` takes about 15 seconds and 600 MB.
 
 Only the repeats that someone has overridden, detached or removed are stored, so the number of repeats doesn't slow edits or `settle`. A 1000x1000 chart of a one-stitch repeat prints in under a second.
 
-A recolour takes no longer on a large motif than on a small one: 3,000 recolours of a 1000x1000 blank take under a second. But each replay of it visits every motif, `set` stitch and override that it reaches, so 1,000 recolours that each change 2,000 motifs take about 20 seconds.
+A `set` or a recolour takes no longer on a large motif than on a small one: 3,000 recolours of a 1000x1000 blank, written-out motif or copy take under a second. But each replay of a recolour visits every motif, `set` stitch and override that it reaches, so 1,000 recolours that each change 2,000 motifs take about 20 seconds.
+
+Heavy loss and crashes make `settle` run for millions of ticks, but a restart only reads the edits that were saved since the last one. Under `loss 99% crash 100%`, two devices settle 3,000 edits in about a second, and eight settle 10,000 in about 15.
 
 ## What's proved
 "Earlier" and "latest" mean [the order of edits](#how-it-merges), which may differ from the order of a script's lines.
@@ -136,9 +141,10 @@ A recolour takes no longer on a large motif than on a small one: 3,000 recolours
 - **Repeats.** The first repeat is at the given corner, and the others are a gap apart, are turned the same way and never overlap. Each is charted by the rule for a placement of its own, and the other items here hold for each repeat. Overriding, detaching or removing one leaves the others' links and overrides alone, however edits merge. No loop suspends a detached repeat.
 - **Copies.** A detach copies exactly the stitches that the placement has on its maker's device, including any that are covered or over the edge. The copy has that placement's size. It keeps each stitch until someone sets or recolours it by an edit that names the copy, though a new override or placement can cover it. No override that was meant for the original reaches a detached placement.
 - **Recolours.** `recolour x o` changes every stitch and override that is `x` at its place in the order of edits, except a copy's stitches that are still as they were copied. With `in star`, it changes just those among the star's own stitches and the overrides directly in it, even if the star is a copy. It changes no other stitch, and never changes which stitches are overridden.
-- **Edits set aside.** Of two detaches at once, the earlier takes the placement. A `set` or a recolour is never set aside. A device sets aside just these:
+- **Edits set aside.** Of two detaches at once, the earlier takes the placement. A device sets aside just these:
   - each override or clear that was made on the placement as it was before a detach took it, and that the detach's maker didn't hold
   - a detach that lost the placement, and each override, clear or detach that was made while the placement showed the loser's copy
+  - each `set`, `recolour … in` or `place` in a copy whose detach is set aside, unless its maker's device had already set that detach aside
 - **Loops.** No motif is shown inside itself. A placement that isn't removed is suspended exactly when it would close a loop of earlier ones that are shown. Removed and suspended placements aren't shown, and all the others are.
 - **Traces.** A trace ends, and gives the stitch that the chart has, with the edit that supplied it. Its steps go through the placements on top, from the outside in, and end at the motif or the override that holds the stitch.
 - **Requests.** An edit does what its member asked, to the one motif or placement that has the name they gave. A running device accepts every valid request, whatever has happened to the network, and any other leaves its edits as they were. `grants` in src/requests.stet says which are valid.
@@ -149,7 +155,8 @@ The proofs start from a parsed request, and stop at the stitches, traces and set
 
 ## What's only tested
 - That edits do reach every device: `settle` finishes, `heal` ends a split, and a device that crashes by chance comes back.
-- That the number of repeats doesn't slow edits or `settle`, and that a blank's size doesn't slow a recolour. The size of a copy or a written-out motif does slow every edit (see REVIEWS.md).
+- That the number of repeats doesn't slow edits or `settle`, and that the size of a motif or a copy doesn't slow a later line, unless that prints or copies its stitches.
+- That a long history settles quickly under heavy loss and crashes, and doesn't slow the ticks of devices that agree.
 - That messages share the memory of the edits that they carry.
 - That `status` prints a row for each edit that's set aside, oldest first, and for each repeat that's detached or removed, and whether it calls a placement linked, detached or suspended.
 - All that's printed, including a trace's "copied by" line and the reason for a refusal. Printing checks at run time that the device holds each edit that a trace names, and stops if it doesn't.
