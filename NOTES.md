@@ -1,7 +1,7 @@
 # Notes
 
 ## Open questions
-- Should a recolour without `in` reach detached copies? Its ticket says "in every motif", "so that the old colour goes from the charts", and doesn't mention copies. SPEC.md and rule 2 say that a copy keeps the stitches that its maker saw, whatever arrives later. The rule is kept, so the old colour stays in those stitches, and on any chart that shows them, until someone writes `recolour x o in COPY`.
+None.
 
 ## Rules that must always hold
 1. When I edit a motif, the change shows in every linked placement and every linked repeat, except on stitches that are overridden there.
@@ -10,7 +10,7 @@
 4. Devices that hold the same edits show the same charts and suspend the same placements and repeats, in whatever order the edits came.
 5. No edit that a device has shown is lost, whatever crashes, and it reaches every device that can be reached.
 6. A trace names the edit that really supplied the stitch on the chart.
-7. If a detach missed my override or my clear, `status` says so on every device that holds both. It never lists one that the detach's maker had, unless that detach lost the placement to another.
+7. If I overrode or cleared a stitch on a placement or a repeat, and a detach of that same one missed it, `status` says so on every device that holds both. It never lists one that the detach's maker had, unless that detach lost the placement to another. A detach of an outer placement doesn't set mine aside.
 8. A repeated placement charts just as its repeats would if each were placed by itself.
 9. However edits merge, overriding, detaching or removing one repeat leaves the other repeats' links and overrides alone.
 10. A recolour changes no stitch of any other colour, and never changes which stitches are overridden.

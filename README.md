@@ -122,6 +122,11 @@ A recolour is one edit, and acts at its place in the order of edits. It changes 
 ## What status sets aside
 If two members detach one placement at once, the earlier detach takes it, and the other's copy leaves that spot. `status` lists the detach that lost, and with it each `set` of its copy, `recolour` in it and `place` in it, by any member, so that they can be redone. Those edits still take effect in the copy. One that's made on a device that already lists the detach isn't listed.
 
+**Look over the chart after a merge,** since `status` doesn't list every stitch that goes:
+- A recolour without `in` spares stitches that are still as they were copied, and a detach that misses a recolour sets nothing aside.
+- An edit isn't listed just because a merge hid it, removed its placement or replaced its stitch. Nor is a recolour that found its colour gone.
+- An override on a placement that's nested in a motif counts as an edit to that motif, so detaching an outer placement doesn't set it aside.
+
 ## How it merges
 Every edit has a Lamport timestamp, such as `aino.11`, and a chart is worked out from a device's edits in that order (src/design.stet, src/layout.stet, src/chart.stet). A detach carries its stitches with it, and a summary of the edits that its maker held. Devices keep announcing what they've seen, and answer each other with what's missing (src/device.stet).
 

@@ -1,9 +1,10 @@
 # Reviews
+Nothing here is still open. Both bugs are fixed, and the owner has settled all seven questions: `status` now lists the `set` in the last one, and the others stay as they were, with a warning in README.md.
 
 ## 2027-01-08, at ddc8886
 One bug, of speed. I saw no wrong chart, trace or status, no lost edit and no panic.
 
-### Bug: a large written-out motif or copy slows every later edit, to minutes
+### Bug, since fixed: a large written-out motif or copy slows every later edit, to minutes
 Input: a 1000x1000 motif, which is the largest allowed, and then 3,000 recolours.
 
     awk 'BEGIN {
@@ -37,7 +38,7 @@ Nobody has to write out a large motif to meet this, since one `detach` of a swea
     aino: place body in sweater at 1,1 as front
     aino: detach front as mine
 
-### For the owner to decide
+### Questions, since settled
 Each of these follows NOTES.md, but could put a wrong stitch in a sweater. In each, the exit code is 0, and `status` sets nothing aside. They all start from this script, and those that use both devices end with `settle`.
 
     devices aino eero
@@ -46,7 +47,7 @@ Each of these follows NOTES.md, but could put a wrong stitch in a sweater. In ea
     aino: place star in yoke at 1,1 as left
     settle
 
-1. **Should a recolour say that it left the old colour in a copy, or change it?** After `aino: detach left as mine`, `aino: set mine 1,1 x` and `aino: recolour x o`, the copy shows `x o`. It's half in the old yarn, though both stitches looked alike. This is the open question in NOTES.md.
+1. **Should a recolour say that it left the old colour in a copy, or change it?** After `aino: detach left as mine`, `aino: set mine 1,1 x` and `aino: recolour x o`, the copy shows `x o`. It's half in the old yarn, though both stitches looked alike.
 2. **Should `status` list a recolour that a detach missed,** as it does an override? After `aino: recolour x o` and `eero: detach left as mine`, the stitches that Aino saw turn to `o` are `x` again.
 3. **Should `status` list an edit that a merge removes or hides?** After `aino: override left 1,1 v` and `eero: remove left`, the `v` is only in the log. The same goes for `aino: set yoke 1,3 v` and `eero: place star in yoke at 1,3 as far`.
 4. **Should a member be told when their stitch loses a tie?** After `eero: set star 1,1 e` and then `aino: set star 1,1 a`, the stitch is `e`, because `eero` sorts after `aino`.
@@ -59,7 +60,7 @@ Each of these follows NOTES.md, but could put a wrong stitch in a sweater. In ea
 ## 2027-01-08, again, at cc07d77
 One more bug of speed, which is minor because it takes extreme faults. I saw no wrong chart, trace or status, no lost edit and no panic. The code hasn't changed since the review above, so its bug is still open.
 
-### Bug: `settle` takes minutes when a long history meets heavy loss and crashes
+### Bug, since fixed: `settle` takes minutes when a long history meets heavy loss and crashes
 Input: two members each set 1,500 stitches, under faults that a script may ask for.
 
     awk 'BEGIN {
@@ -84,7 +85,7 @@ What it did: it took **6 to 7 minutes**, in both of two runs. The chart was then
 | 2 | 10,000 | `loss 99% crash 10%` | 10 s |
 | 2 | 10,000 | `loss 90% crash 50%` | 1 s |
 
-### For the owner to decide
+### Questions, since settled
 These go on from the four above. Each follows the written rules, but loses a stitch that a member saw, with exit code 0. They start from this script, and end with `settle`.
 
     devices aino eero

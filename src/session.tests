@@ -397,3 +397,17 @@ test "a copy is recoloured by name, and the overrides on its placement aren't" (
     == "cuff 1,4 is o\n  left shows mine 1,2\n  supplied by eero.8: recolour a o in mine"
   expect agreed("{source}\neero: recolour a v", seed, "chart cuff").starts_with("o v v v | 1")
 }
+
+test "detaching an outer placement doesn't set aside an override on a nested one" (seed: Int) {
+  source = """
+    {one_star}
+    aino: blank sweater 3x4
+    aino: place yoke in sweater at 1,1 as front
+    settle
+    aino: override left 3,1 v
+    eero: detach front as mine
+    """
+  expect agreed(source, seed, "chart yoke").starts_with(". . x v | 3")
+  expect agreed(source, seed, "chart sweater").starts_with(". . x . | 3")
+  expect not agreed(source, seed, "status").contains("set aside")
+}
