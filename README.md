@@ -30,6 +30,8 @@ A script of `-` is read from standard input. A line that a device refuses is rep
 ## Scripts
 A script begins with `devices aino eero ...`, and a line that starts with `#` is a comment. A position is `ROW,COLUMN`, and as on any knitting chart, **1,1 is at the bottom right**. A stitch is any character that's one column wide.
 
+If two members choose one name at once, both things are kept, and each has to be called by its full name, such as `star@aino.3`.
+
 A motif has at most 1,000,000 stitches, counted as rows times columns, in any shape. A `delay` is at most 1,000. A line that goes over either limit makes the script unreadable.
 
 | Line | What it does |
@@ -120,7 +122,7 @@ Any two different stitches will do, including a blank's `.`. The same stitch twi
 A recolour is one edit, and acts at its place in the order of edits. It changes what is `x` at that point, even through an earlier edit that its maker didn't hold, and what a later edit makes `x` stays `x`. A recoloured override is still an override, and `clear` takes it away.
 
 ## What status sets aside
-If two members detach one placement at once, the earlier detach takes it, and the other's copy leaves that spot. `status` lists the detach that lost, and with it each `set` of its copy, `recolour` in it and `place` in it, by any member, so that they can be redone. Those edits still take effect in the copy. One that's made on a device that already lists the detach isn't listed.
+If two members detach one placement at once, the earlier detach takes it, and the other's copy leaves that spot, but stays as a motif. `status` lists the detach that lost, and with it each `set` of its copy, `recolour` in it and `place` in it, by any member, so that they can be redone. Those edits still take effect in the copy. One that's made on a device that already lists the detach isn't listed.
 
 **Look over the chart after a merge,** since `status` doesn't list every stitch that goes:
 - A recolour without `in` spares stitches that are still as they were copied, and a detach that misses a recolour sets nothing aside.
@@ -128,7 +130,7 @@ If two members detach one placement at once, the earlier detach takes it, and th
 - An override on a placement that's nested in a motif counts as an edit to that motif, so detaching an outer placement doesn't set it aside.
 
 ## How it merges
-Every edit has a Lamport timestamp, such as `aino.11`, and a chart is worked out from a device's edits in that order (src/design.stet, src/layout.stet, src/chart.stet). A detach carries its stitches with it, and a summary of the edits that its maker held. Devices keep announcing what they've seen, and answer each other with what's missing (src/device.stet).
+Every edit has a Lamport timestamp, such as `aino.11`. Edits are ordered by its time and then by the device's name, and a chart is worked out from a device's edits in that order (src/design.stet, src/layout.stet, src/chart.stet). A detach carries its stitches with it, and a summary of the edits that its maker held. Devices keep announcing what they've seen, and answer each other with what's missing (src/device.stet).
 
 Each action replays its device's history, so long scripts slow down: 11,600 edits to a 400x400 chart on eight devices take about 6 seconds, and nesting motifs 1,000 deep takes 7. Detaching a blank of the largest size takes under a second and about 100 MB, and each further copy needs its own memory. Settling 10,000 edits at once on eight devices with `delay 1000` takes about 15 seconds and 600 MB.
 
