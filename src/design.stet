@@ -426,28 +426,3 @@ fn Design.recolour(edit self, source: EditId, recolouring: Recolouring) {
     placement.recolour(source, recolouring)
   }
 }
-
-// Returns true if the edit is a detach that didn't get its repeat.
-fn Design.has_lost(self, detach: Edit) -> Bool {
-  detach.action is :detach(link, _, _, _) and @ended_by.get(link)?.id != detach.id
-}
-
-pub fn Design.is_in_losing_copy(self, action: Action) -> Bool {
-  action.made_in() is some(id) and @motifs.get(id) is some(motif) and @has_lost(motif.made_by)
-}
-
-// Returns true if one of the design's edits missed its repeat, because someone who hadn't seen
-// it detached that, or was made in a losing copy before its maker knew that the copy had lost.
-pub fn Design.is_set_aside(self, change: Edit) -> Bool {
-  match change.action {
-    :override(link, _, _) => match @ended_by.get(link)?.action {
-      some(:detach(_, _, _, seen)) => not seen.has(change.id)
-      // A link that hasn't ended is the repeat's own, or is to a copy that lost to a rival.
-      else => @placements.get(link.placement)?.link(link.repeat) != link
-    }
-    :detach(_, _, _, _) => @has_lost(change)
-    :set(_, _, _) | :place(_, _, _, _) | :recolour(_) =>
-      @is_in_losing_copy(change.action) and not change.knew_copy_had_lost
-    :create(_, _, _) | :remove(_, _) => false
-  }
-}

@@ -1,5 +1,6 @@
 import ./edits { Action, new_edit }
 import ./history { Seen }
+import ./set_aside { is_set_aside }
 import ./tiling { Series, first_repeat }
 
 const corner = Cell { row: 1, column: 1 }
@@ -32,7 +33,7 @@ fn after(actions: [Action]) -> Design { Design.of(edits_with(actions)) }
 // Returns the times of the edits that are set aside.
 fn set_aside(actions: [Action]) -> List<Int> {
   design = after(actions)
-  edits_with(actions).filter(change => design.is_set_aside(change)).map(change => change.id.time)
+  edits_with(actions).filter(change => is_set_aside(design, change)).map(change => change.id.time)
 }
 
 fn stitch(symbol: Char, time: Int) -> Stitch { Stitch { symbol, source: at(time) } }

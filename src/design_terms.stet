@@ -133,7 +133,7 @@ spec fn is_detach_of(change: Edit, link: Link) -> Bool {
 }
 
 // The repeat has shown this motif at some time. It shows the one that it was made with, and then
-// the copy of each first detach. It never shows a rival's copy, or any copy of that.
+// the copy of each first detach. It never shows a losing copy.
 pub spec fn has_shown(changes: [Edit], link: Link) -> Bool {
   last = changes.last() else return false
   earlier = changes[..changes.size - 1]
@@ -146,32 +146,6 @@ pub spec fn has_shown(changes: [Edit], link: Link) -> Bool {
       and first_detach(earlier, ended) is none
     else => false
   }
-}
-
-// The edit is a detach that came second, or was made through a link that its repeat never had.
-pub spec fn is_losing_detach(changes: [Edit], detach: Edit) -> Bool {
-  detach.action is :detach(link, _, _, _)
-    and (not has_shown(changes, link) or first_detach(changes, link)?.id != detach.id)
-}
-
-// The edit is a set of this motif, a recolour in it or a placement in it.
-spec fn is_made_in(change: Edit, motif: MotifId) -> Bool {
-  match change.action {
-    :set(target, _, _) | :place(_, _, target, _) => target == motif
-    :recolour(recolouring) => recolouring.within == motif
-    :create(_, _, _) | :remove(_, _) | :override(_, _, _) | :detach(_, _, _, _) => false
-  }
-}
-
-pub spec fn changes_losing_copy(changes: [Edit], change: Edit) -> Bool {
-  any detach in changes {
-    is_made_in(change, MotifId { origin: detach.id }) and is_losing_detach(changes, detach)
-  }
-}
-
-pub proof fn losing_copies_are_found(changes: [Edit], change: Edit) {
-  require is_oldest_first(changes), are_grounded(changes)
-  claim Design.of(changes).is_in_losing_copy(change.action) == changes_losing_copy(changes, change)
 }
 
 // A repeat keeps each of its links until the first detach through it.

@@ -4,13 +4,13 @@
 //
 // Whoever runs a device has to save the edits that it returns, in order, before using it again.
 import ./chart { Chart }
-import ./design { changes_losing_copy, losing_copies_are_found }
 import ./edits {
   Action, Edit, are_grounded, is_grounded, includes, includes_all, is_oldest_first, new_edit,
   reports_holding,
 }
 import ./history { History, Seen }
 import ./requests { Request, action_for, grants }
+import ./set_aside { changes_losing_copy, is_in_losing_copy, losing_copies_are_found }
 
 pub type Message = seen(Frozen<Seen>) | missing(List<Edit>)
 
@@ -100,7 +100,7 @@ pub fn Device.make(edit self, request: Request) -> Edit {
 
   chart = @chart()
   action = action_for(chart, @seen, request)
-  knew_copy_had_lost = chart.design.is_in_losing_copy(action)
+  knew_copy_had_lost = is_in_losing_copy(chart.design, action)
   change = new_edit(@history.next_id(@name), action, knew_copy_had_lost)
   proof losing_copies_are_found(@history.edits, change)
   _ = @accept(change)

@@ -44,15 +44,6 @@ pub type Action =
   // hold.
   | recolour(Recolouring)
 
-// Returns the motif that a set, a placement or a recolour with `in` is made in.
-pub fn Action.made_in(self) -> MotifId? {
-  match self {
-    :set(motif, _, _) | :place(_, _, motif, _) => motif
-    :recolour(recolouring) => recolouring.within
-    :create(_, _, _) | :remove(_, _) | :override(_, _, _) | :detach(_, _, _, _) => none
-  }
-}
-
 // Every device, disk and message that holds an edit shares the one in memory. A slow network may
 // have it on its way hundreds of times at once.
 pub type Edit = Frozen<StampedAction>

@@ -10,7 +10,7 @@ import ./ledger {
 }
 import ./network { Faults, Network, Packet, happens }
 import ./requests { Request, grants }
-import ./set_aside { just_the_missed_are_set_aside, was_missed }
+import ./set_aside { is_set_aside, just_the_right_edits_are_set_aside, must_be_set_aside }
 
 const max_reboot_ticks = 4
 
@@ -150,11 +150,12 @@ pub fn Group.device(self, name: Str) -> read Device {
 
   claim if succeeds { are_grounded(result.history.edits) }
 
-  // It sets aside every edit that a detach missed, and no other.
+  // It sets aside just what a detach missed, the detaches that lost and the unwitting work on their
+  // copies.
   claim if succeeds {
     every change in result.history.edits {
-      result.chart().design.is_set_aside(change)
-        == was_missed(@ledger, result.history.edits, change)
+      is_set_aside(result.chart().design, change)
+        == must_be_set_aside(@ledger, result.history.edits, change)
     }
   }
 
@@ -162,9 +163,9 @@ pub fn Group.device(self, name: Str) -> read Device {
   proof complete_edits_are_grounded(@ledger, @saved_by(name), running.history.edits)
   spec held = running.history.edits
   prove every change in held {
-    running.chart().design.is_set_aside(change) == was_missed(@ledger, held, change)
+    is_set_aside(running.chart().design, change) == must_be_set_aside(@ledger, held, change)
   } by {
-    just_the_missed_are_set_aside(@ledger, held, change)
+    just_the_right_edits_are_set_aside(@ledger, held, change)
   }
 
   running

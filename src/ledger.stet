@@ -1,11 +1,11 @@
 // A record of every edit that was ever made, and of what its maker held. No device has it. It's
 // only there for the proof that a group's edits arrive after those that they depend on.
-import ./design { changes_losing_copy }
 import ./edits {
   Edit, EditId, are_grounded, is_grounded, includes, includes_all, is_oldest_first, reports_holding,
   stays_grounded,
 }
 import ./history { Seen, reaches }
+import ./set_aside { changes_losing_copy }
 
 pub spec data Entry { change: Edit, basis: List<Edit> }
 pub spec data Ledger { entries: SpecMap<EditId, Entry> }

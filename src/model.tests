@@ -208,7 +208,7 @@ fn Model.first_detach(self, placement: Str, motif: Str) -> Made? {
   )
 }
 
-// Whether the placement showed this motif at some time. It never shows a copy that lost to a rival.
+// Whether the placement showed this motif at some time. It never shows a losing copy.
 fn Model.has_shown(self, placement: Str, motif: Str) -> Bool {
   @made.any(made => match made.deed {
     :placed(_) | :repeated(_) =>
@@ -222,7 +222,7 @@ fn Model.has_shown(self, placement: Str, motif: Str) -> Bool {
 }
 
 // Whether the deed is a set, a recolour or a placement in a copy that its placement never showed.
-pub fn Model.is_in_rival_copy(self, deed: Deed) -> Bool {
+pub fn Model.is_in_losing_copy(self, deed: Deed) -> Bool {
   motif = match deed {
     :set(name, _, _, _) | :recoloured(some(name), _, _) => name
     :placed(placed) | :repeated(Repeated { whole: placed, .. }) => placed.parent
@@ -239,18 +239,20 @@ pub fn Model.is_in_rival_copy(self, deed: Deed) -> Bool {
 // Returns why an edit is set aside, if it is.
 pub fn Model.why_set_aside(self, made: Made) -> Text? {
   match made.deed {
-    :detached(placement, _, name, _) => if not @has_shown(placement, name) { return "a rival copy" }
+    :detached(placement, _, name, _) => if not @has_shown(placement, name) {
+      return "a losing copy"
+    }
     :overrode(placement, showing, _, _, mark) => {
       kind = if mark is none { "clear" } else { "override" }
-      if not @has_shown(placement, showing) { return "a rival copy's {kind}" }
+      if not @has_shown(placement, showing) { return "a losing copy's {kind}" }
       detach = try @first_detach(placement, showing)
       if not detach.depends_on.has(made.id) {
         return "an unseen {kind} {if made.order < detach.order { "before" } else { "after" }}"
       }
     }
-    else => if @is_in_rival_copy(made.deed) {
+    else => if @is_in_losing_copy(made.deed) {
       maker = Model(@made.filter(other => made.depends_on.has(other.id)))
-      if not maker.is_in_rival_copy(made.deed) { return "a rival copy's {made.words.cut(' ').0}" }
+      if not maker.is_in_losing_copy(made.deed) { return "a losing copy's {made.words.cut(' ').0}" }
     }
   }
 

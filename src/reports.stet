@@ -9,6 +9,7 @@ import ./history { History }
 import ./names { motif_label, placement_label, repeat_label }
 import ./requests { check_inside, find_motif }
 import ./script { Query }
+import ./set_aside { is_set_aside }
 import ./tiling { Repeat, Tiling, first_repeat }
 
 pub fn answer(device: Device, query: Query) -> Text {
@@ -88,7 +89,7 @@ fn status(chart: Chart, history: History) -> Text {
   }
 
   for change in history.edits {
-    if design.is_set_aside(change) {
+    if is_set_aside(design, change) {
       rows.push(["set aside", "{change.id}", command_of(design, change)])
     }
   }

@@ -56,7 +56,7 @@ test "three members close a loop between them, and all suspend the same placemen
   expect suspended == ["suspended  by-liisa  cuff in dot at 1,1"]
 }
 
-test "a copy keeps out an unseen override and a rival copy, and both are reported" (seed: Int) {
+test "a copy keeps out an unseen override and a losing copy, and both are reported" (seed: Int) {
   source = """
     {apart}
     aino: override right 1,1 o

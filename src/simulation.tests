@@ -198,7 +198,7 @@ fn Run.act(edit self, member: Str) {
 
     @made.push(Made { id, order: (time, member), words, deed, depends_on: held })
     @sights.add(line.cut(' ').0)
-    if Model(known).is_in_rival_copy(deed) { @sights.add("a knowing {line.cut(' ').0}") }
+    if Model(known).is_in_losing_copy(deed) { @sights.add("a knowing {line.cut(' ').0}") }
   }
 }
 
@@ -324,11 +324,11 @@ test "longer runs agree too, and meet every kind of edit and conflict" {
     "a deep trace",
     "a knowing place",
     "a knowing set",
+    "a losing copy",
+    "a losing copy's override",
+    "a losing copy's place",
+    "a losing copy's set",
     "a nested override",
-    "a rival copy",
-    "a rival copy's override",
-    "a rival copy's place",
-    "a rival copy's set",
     "a suspension",
     "an unseen clear after",
     "an unseen clear before",
@@ -359,7 +359,7 @@ test "status lists just what each detach missed, in every way that an edit can m
   for kind in ["override", "clear"] {
     expect sights.has("an unseen {kind} before")
     expect sights.has("an unseen {kind} after")
-    expect sights.has("a rival copy's {kind}")
+    expect sights.has("a losing copy's {kind}")
   }
 }
 
@@ -376,7 +376,7 @@ test "longer runs with repeats agree too, and meet every state of a repeat" {
     expect sights.has("repeats: {state}")
   }
 
-  for sight in ["refused: in_a_gap", "refused: which_repeat", "a rival copy", "a deep trace"] {
+  for sight in ["refused: in_a_gap", "refused: which_repeat", "a losing copy", "a deep trace"] {
     expect sights.has(sight)
   }
 }
@@ -405,7 +405,7 @@ test "longer runs agree too, and change losing copies in every way, knowingly or
   var sights = Set<Text>()
   for seed in 0..20 { sights.add_all(simulate_run(seed, 150, :copies)) }
   for kind in ["set", "recolour", "place"] {
-    expect sights.has("a rival copy's {kind}")
+    expect sights.has("a losing copy's {kind}")
     expect sights.has("a knowing {kind}")
   }
 }
