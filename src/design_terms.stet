@@ -1,6 +1,8 @@
 // The terms in which the merge rules are claimed. None of this is built into the program.
 part of design
 
+// --- Which motifs and placements there are ---
+
 // The design has all that the action names.
 pub spec fn Design.can_apply(self, action: Action) -> Bool {
   match action {
@@ -26,6 +28,43 @@ pub spec fn Design.is_made_by(self, changes: [Edit]) -> Bool {
   }
 }
 
+// A new motif has the size that its maker gave it, and a copy has the size of its placement.
+spec fn Design.has_motif_from(self, change: Edit) -> Bool {
+  made = @motifs.get(MotifId { origin: change.id })
+  match change.action {
+    :create(name, extent, _) => made is some(motif)
+      and identical(motif.made_by, change)
+      and motif.name == name
+      and motif.extent == extent
+      and motif.copied_from is none
+    :detach(link, name, _, _) => made is some(motif)
+      and identical(motif.made_by, change)
+      and motif.name == name
+      and motif.extent == @placements.get(link.placement)?.tiling.first.extent
+      and motif.copied_from == link.placement
+    else => true
+  }
+}
+
+// A placement is later than its parent, and earlier than the copies that are detached from it.
+pub spec fn Design.is_in_order(self) -> Bool {
+  every id, placement in @placements {
+    placement.parent.origin < id.origin and every repeat: Repeat {
+      if placement.copy_at(repeat) is some(detached) { id.origin < detached.origin }
+    }
+  }
+}
+
+// --- A motif's own stitches ---
+
+// One of a motif's own stitches, and whether it's still the one that a detach put there.
+spec data OwnStitch { stitch: Stitch, is_as_copied: Bool }
+
+spec fn Motif.own_stitch(self, cell: Cell) -> OwnStitch {
+  is_changed = @edited.has(cell) or @recoloured.has(@original_stitch(cell).symbol)
+  OwnStitch { stitch: @stitch(cell), is_as_copied: @copied_from is not none and not is_changed }
+}
+
 // The stitch that an edit gives a cell of a motif, if it makes that motif or sets that cell.
 spec fn stitch_from(change: Edit, motif: MotifId, cell: Cell) -> Stitch? {
   source = change.id
@@ -44,30 +83,6 @@ spec fn stitch_from(change: Edit, motif: MotifId, cell: Cell) -> Stitch? {
   }
 }
 
-// One of a motif's own stitches, and whether it's still the one that a detach put there.
-spec data OwnStitch { stitch: Stitch, is_as_copied: Bool }
-
-spec fn Motif.own_stitch(self, cell: Cell) -> OwnStitch {
-  is_changed = @edited.has(cell) or @recoloured.has(@original_stitch(cell).symbol)
-  OwnStitch { stitch: @stitch(cell), is_as_copied: @copied_from is not none and not is_changed }
-}
-
-spec fn recoloured(before: Stitch?, source: EditId, recolouring: Recolouring) -> Stitch? {
-  if before?.symbol != recolouring.old_symbol { return before }
-  Stitch { symbol: recolouring.new_symbol, source }
-}
-
-spec fn OwnStitch.recoloured(
-  self,
-  motif: MotifId,
-  source: EditId,
-  recolouring: Recolouring,
-) -> OwnStitch {
-  is_reached = if recolouring.within is some(named) { named == motif } else { not @is_as_copied }
-  if not is_reached or @stitch.symbol != recolouring.old_symbol { return self }
-  OwnStitch { stitch: Stitch { symbol: recolouring.new_symbol, source }, is_as_copied: false }
-}
-
 spec fn stitch_after(before: OwnStitch?, change: Edit, motif: MotifId, cell: Cell) -> OwnStitch? {
   if stitch_from(change, motif, cell) is some(given) {
     return OwnStitch { stitch: given, is_as_copied: change.action is :detach(_, _, _, _) }
@@ -82,138 +97,11 @@ spec fn latest_stitch(changes: [Edit], motif: MotifId, cell: Cell) -> OwnStitch?
   stitch_after(latest_stitch(changes[..changes.size - 1], motif, cell), last, motif, cell)
 }
 
-// What becomes of an override that an edit neither replaces nor takes away.
-spec fn override_after(before: Stitch?, change: Edit, parent: MotifId) -> Stitch? {
-  :recolour(recolouring) = change.action else return before
-  if recolouring.within is some(named) and named != parent { return before }
-  recoloured(before, change.id, recolouring)
-}
-
-// Returns the latest override that was made through this link, unless it has been cleared, as later
-// recolours have left it.
-spec fn latest_override(changes: [Edit], link: Link, parent: MotifId, cell: Cell) -> Stitch? {
-  claim if result is not none {
-    any change in changes { change.action is :override(target, _, _) and target == link }
-  }
-
-  last = changes.last() else return none
-  if last.action is :override(target, target_cell, wanted)
-      and target == link
-      and target_cell == cell {
-    return Stitch { symbol: try wanted, source: last.id }
-  }
-
-  override_after(latest_override(changes[..changes.size - 1], link, parent, cell), last, parent)
-}
-
-// Each repeat has just the overrides that were made for the motif or the copy that it shows.
-spec fn Design.has_overrides_from(self, changes: [Edit]) -> Bool {
-  every _, placement in @placements {
-    every repeat: Repeat {
-      every cell: Cell {
-        placement.override_at(repeat, cell)
-          == latest_override(changes, placement.link(repeat), placement.parent, cell)
-      }
-    }
-  }
-}
-
-// Returns the earliest detach that was made through this link.
-pub spec fn first_detach(changes: [Edit], link: Link) -> Edit? {
-  claim (result is none) == every change in changes { not is_detach_of(change, link) }
-  claim if result is some(detach) { includes(changes, detach) and is_detach_of(detach, link) }
-
-  last = changes.last() else return none
-  if first_detach(changes[..changes.size - 1], link) is some(earlier) { return earlier }
-  if is_detach_of(last, link) { last } else { none }
-}
-
-spec fn is_detach_of(change: Edit, link: Link) -> Bool {
-  change.action is :detach(target, _, _, _) and target == link
-}
-
-// The repeat has shown this motif at some time. It shows the one that it was made with, and then
-// the copy of each first detach. It never shows a losing copy.
-pub spec fn has_shown(changes: [Edit], link: Link) -> Bool {
-  last = changes.last() else return false
-  earlier = changes[..changes.size - 1]
-  has_shown(earlier, link) or match last.action {
-    :place(_, motif, _, _) => link.placement.origin == last.id and link.motif == motif
-    :detach(ended, _, _, _) => link.placement == ended.placement
-      and link.repeat == ended.repeat
-      and link.motif.origin == last.id
-      and has_shown(earlier, ended)
-      and first_detach(earlier, ended) is none
+spec fn is_addressed_to(change: Edit, motif: MotifId) -> Bool {
+  change.id == motif.origin or match change.action {
+    :set(target, _, _) => target == motif
+    :recolour(recolouring) => recolouring.within is none or recolouring.within == motif
     else => false
-  }
-}
-
-// A repeat keeps each of its links until the first detach through it.
-pub spec fn Design.has_links_from(self, changes: [Edit]) -> Bool {
-  every link: Link {
-    if has_shown(changes, link) {
-      identical(@ended_by.get(link), first_detach(changes, link))
-        and @has_link(link) == (first_detach(changes, link) is none)
-    } else {
-      not @ended_by.has(link) and not @has_link(link)
-    }
-  }
-}
-
-// Without a repeat, this means the whole placement.
-spec fn is_removal_of(change: Edit, id: PlacementId, repeat: Repeat?) -> Bool {
-  change.action is :remove(target, target_repeat) and target == id and target_repeat == repeat
-}
-
-// Each repeat that an edit placed is as its maker put it, until someone detaches that repeat, or
-// removes it or the whole placement.
-spec fn Design.keeps_placement_from(self, change: Edit, changes: [Edit]) -> Bool {
-  id = PlacementId { origin: change.id }
-  if change.action is :place(name, motif, parent, tiling) {
-    @placements.get(id) is some(placement)
-      and placement.name == name
-      and placement.motif == motif
-      and placement.parent == parent
-      and placement.tiling == tiling
-      and placement.is_removed == (any other in changes { is_removal_of(other, id, none) })
-      and every repeat: Repeat { @keeps_repeat(placement, repeat, changes) }
-  }
-}
-
-spec fn Design.keeps_repeat(self, placement: Placement, repeat: Repeat, changes: [Edit]) -> Bool {
-  (id, tiling) = (placement.id, placement.tiling)
-  is_removed = any other in changes { is_removal_of(other, id, repeat) }
-  is_detached = any other in changes {
-    is_detach_of(other, Link { placement: id, repeat, motif: placement.motif })
-  }
-
-  placement.has(repeat) == (tiling.has(repeat) and not placement.is_removed and not is_removed)
-    and (placement.copy_at(repeat) is not none) == is_detached
-    and if is_detached {
-      placement.frame(repeat) == tiling.frame(repeat).upright()
-        and placement.motif_at(repeat).origin > id.origin
-        and @motifs.get(placement.motif_at(repeat))?.copied_from == id
-    } else {
-      placement.frame(repeat) == tiling.frame(repeat)
-        and placement.motif_at(repeat) == placement.motif
-    }
-}
-
-// A new motif has the size that its maker gave it, and a copy has the size of its placement.
-spec fn Design.has_motif_from(self, change: Edit) -> Bool {
-  made = @motifs.get(MotifId { origin: change.id })
-  match change.action {
-    :create(name, extent, _) => made is some(motif)
-      and identical(motif.made_by, change)
-      and motif.name == name
-      and motif.extent == extent
-      and motif.copied_from is none
-    :detach(link, name, _, _) => made is some(motif)
-      and identical(motif.made_by, change)
-      and motif.name == name
-      and motif.extent == @placements.get(link.placement)?.tiling.first.extent
-      and motif.copied_from == link.placement
-    else => true
   }
 }
 
@@ -236,25 +124,11 @@ spec fn Design.keeps_copy_from(self, change: Edit, changes: [Edit]) -> Bool {
   }
 }
 
-spec fn Design.has_link(self, link: Link) -> Bool {
-  @placements.get(link.placement)?.link(link.repeat) == link
-}
+// --- Placements and their repeats ---
 
-spec fn is_addressed_to(change: Edit, motif: MotifId) -> Bool {
-  change.id == motif.origin or match change.action {
-    :set(target, _, _) => target == motif
-    :recolour(recolouring) => recolouring.within is none or recolouring.within == motif
-    else => false
-  }
-}
-
-// A placement is later than its parent, and earlier than the copies that are detached from it.
-pub spec fn Design.is_in_order(self) -> Bool {
-  every id, placement in @placements {
-    placement.parent.origin < id.origin and every repeat: Repeat {
-      if placement.copy_at(repeat) is some(detached) { id.origin < detached.origin }
-    }
-  }
+// Without a repeat, this means the whole placement.
+spec fn is_removal_of(change: Edit, id: PlacementId, repeat: Repeat?) -> Bool {
+  change.action is :remove(target, target_repeat) and target == id and target_repeat == repeat
 }
 
 spec fn repeat_named_by(change: Edit) -> (PlacementId, Repeat)? {
@@ -297,6 +171,144 @@ spec fn is_repeat_after(before: Placement, change: Edit, after: Placement, repea
         }
       }
     }
+}
+
+// Each repeat that an edit placed is as its maker put it, until someone detaches that repeat, or
+// removes it or the whole placement.
+spec fn Design.keeps_placement_from(self, change: Edit, changes: [Edit]) -> Bool {
+  id = PlacementId { origin: change.id }
+  if change.action is :place(name, motif, parent, tiling) {
+    @placements.get(id) is some(placement)
+      and placement.name == name
+      and placement.motif == motif
+      and placement.parent == parent
+      and placement.tiling == tiling
+      and placement.is_removed == (any other in changes { is_removal_of(other, id, none) })
+      and every repeat: Repeat { @keeps_repeat(placement, repeat, changes) }
+  }
+}
+
+spec fn Design.keeps_repeat(self, placement: Placement, repeat: Repeat, changes: [Edit]) -> Bool {
+  (id, tiling) = (placement.id, placement.tiling)
+  is_removed = any other in changes { is_removal_of(other, id, repeat) }
+  is_detached = any other in changes {
+    is_detach_of(other, Link { placement: id, repeat, motif: placement.motif })
+  }
+
+  placement.has(repeat) == (tiling.has(repeat) and not placement.is_removed and not is_removed)
+    and (placement.copy_at(repeat) is not none) == is_detached
+    and if is_detached {
+      placement.frame(repeat) == tiling.frame(repeat).upright()
+        and placement.motif_at(repeat).origin > id.origin
+        and @motifs.get(placement.motif_at(repeat))?.copied_from == id
+    } else {
+      placement.frame(repeat) == tiling.frame(repeat)
+        and placement.motif_at(repeat) == placement.motif
+    }
+}
+
+// --- Overrides ---
+
+// What becomes of an override that an edit neither replaces nor takes away.
+spec fn override_after(before: Stitch?, change: Edit, parent: MotifId) -> Stitch? {
+  :recolour(recolouring) = change.action else return before
+  if recolouring.within is some(named) and named != parent { return before }
+  recoloured(before, change.id, recolouring)
+}
+
+// Returns the latest override that was made through this link, unless it has been cleared, as later
+// recolours have left it.
+spec fn latest_override(changes: [Edit], link: Link, parent: MotifId, cell: Cell) -> Stitch? {
+  claim if result is not none {
+    any change in changes { change.action is :override(target, _, _) and target == link }
+  }
+
+  last = changes.last() else return none
+  if last.action is :override(target, target_cell, wanted)
+      and target == link
+      and target_cell == cell {
+    return Stitch { symbol: try wanted, source: last.id }
+  }
+
+  override_after(latest_override(changes[..changes.size - 1], link, parent, cell), last, parent)
+}
+
+// Each repeat has just the overrides that were made for the motif or the copy that it shows.
+spec fn Design.has_overrides_from(self, changes: [Edit]) -> Bool {
+  every _, placement in @placements {
+    every repeat: Repeat {
+      every cell: Cell {
+        placement.override_at(repeat, cell)
+          == latest_override(changes, placement.link(repeat), placement.parent, cell)
+      }
+    }
+  }
+}
+
+// --- Links, and the detaches that end them ---
+
+spec fn Design.has_link(self, link: Link) -> Bool {
+  @placements.get(link.placement)?.link(link.repeat) == link
+}
+
+spec fn is_detach_of(change: Edit, link: Link) -> Bool {
+  change.action is :detach(target, _, _, _) and target == link
+}
+
+// Returns the earliest detach that was made through this link.
+pub spec fn first_detach(changes: [Edit], link: Link) -> Edit? {
+  claim (result is none) == every change in changes { not is_detach_of(change, link) }
+  claim if result is some(detach) { includes(changes, detach) and is_detach_of(detach, link) }
+
+  last = changes.last() else return none
+  if first_detach(changes[..changes.size - 1], link) is some(earlier) { return earlier }
+  if is_detach_of(last, link) { last } else { none }
+}
+
+// The repeat has shown this motif at some time. It shows the one that it was made with, and then
+// the copy of each first detach. It never shows a losing copy.
+pub spec fn has_shown(changes: [Edit], link: Link) -> Bool {
+  last = changes.last() else return false
+  earlier = changes[..changes.size - 1]
+  has_shown(earlier, link) or match last.action {
+    :place(_, motif, _, _) => link.placement.origin == last.id and link.motif == motif
+    :detach(ended, _, _, _) => link.placement == ended.placement
+      and link.repeat == ended.repeat
+      and link.motif.origin == last.id
+      and has_shown(earlier, ended)
+      and first_detach(earlier, ended) is none
+    else => false
+  }
+}
+
+// A repeat keeps each of its links until the first detach through it.
+pub spec fn Design.has_links_from(self, changes: [Edit]) -> Bool {
+  every link: Link {
+    if has_shown(changes, link) {
+      identical(@ended_by.get(link), first_detach(changes, link))
+        and @has_link(link) == (first_detach(changes, link) is none)
+    } else {
+      not @ended_by.has(link) and not @has_link(link)
+    }
+  }
+}
+
+// --- Recolours ---
+
+spec fn recoloured(before: Stitch?, source: EditId, recolouring: Recolouring) -> Stitch? {
+  if before?.symbol != recolouring.old_symbol { return before }
+  Stitch { symbol: recolouring.new_symbol, source }
+}
+
+spec fn OwnStitch.recoloured(
+  self,
+  motif: MotifId,
+  source: EditId,
+  recolouring: Recolouring,
+) -> OwnStitch {
+  is_reached = if recolouring.within is some(named) { named == motif } else { not @is_as_copied }
+  if not is_reached or @stitch.symbol != recolouring.old_symbol { return self }
+  OwnStitch { stitch: Stitch { symbol: recolouring.new_symbol, source }, is_as_copied: false }
 }
 
 spec fn Motif.is_recoloured(self, before: Motif, source: EditId, recolouring: Recolouring) -> Bool {
