@@ -234,31 +234,49 @@ pub fn Design.apply(edit self, change: Edit) {
   proved require every id, _ in @placements { id.origin < change.id }
   proved require @can_apply(change.action)
 
-  // Nothing is made but what the edit makes, and no placement moves.
-  claim every id: MotifId {
-    @motifs.has(id) == ((old @motifs).has(id) or makes_motif([change], id))
+  // What's made: the motif or the placement that the edit describes, and nothing else.
+  claim @has_gained_just(old self, change)
+  claim @has_motif_from(change)
+  claim if change.action is :place(name, motif, parent, tiling) {
+    id = PlacementId { origin: change.id }
+    identical(@placements[id], Placement { id, name, motif, parent, tiling })
   }
 
-  claim every id: PlacementId {
-    @placements.has(id) == ((old @placements).has(id) or makes_placement([change], id, none))
-      and every cell: Cell {
-        @covers(id, cell) == ((old self).covers(id, cell) or makes_placement([change], id, cell))
-      }
+  claim if (old self).is_in_order() {
+    @is_in_order() or (change.action is :place(_, _, parent, _) and parent.origin >= change.id)
   }
 
-  // A stitch edit is stored in its motif, and leaves every override as it was.
-  claim if change.action is :set(motif, cell, symbol) {
-    @motifs[motif].stitch(cell) == Stitch { symbol, source: change.id }
-      and identical(@placements, old @placements)
+  // Motifs: only their stitches change, and only those that the edit gives a new value.
+  claim every id, before in old @motifs {
+    id.origin == change.id or @motifs[id].differs_only_in_stitches(before)
   }
 
-  // A copy starts with the stitches that its maker sent, whatever this device holds.
+  claim every motif: MotifId {
+    every cell: Cell {
+      @motifs.get(motif)?.own_stitch(cell)
+        == stitch_after((old @motifs).get(motif)?.own_stitch(cell), change, motif, cell)
+    }
+  }
+
+  // Placements: each changes as the edit says, and keeps a link until the first detach through it.
+  claim every id, before in old @placements {
+    @placements.get(id) is some(after) and is_after(before, change, after)
+  }
+
+  claim every link: Link { @has_link(link) == (old self).has_link_after(change, link) }
+  claim every link: Link {
+    identical(@ended_by.get(link), (old self).ended_by_after(change, link))
+  }
+
+  // The remaining claims each rule out a harm, without going by the rules above.
+
+  // A new copy has nothing over the stitches that its maker sent, whatever this device holds.
   claim if change.action is :detach(_, _, _, _) {
     made = @motifs[MotifId { origin: change.id }]
-    identical(made.made_by, change) and made.edited.is_empty() and made.recoloured.is_empty()
+    made.edited.is_empty() and made.recoloured.is_empty()
   }
 
-  // The first detach of a link leaves the repeat showing the copy just as it is.
+  // The repeat that it takes shows it just as it is, and doesn't override or mirror it again.
   claim if change.action is :detach(link, _, _, _) and (old self).has_link(link) {
     detached = @placements[link.placement]
     detached.motif_at(link.repeat).origin == change.id
@@ -267,30 +285,14 @@ pub fn Design.apply(edit self, change: Edit) {
         == (old @placements)[link.placement].frame(link.repeat).upright()
   }
 
-  claim every link: Link {
-    is_ended =
-      change.action is :detach(target, _, _, _) and target == link and (old self).has_link(link)
-    if is_ended {
-      @ended_by.get(link) is some(detach) and identical(detach, change)
-    } else {
-      identical(@ended_by.get(link), (old @ended_by).get(link))
-    }
-  }
-
-  claim every link: Link {
-    @has_link(link) == match change.action {
-      :place(_, motif, _, _) if link.placement.origin == change.id => link.motif == motif
-      :detach(ended, _, _, _)
-        if (old self).has_link(ended)
-          and (link.placement, link.repeat) == (ended.placement, ended.repeat) =>
-            link.motif.origin == change.id
-      else => (old self).has_link(link)
-    }
-  }
-
-  // After that, no override or detach that was meant for the original reaches the placement.
+  // Once a repeat is detached, no override or detach that was meant for the original reaches it.
   claim if change.action is :override(link, _, _) | :detach(link, _, _, _) {
     (old self).has_link(link) or identical(@placements, old @placements)
+  }
+
+  // No motif, and so no copy, is changed by an edit that was meant for anything else.
+  claim every id, motif in old @motifs {
+    is_addressed_to(change, id) or (@motifs.has(id) and identical(@motifs[id], motif))
   }
 
   // Whatever is done to one repeat, every other one stays as it was.
@@ -302,44 +304,10 @@ pub fn Design.apply(edit self, change: Edit) {
     }
   }
 
-  // No motif, and so no copy, is changed by an edit that was meant for anything else.
-  claim every id, motif in old @motifs {
-    is_addressed_to(change, id) or (@motifs.has(id) and identical(@motifs[id], motif))
-  }
-
-  // No stitch changes unless the edit gives it a new value.
-  claim every motif: MotifId {
-    every cell: Cell {
-      @motifs.get(motif)?.own_stitch(cell)
-        == stitch_after((old @motifs).get(motif)?.own_stitch(cell), change, motif, cell)
-    }
-  }
-
+  // A set leaves every override as it was, and a recolour leaves every other colour.
+  claim if change.action is :set(_, _, _) { identical(@placements, old @placements) }
   claim if change.action is :recolour(recolouring) {
     @differs_only_in(old self, recolouring.old_symbol)
-  }
-
-  claim every id, before in old @placements {
-    @placements.get(id) is some(after) and is_after(before, change, after)
-  }
-
-  claim if change.action is :place(name, motif, parent, tiling) {
-    id = PlacementId { origin: change.id }
-    identical(@placements[id], Placement { id, name, motif, parent, tiling })
-  }
-
-  claim if (old self).is_in_order() {
-    @is_in_order() or (change.action is :place(_, _, parent, _) and parent.origin >= change.id)
-  }
-
-  // Only a motif's stitches ever change.
-  claim @has_motif_from(change)
-  claim every id, before in old @motifs {
-    id.origin == change.id or identical(@motifs[id], Motif {
-      ..before,
-      edited: @motifs[id].edited,
-      recoloured: @motifs[id].recoloured,
-    })
   }
 
   source = change.id

@@ -28,6 +28,20 @@ pub spec fn Design.is_made_by(self, changes: [Edit]) -> Bool {
   }
 }
 
+// The design has the motifs and placements that it had before, in the same places, and any that
+// this edit makes.
+spec fn Design.has_gained_just(self, before: Design, change: Edit) -> Bool {
+  (every id: MotifId {
+    @motifs.has(id) == (before.motifs.has(id) or makes_motif([change], id))
+  })
+    and every id: PlacementId {
+      @placements.has(id) == (before.placements.has(id) or makes_placement([change], id, none))
+        and every cell: Cell {
+          @covers(id, cell) == (before.covers(id, cell) or makes_placement([change], id, cell))
+        }
+    }
+}
+
 // A new motif has the size that its maker gave it, and a copy has the size of its placement.
 spec fn Design.has_motif_from(self, change: Edit) -> Bool {
   made = @motifs.get(MotifId { origin: change.id })
@@ -63,6 +77,10 @@ spec data OwnStitch { stitch: Stitch, is_as_copied: Bool }
 spec fn Motif.own_stitch(self, cell: Cell) -> OwnStitch {
   is_changed = @edited.has(cell) or @recoloured.has(@original_stitch(cell).symbol)
   OwnStitch { stitch: @stitch(cell), is_as_copied: @copied_from is not none and not is_changed }
+}
+
+spec fn Motif.differs_only_in_stitches(self, before: Motif) -> Bool {
+  identical(self, Motif { ..before, edited: @edited, recoloured: @recoloured })
 }
 
 // The stitch that an edit gives a cell of a motif, if it makes that motif or sets that cell.
@@ -255,6 +273,21 @@ spec fn is_detach_of(change: Edit, link: Link) -> Bool {
   change.action is :detach(target, _, _, _) and target == link
 }
 
+// A placement starts with links to its motif, and a detach replaces one by a link to its copy.
+spec fn Design.has_link_after(self, change: Edit, link: Link) -> Bool {
+  match change.action {
+    :place(_, motif, _, _) if link.placement.origin == change.id => link.motif == motif
+    :detach(ended, _, _, _)
+      if @has_link(ended) and (link.placement, link.repeat) == (ended.placement, ended.repeat) =>
+        link.motif.origin == change.id
+    else => @has_link(link)
+  }
+}
+
+spec fn Design.ended_by_after(self, change: Edit, link: Link) -> Edit? {
+  if is_detach_of(change, link) and @has_link(link) { change } else { @ended_by.get(link) }
+}
+
 // Returns the earliest detach that was made through this link.
 pub spec fn first_detach(changes: [Edit], link: Link) -> Edit? {
   claim (result is none) == every change in changes { not is_detach_of(change, link) }
@@ -312,10 +345,9 @@ spec fn OwnStitch.recoloured(
 }
 
 spec fn Motif.is_recoloured(self, before: Motif, source: EditId, recolouring: Recolouring) -> Bool {
-  identical(self, Motif { ..before, edited: @edited, recoloured: @recoloured })
-    and every cell: Cell {
-      @own_stitch(cell) == before.own_stitch(cell).recoloured(@id, source, recolouring)
-    }
+  @differs_only_in_stitches(before) and every cell: Cell {
+    @own_stitch(cell) == before.own_stitch(cell).recoloured(@id, source, recolouring)
+  }
 }
 
 spec fn Alterations.is_recoloured(
