@@ -13,6 +13,7 @@ const blank: Char = '.'
 
 pub data Motif {
   id: MotifId,
+  // `made_by` has this too, but a lookup reads every motif's name, and is quicker with it here.
   name: Text,
   extent: Extent,
   // Its original stitches stay in this edit, so that a replay needn't copy a million of them.
@@ -20,8 +21,9 @@ pub data Motif {
   edited: Map<Cell, Stitch> = Map(),  // the cells that have been set since
   // What each original symbol has become, so that a recolour needn't visit a million cells.
   recoloured: Map<Char, Stitch> = Map(),
-  copied_from: PlacementId? = none,
 }
+
+pub fn Motif.is_copy(self) -> Bool { @made_by.action is :detach(_, _, _, _) }
 
 fn Motif.original_stitch(self, cell: Cell) -> Stitch {
   match @made_by.action {
@@ -49,7 +51,7 @@ fn Motif.recolour(edit self, source: EditId, recolouring: Recolouring) {
   recolour_all(edit @recoloured, source, recolouring)
 
   // A copy keeps the stitches that its maker saw, unless the edit names it.
-  if @copied_from is not none and recolouring.within is none { return }
+  if @is_copy() and recolouring.within is none { return }
   if not @recoloured.has(recolouring.old_symbol) {
     @recoloured[recolouring.old_symbol] = Stitch { symbol: recolouring.new_symbol, source }
   }
@@ -349,7 +351,7 @@ fn Design.detach(edit self, change: Edit, link: Link, name: Str) {
   extent = placement.tiling.first.extent
 
   // The copy is made even if another one has already taken the repeat.
-  @motifs[id] = Motif { id, name, extent, made_by: change, copied_from: link.placement }
+  @motifs[id] = Motif { id, name, extent, made_by: change }
   if placement.link(link.repeat) != link { return }
   @ended_by[link] = change
 

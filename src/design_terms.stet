@@ -42,6 +42,11 @@ spec fn Design.has_gained_just(self, before: Design, change: Edit) -> Bool {
     }
 }
 
+// Returns the placement that was detached, if the motif is a copy.
+spec fn Motif.copied_from(self) -> PlacementId? {
+  if @made_by.action is :detach(link, _, _, _) { link.placement } else { none }
+}
+
 // A new motif has the size that its maker gave it, and a copy has the size of its placement.
 spec fn Design.has_motif_from(self, change: Edit) -> Bool {
   made = @motifs.get(MotifId { origin: change.id })
@@ -50,12 +55,10 @@ spec fn Design.has_motif_from(self, change: Edit) -> Bool {
       and identical(motif.made_by, change)
       and motif.name == name
       and motif.extent == extent
-      and motif.copied_from is none
     :detach(link, name, _, _) => made is some(motif)
       and identical(motif.made_by, change)
       and motif.name == name
       and motif.extent == @placements.get(link.placement)?.tiling.first.extent
-      and motif.copied_from == link.placement
     else => true
   }
 }
@@ -76,7 +79,7 @@ spec data OwnStitch { stitch: Stitch, is_as_copied: Bool }
 
 spec fn Motif.own_stitch(self, cell: Cell) -> OwnStitch {
   is_changed = @edited.has(cell) or @recoloured.has(@original_stitch(cell).symbol)
-  OwnStitch { stitch: @stitch(cell), is_as_copied: @copied_from is not none and not is_changed }
+  OwnStitch { stitch: @stitch(cell), is_as_copied: @copied_from() is not none and not is_changed }
 }
 
 spec fn Motif.differs_only_in_stitches(self, before: Motif) -> Bool {
@@ -218,7 +221,7 @@ spec fn Design.keeps_repeat(self, placement: Placement, repeat: Repeat, changes:
     and if is_detached {
       placement.frame(repeat) == tiling.frame(repeat).upright()
         and placement.motif_at(repeat).origin > id.origin
-        and @motifs.get(placement.motif_at(repeat))?.copied_from == id
+        and @motifs.get(placement.motif_at(repeat))?.copied_from() == id
     } else {
       placement.frame(repeat) == tiling.frame(repeat)
         and placement.motif_at(repeat) == placement.motif

@@ -80,7 +80,7 @@ fn status(chart: Chart, history: History) -> Text {
   design = chart.design
   var rows = List<List<Text>>()
   for id, motif in design.motifs {
-    kind = if motif.copied_from is none { "motif" } else { "copy" }
+    kind = if motif.is_copy() { "copy" } else { "motif" }
     rows.push([kind, motif_label(design, id), "{motif.extent}"])
   }
 
