@@ -41,15 +41,13 @@ pub spec fn Device.has_loaded(self, saved: [Edit]) -> Bool {
   includes_all(saved, @history.edits) and every change in saved { @has_taken(change) }
 }
 
-// Starts a device from the edits on its disk, which are all that a crash leaves.
-pub fn Device.start(name: Str, saved: [Edit]) -> Device {
-  claim result.name == name and result.has_loaded(saved)
+pub fn Device.new(name: Str) -> Device {
+  claim result.name == name and result.history.edits.is_empty()
 
-  var device = Device { name }
-  device.load(saved)
-  device
+  Device { name }
 }
 
+// Takes in edits from the device's own disk, so they don't have to be saved again.
 pub fn Device.load(edit self, saved: [Edit]) {
   claim includes_all(@history.edits, old @history.edits)
   claim every held in @history.edits { (old @history).holds(held) or includes(saved, held) }

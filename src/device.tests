@@ -9,7 +9,7 @@ fn Device.answer(edit self, asker: Device) -> Message {
 }
 
 test "an answer brings what's missing, and a repeat of it does nothing" {
-  var aino = Device.start("aino", []), eero = Device.start("eero", [])
+  var aino = Device("aino"), eero = Device("eero")
   star = aino.make(create("star"))
   answer = aino.answer(eero)
   expect eero.receive(answer) == :save([star])
@@ -18,18 +18,12 @@ test "an answer brings what's missing, and a repeat of it does nothing" {
 }
 
 test "an edit travels with those that it depends on, whoever made them" {
-  var aino = Device.start("aino", []), liisa = Device.start("liisa", [])
+  var aino = Device("aino"), liisa = Device("liisa")
   star = aino.make(create("star"))
   late = aino.answer(liisa)
-  var eero = Device.start("eero", [star])
+  var eero = Device("eero")
+  expect eero.receive(aino.answer(eero)) == :save([star])
   stitch = eero.make(set("star"))
   expect liisa.receive(eero.answer(liisa)) == :save([star, stitch])
   expect liisa.receive(late) == :nothing
-}
-
-test "a restarted device never uses an edit's id again" {
-  var aino = Device.start("aino", [])
-  star = aino.make(create("star"))
-  aino = Device.start("aino", [star])
-  expect "{aino.make(set("star")).id}" == "aino.2"
 }

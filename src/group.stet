@@ -1,70 +1,17 @@
-// Runs a knitting group's devices on a simulated network, with a disk for each, and crashes them.
+// Runs a knitting group's machines on a simulated network, and crashes them.
 import random
 import ./device { Device }
 import ./edits { Action, Edit, EditId, are_grounded, includes, includes_all }
-import ./history { Seen, reaches }
+import ./history { reaches }
 import ./ledger {
   Ledger, an_answer_can_follow, any_first_part_can_be_saved, complete_edits_are_grounded,
   new_edit_is_own_work, new_edit_keeps_it_sound, same_summary_means_same_edits,
   the_new_ones_can_follow,
 }
+import ./machine { Machine }
 import ./network { Faults, Network, Packet, happens }
 import ./requests { Request, grants }
 import ./set_aside { is_set_aside, just_the_right_edits_are_set_aside, must_be_set_aside }
-
-const max_reboot_ticks = 4
-
-// A device may restart a million times between two writes. So its disk keeps it as it last started,
-// and a restart only reads the edits that have been saved since.
-type Disk {
-  edits: List<Edit> = [],
-  seen: Seen = Seen(),
-  checkpoint: Device,
-  checkpoint_size: Size = 0,
-}
-  claim @seen.sums_up(@edits)
-  claim @checkpoint_size <= @edits.size and @checkpoint.has_loaded(@edits[..@checkpoint_size])
-
-fn Disk.start(edit self) -> Device {
-  // Nothing outlasts a crash but the edits that were saved.
-  claim result.has_loaded(@edits) and identical(@edits, old @edits)
-  claim result.name == @checkpoint.name == (old @checkpoint).name
-
-  @checkpoint.load(@edits[@checkpoint_size..])
-  @checkpoint_size = @edits.size
-  @checkpoint
-}
-
-fn Disk.append(edit self, changes: [Edit]) {
-  claim identical(@edits, old @edits + changes)
-
-  @edits.extend(changes)
-  for change in changes { @seen.add(change.id) }
-}
-
-// A device that crashes by chance comes back by itself. One that's told to crash stays off.
-type Power = running(Device) | rebooting(until: Int) | off
-
-type Machine { power: Power, disk: Disk }
-
-fn Machine.new(name: Str) -> Machine {
-  device = Device.start(name, [])
-  Machine { power: :running(device), disk: Disk { checkpoint: device } }
-}
-
-fn Machine.reboot(edit self, now: Int, edit rng: random.Rng) {
-  @power = :rebooting(now + 1 + rng.below(max_reboot_ticks))
-}
-
-// A device that's running holds just what its disk does.
-spec fn Machine.is_saved(self, name: Str) -> Bool {
-  @disk.checkpoint.name == name
-    and if @power is :running(running) {
-      running.name == name
-        and includes_all(@disk.edits, running.history.edits)
-        and includes_all(running.history.edits, @disk.edits)
-    }
-}
 
 pub table Obstacle | message: Str {
   device_down      | "that device is down"
@@ -226,8 +173,7 @@ pub fn Group.restart(edit self, name: Str) {
     if (old self).is_safe(packet) { @is_safe(packet) }
   }
 
-  edit machine = @machines[name]
-  machine.power = :running(machine.disk.start())
+  @machines[name].start()
 }
 
 // Brings back a device that crashed by chance, without waiting for it.

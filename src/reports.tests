@@ -3,7 +3,7 @@ import ./script
 // Carries out these lines on one device, and returns what its queries print.
 fn printed(lines: Str) -> Text {
   source = "devices aino\n" + lines.lines().map(line => "aino: {line}\n").join("")
-  var aino = Device.start("aino", []), text = ""
+  var aino = Device("aino"), text = ""
   for line in script.parse(source).lines {
     if line.command is :request(_, request) { _ = aino.make(request) }
     if line.command is :query(_, query) { text.add(answer(aino, query)) }
