@@ -1,8 +1,8 @@
-import ./edits { Action, EditId, Link, new_edit }
+import ./edits { Action, Link }
 import ./grid { Coordinate, Extent, Frame, Length }
+import ./sample_edits { at, motif_id, numbered, placement_id }
 import ./tiling { Tiling, first_repeat }
 
-fn at(time: Int) -> EditId { EditId { time, device: "aino" } }
 fn column(number: Int) -> Cell { Cell { row: 1, column: number } }
 fn strip(columns: Length) -> Extent { Extent { rows: 1, columns } }
 
@@ -10,11 +10,11 @@ fn once_at(start: Coordinate, columns: Length, is_mirrored: Bool = false) -> Til
   Tiling { first: Frame { row: 1, column: start, extent: strip(columns), is_mirrored } }
 }
 
-const pair = MotifId { origin: at(1) }
-const band = MotifId { origin: at(2) }
-const cuff = MotifId { origin: at(3) }
-const mirrored = PlacementId { origin: at(5) }
-const edging = PlacementId { origin: at(6) }
+const pair = motif_id(1)
+const band = motif_id(2)
+const cuff = motif_id(3)
+const mirrored = placement_id(5)
+const edging = placement_id(6)
 
 // A pair is placed twice in a band, which hangs over the edge of a cuff. These actions follow,
 // starting at time 7.
@@ -28,7 +28,7 @@ fn after(actions: [Action]) -> Chart {
     :place("edging", band, cuff, once_at(2, 4)),
   ]
   var history = History()
-  for action in start + actions { _ = history.add(new_edit(history.next_id("aino"), action)) }
+  for change in numbered(start + actions) { _ = history.add(change) }
 
   Chart.of(history)
 }

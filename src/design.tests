@@ -1,15 +1,12 @@
-import ./edits { Action, new_edit }
 import ./history { Seen }
+import ./sample_edits { at, motif_id, numbered, placement_id, single }
 import ./set_aside { is_set_aside }
 import ./tiling { Series, first_repeat }
 
 const corner = Cell { row: 1, column: 1 }
-const single = Extent { rows: 1, columns: 1 }
 
-fn at(time: Int) -> EditId { EditId { time, device: "aino" } }
-
-const dot = MotifId { origin: at(1) }
-const link = Link { placement: PlacementId { origin: at(3) }, motif: dot }
+const dot = motif_id(1)
+const link = Link { placement: placement_id(3), motif: dot }
 
 // A dot is repeated twice in a cuff, and these actions follow, starting at time 4.
 fn edits_with(actions: [Action]) -> List<Edit> {
@@ -17,15 +14,9 @@ fn edits_with(actions: [Action]) -> List<Edit> {
   start: List<Action> = [
     :create("dot", single, Map.of_pairs([(corner, Char('x'))])),
     :create("cuff", single, Map()),
-    :place(
-      "spot",
-      dot,
-      MotifId { origin: at(2) },
-      Tiling { first: frame, across: Series { count: 2 } },
-    ),
+    :place("spot", dot, motif_id(2), Tiling { first: frame, across: Series { count: 2 } }),
   ]
-  all = start + actions
-  List.filled_by(all.size, i => new_edit(at(i + 1), all[i]))
+  numbered(start + actions)
 }
 
 fn after(actions: [Action]) -> Design { Design.of(edits_with(actions)) }
@@ -45,9 +36,7 @@ fn detach_seeing(shown: Stitch, held_until: Int = 3) -> Action {
   :detach(link, "mine", Map.of_pairs([(corner, shown)]), Frozen.of(seen))
 }
 
-fn Design.made_at(self, time: Int) -> Stitch {
-  @motifs[MotifId { origin: at(time) }].stitch(corner)
-}
+fn Design.made_at(self, time: Int) -> Stitch { @motifs[motif_id(time)].stitch(corner) }
 
 fn Design.spot(self) -> Placement { @placements[link.placement] }
 
@@ -177,7 +166,7 @@ test "each recolour goes on from the one before" {
 
 test "an override is recoloured with the motif that holds its placement, and can still be cleared" {
   override = Action.override(link, corner, 'x')
-  reaching = each(recolour('x', 'o'), recolour('x', 'o', MotifId { origin: at(2) }))
+  reaching = each(recolour('x', 'o'), recolour('x', 'o', motif_id(2)))
   expect after([override, reaching]).spot().override_at(first_repeat, corner) == stitch('o', 5)
   cleared = after([override, reaching, :override(link, corner, none)])
   expect cleared.spot().override_at(first_repeat, corner) is none
@@ -186,7 +175,7 @@ test "an override is recoloured with the motif that holds its placement, and can
 }
 
 test "a copy keeps what its maker saw, unless a recolour names it" {
-  (detach, mine) = (detach_seeing(stitch('x', 1)), MotifId { origin: at(4) })
+  (detach, mine) = (detach_seeing(stitch('x', 1)), motif_id(4))
   other = each(recolour('x', 'o'), recolour('x', 'o', dot))
   expect after([detach, other]).made_at(4) == stitch('x', 1)
   expect after([other, detach]).made_at(5) == stitch('x', 1)
@@ -196,7 +185,7 @@ test "a copy keeps what its maker saw, unless a recolour names it" {
 }
 
 test "a stitch that was changed on the copy itself is recoloured with the whole design" {
-  (detach, mine) = (detach_seeing(stitch('x', 1)), MotifId { origin: at(4) })
+  (detach, mine) = (detach_seeing(stitch('x', 1)), motif_id(4))
   change = each(Action.set(mine, corner, 'a'), recolour('x', 'a', mine))
   expect after([detach, change, recolour('a', 'o')]).made_at(4) == stitch('o', 6)
 }

@@ -1,6 +1,7 @@
-import ./grid { Cell, Extent }
+import ./grid { Cell }
+import ./sample_edits { single }
 
-fn create(name: Str) -> Request { :create(name, Extent { rows: 1, columns: 1 }, Map()) }
+fn create(name: Str) -> Request { :create(name, single, Map()) }
 fn set(name: Str) -> Request { :set(name, Cell { row: 1, column: 1 }, 'x') }
 
 fn Device.answer(edit self, asker: Device) -> Message {

@@ -1,8 +1,6 @@
-import ./grid { Extent }
+import ./sample_edits { single }
 
-fn Device.create(edit self, name: Str) -> Edit {
-  @make(:create(name, Extent { rows: 1, columns: 1 }, Map()))
-}
+fn Device.create(edit self, name: Str) -> Edit { @make(:create(name, single, Map())) }
 
 test "a restarted device never uses an edit's id again" {
   var disk = Disk("aino")

@@ -1,13 +1,11 @@
-import ./grid { Extent }
-import ./requests { Target }
 import ./network { Faults }
+import ./requests { Target }
+import ./sample_edits { single }
 
 // Each of three members has made a motif, and nothing has been sent yet.
 fn trio(seed: Int = 1) -> Group {
   var group = Group(["aino", "eero", "liisa"], seed)
-  for name in copy group.names {
-    _ = group.make(name, :create(name, Extent { rows: 1, columns: 1 }, Map()))
-  }
+  for name in copy group.names { _ = group.make(name, :create(name, single, Map())) }
 
   group
 }
@@ -63,7 +61,7 @@ test "settling goes on while anything at all can get through" {
 test "a member can go on working while nothing gets through" {
   var group = trio()
   group.set_faults(Faults { loss: 100 })
-  _ = group.make("aino", :create("star", Extent { rows: 1, columns: 1 }, Map()))
+  _ = group.make("aino", :create("star", single, Map()))
   expect group.holdings() == [2, 1, 1]
 }
 
@@ -92,9 +90,7 @@ test "a crash can cut a write short at any point, and the rest comes later" {
   var counts = Set<Int>()
   for seed in 0..40 {
     var group = Group(["aino", "eero"], seed)
-    made = ["a", "b", "c"].map(
-      name => group.make("aino", :create(name, Extent { rows: 1, columns: 1 }, Map()))
-    )
+    made = ["a", "b", "c"].map(name => group.make("aino", :create(name, single, Map())))
 
     group.set_faults(Faults { crash: 100 })
     group.deliver(Packet { sender: "aino", receiver: "eero", message: :missing(made) })

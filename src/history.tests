@@ -1,12 +1,11 @@
 import ./edits { new_edit }
-import ./grid { Extent }
+import ./sample_edits { single }
 
 type Member = aino | eero
 type Time = Int where 1 <= it <= 4
 
 fn made(device: Str, time: Int) -> Edit {
-  extent = Extent { rows: 1, columns: 1 }
-  new_edit(EditId { time, device }, :create("dot", extent, Map()))
+  new_edit(EditId { time, device }, :create("dot", single, Map()))
 }
 
 fn history_of(arrivals: [(Member, Time)]) -> History {
