@@ -1,20 +1,11 @@
 // A slow network has many messages on their way at once, and most of them say the same thing.
 import tasks
-import ./group { Group }
-import ./script
-import ./session
+import ./playing { play }
 
-// Plays a script, all of which has to be accepted, in a heap of 4 MB.
-fn play_in_little_memory(source: Str, seed: Int = 1) {
-  tasks.isolated(limits: tasks.Limits { memory: 4 << 20 }, () => {
-    parsed = script.parse(source)
-    var group = Group(parsed.devices, seed)
-    for line in parsed.lines { expect session.run_line(edit group, line) is :done(_) }
-  })
-}
+const little_memory = tasks.Limits { memory: 4 << 20 }
 
 test "a large copy reaches eight devices over a slow network, in little memory" {
-  play_in_little_memory("""
+  source = """
     devices a b c d e f g h
     faults repeat 10% delay 30
     a: blank body 50x50
@@ -23,7 +14,8 @@ test "a large copy reaches eight devices over a slow network, in little memory" 
     a: detach front as mine
     settle
     tick 30
-    """)
+    """
+  tasks.isolated(limits: little_memory, () => { _ = play(source) })
 }
 
 // The ways in which a message can be large. An announcement grows with the number of members.
@@ -47,5 +39,6 @@ fn bulky_script(bulk: Bulk) -> Text {
 test "no message has its own copy of what it carries" (seed: Int) {
   set_time_limit(120s)
   slowly = "faults loss 10% repeat 10% delay 30 crash 2%\nsettle\ntick 20"
-  play_in_little_memory("{bulky_script(each(Bulk.all))}\n{slowly}", seed)
+  source = "{bulky_script(each(Bulk.all))}\n{slowly}"
+  tasks.isolated(limits: little_memory, () => { _ = play(source, seed) })
 }

@@ -1,16 +1,7 @@
 // Members keep choosing the same few names, and refer to things as their device prints them.
 import random
-import ./grid { Cell }
 import ./group { Group }
-import ./reports
-import ./script
-import ./session { Outcome }
-
-const members: List<Text> = ["aino", "eero", "liisa"]
-
-fn play(edit group: Group, line: Str) -> Outcome {
-  session.run_line(edit group, script.parse("devices {members.join(" ")}\n{line}").lines[0])
-}
+import ./playing { ask, attempt, members }
 
 fn motif_labels(design: Design) -> List<Text> {
   design.motifs.map((id, _) => motif_label(design, id))
@@ -36,15 +27,15 @@ fn choose_request(edit rng: random.Rng, design: Design) -> Text? {
 
 fn session_with_namesakes(seed: Int) -> Group {
   var group = Group(members, seed), rng = random.new(seed)
-  expect play(edit group, "faults loss 30% repeat 20% delay 4 crash 10%") is :done(_)
+  expect attempt(edit group, "faults loss 30% repeat 20% delay 4 crash 10%") is :done(_)
   for _ in 0..4 {
     for turn in 0..15 {
       member = members[turn % members.size]
       request = choose_request(edit rng, group.device(member).chart().design) else continue
-      _ = play(edit group, "{member}: {request}")
+      _ = attempt(edit group, "{member}: {request}")
     }
 
-    expect play(edit group, "settle") is :done(_)
+    expect attempt(edit group, "settle") is :done(_)
   }
 
   group
@@ -66,9 +57,8 @@ test "a motif goes by a name that's its alone, in traces and refusals too" (seed
   for id, _ in design.motifs {
     label = motif_label(design, id)
     expect motifs_called(design, label) == [id]
-    expect play(edit group, "eero: set {label} 2,1 x") == :refused("2,1 is outside {label}")
-    expect play(edit group, "eero: trace {label} 2,1") == :refused("2,1 is outside {label}")
-    traced = reports.answer(group.device("liisa"), :trace(label, Cell { row: 1, column: 1 }))
-    expect traced.starts_with("{label} 1,1 is ")
+    expect attempt(edit group, "eero: set {label} 2,1 x") == :refused("2,1 is outside {label}")
+    expect attempt(edit group, "eero: trace {label} 2,1") == :refused("2,1 is outside {label}")
+    expect ask(group, "trace {label} 1,1").starts_with("{label} 1,1 is ")
   }
 }

@@ -1,30 +1,20 @@
-import ./script
-
-// Carries out these lines on one device, and returns what its queries print.
-fn printed(lines: Str) -> Text {
-  source = "devices aino\n" + lines.lines().map(line => "aino: {line}\n").join("")
-  var aino = Device("aino"), text = ""
-  for line in script.parse(source).lines {
-    if line.command is :request(_, request) { _ = aino.make(request) }
-    if line.command is :query(_, query) { text.add(answer(aino, query)) }
-  }
-
-  text.trim_end()
-}
+import ./group { Group }
+import ./playing { ask, play }
 
 const cuff = """
-  motif leaf xx. x..
-  blank cuff 3x11
-  place leaf in cuff at 1,1 as right
-  place leaf in cuff at 1,5 as middle flipped
-  place leaf in cuff at 2,9 as left mirrored
-  set leaf 1,1 o
-  override right 2,2 v
-  detach left as sprig
+  devices aino
+  aino: motif leaf xx. x..
+  aino: blank cuff 3x11
+  aino: place leaf in cuff at 1,1 as right
+  aino: place leaf in cuff at 1,5 as middle flipped
+  aino: place leaf in cuff at 2,9 as left mirrored
+  aino: set leaf 1,1 o
+  aino: override right 2,2 v
+  aino: detach left as sprig
   """
 
 test "a chart is numbered from its bottom right corner" {
-  expect printed("{cuff}\nchart cuff") == """
+  expect ask(play(cuff), "chart cuff") == """
     . x x . . . . . . . . | 3
     o . x . x . o . x v . | 2
     . . . . x x . . x . o | 1
@@ -34,8 +24,12 @@ test "a chart is numbered from its bottom right corner" {
     """
 }
 
+fn traces(group: Group, motif: Str, cells: [Str]) -> Text {
+  cells.map(cell => ask(group, "trace {motif} {cell}")).join("\n")
+}
+
 test "a trace leads to a motif's creation, a stitch edit, an override or a copy" {
-  expect printed("{cuff}\ntrace cuff 3,1\ntrace cuff 2,5\ntrace cuff 2,2\ntrace cuff 2,11") == """
+  expect traces(play(cuff), "cuff", ["3,1", "2,5", "2,2", "2,11"]) == """
     cuff 3,1 is .
       supplied by aino.2: blank cuff 3x11
     cuff 2,5 is o
@@ -53,12 +47,12 @@ test "a trace leads to a motif's creation, a stitch edit, an override or a copy"
 
 const sleeve = """
   {cuff}
-  blank sleeve 3x12
-  place cuff in sleeve at 1,2 as edge mirrored
+  aino: blank sleeve 3x12
+  aino: place cuff in sleeve at 1,2 as edge mirrored
   """
 
 test "a trace goes from the outside in, and names the placement that holds an override" {
-  expect printed("{sleeve}\ntrace sleeve 2,8\ntrace sleeve 2,11") == """
+  expect traces(play(sleeve), "sleeve", ["2,8", "2,11"]) == """
     sleeve 2,8 is o
       edge shows cuff 2,5
       middle shows leaf 1,1
@@ -71,7 +65,7 @@ test "a trace goes from the outside in, and names the placement that holds an ov
 }
 
 test "a stitch that was set on a copy wasn't copied" {
-  expect printed("{cuff}\nset sprig 1,3 s\ntrace cuff 2,11") == """
+  expect ask(play("{cuff}\naino: set sprig 1,3 s"), "trace cuff 2,11") == """
     cuff 2,11 is s
       left shows sprig 1,3
       supplied by aino.9: set sprig 1,3 s
@@ -79,7 +73,7 @@ test "a stitch that was set on a copy wasn't copied" {
 }
 
 test "the status lists motifs, and the placements that haven't been removed" {
-  expect printed("{cuff}\nremove right\nstatus") == """
+  expect ask(play("{cuff}\naino: remove right"), "status") == """
     motif     leaf    2x3
     motif     cuff    3x11
     copy      sprig   2x3
@@ -89,17 +83,17 @@ test "the status lists motifs, and the placements that haven't been removed" {
 }
 
 test "a new placement of a copy is linked to it" {
-  expect printed("{cuff}\nplace sprig in cuff at 1,3 as again\nstatus").ends_with("""
+  group = play("{cuff}\naino: place sprig in cuff at 1,3 as again")
+  expect ask(group, "status").ends_with("""
     detached  left    sprig in cuff at 2,9
     linked    again   sprig in cuff at 1,3
     """)
 }
 
 test "the log has every edit, in the words of a script" {
-  lines = "{cuff}\nclear right 2,2\nremove right"
-  logged = printed("{lines}\nlog")
+  source = "{cuff}\naino: clear right 2,2\naino: remove right"
+  requests = source.lines().filter_map(line => line.strip_prefix("aino: "))
+  logged = ask(play(source), "log")
   expect logged.lines()[0] == "aino.1: motif leaf 2x3"
-  for i in 1..10 {
-    expect logged.lines()[i] == "aino.{i + 1}: {lines.lines()[i]}"
-  }
+  for i in 1..10 { expect logged.lines()[i] == "aino.{i + 1}: {requests[i]}" }
 }

@@ -1,20 +1,9 @@
 // Members who act at the same time, under many different runs of faults.
-import ./script
+import ./playing { agreed, attempt, play }
 
 const yoke: [u8] = embed "../examples/yoke.knit"
 const looped: [u8] = embed "../examples/loop.knit"
 const field: [u8] = embed "../examples/field.knit"
-
-// Plays a script, and returns the answer to a query, which has to be the same on every device.
-fn agreed(source: Str, seed: Int, query: Str) -> Text {
-  parsed = script.parse("{source}\nheal\nsettle")
-  var group = Group(parsed.devices, seed)
-  for line in parsed.lines { expect run_line(edit group, line) is :done(_) }
-  :query(_, asked) = script.parse("devices a\na: {query}").lines[0].command else panic("no query")
-  answers = parsed.devices.map(name => reports.answer(group.device(name), asked))
-  for answer in answers { expect answer == answers[0] }
-  answers[0].trim_end()
-}
 
 const apart = """
   devices aino eero liisa
@@ -299,15 +288,11 @@ test "a member can use a device that has just crashed by chance" (seed: Int) {
   expect agreed(source, seed, "chart cuff").starts_with("a x x a |")
 }
 
-// Returns what the last line of a script prints.
-fn last_transcript(source: Str) -> Text {
-  parsed = script.parse(source)
-  var group = Group(parsed.devices, 1), last = ""
-  for line in parsed.lines { last = carry_out(edit group, line) }
-  last.trim_end()
+fn after_two_ticks(lines: Str) -> Text {
+  var group = play("devices aino eero\n{lines}")
+  :done(transcript) = attempt(edit group, "tick 2") else panic("a tick is never refused")
+  transcript.trim_end()
 }
-
-fn after_two_ticks(lines: Str) -> Text { last_transcript("devices aino eero\n{lines}\ntick 2") }
 
 test after_two_ticks {
   ""                         => "tick 2  [tick 2, sent 4, lost 0, repeated 0, crashes 0]"
@@ -354,7 +339,9 @@ test "repeats of a shared name go by its full name, and are listed by number" (s
 }
 
 fn refusal_after_bands(line: Str) -> Text {
-  last_transcript("{bands}\naino: {line}") catch Refusal(refusal) { refusal.message() }
+  var group = play(bands)
+  :refused(reason) = attempt(edit group, "aino: {line}") else return "accepted"
+  reason
 }
 
 test "brackets that name no repeat are refused as an unknown placement is" {

@@ -5,11 +5,8 @@ import ./device { Device }
 import ./grid { Cell }
 import ./group { Group }
 import ./model { Deed, Grid, Made, Mark, Model, Placed, Repeated }
+import ./playing { attempt, members }
 import ./reports
-import ./script
-import ./session
-
-const members: List<Text> = ["aino", "eero", "liisa"]
 
 // Clears seldom meet a detach, unless members do little else once they have a placement. And
 // they seldom change a copy that loses, unless they mostly work on the latest copies.
@@ -30,11 +27,6 @@ fn held_by(device: Device) -> Set<Text> {
 
 fn Run.known(self, held: Set<Text>) -> List<Made> {
   @made.filter(made => held.has(made.id)).sorted_by(made => made.order)
-}
-
-fn Run.play(edit self, line: Str) -> Bool {
-  parsed = script.parse("devices {members.join(" ")}\n{line}")
-  session.run_line(edit @group, parsed.lines[0]) is :done(_)
 }
 
 // Half are an a, so that different edits often put the same symbol in one place.
@@ -187,7 +179,7 @@ fn Run.act(edit self, member: Str) {
   }
 
   objection = Model(known).objection(deed)
-  expect @play("{member}: {line}") == (objection is none)
+  expect (attempt(edit @group, "{member}: {line}") is :done(_)) == (objection is none)
   if objection is some(reason) {
     @sights.add("refused: {reason.name}")
   } else {
@@ -214,7 +206,7 @@ fn Run.step(edit self) {
     else => return @act(member)
   }
 
-  expect @play(line)
+  expect attempt(edit @group, line) is :done(_)
 }
 
 fn Run.check(edit self, member: Str) {
@@ -298,14 +290,18 @@ fn Run.check_traces(edit self, device: Device, expected: Model, motif: Str, grid
 
 fn simulate_run(seed: Int, steps: Int, focus: Focus = :everything) -> Set<Text> {
   var run = Run { group: Group(members, seed), rng: random.new(seed), focus }
-  expect run.play("faults loss 30% repeat 20% delay 4 crash 10%")
+  expect attempt(edit run.group, "faults loss 30% repeat 20% delay 4 crash 10%") is :done(_)
   for _ in 0..steps {
     run.step()
     for member in members { run.check(member) }
   }
 
-  for member in members { expect run.play("restart {member}") }
-  expect run.play("heal") and run.play("settle")
+  for member in members {
+    expect attempt(edit run.group, "restart {member}") is :done(_)
+  }
+
+  expect attempt(edit run.group, "heal") is :done(_)
+  expect attempt(edit run.group, "settle") is :done(_)
   for member in members {
     run.check(member)
     expect held_by(run.group.device(member)).size == run.made.size

@@ -1,27 +1,20 @@
 // How a line's work grows with what came before it. These tests count steps and not time, so they
 // give the same answers on any machine.
 import runtime
-import ./group { Group }
 import ./network { Faults }
-import ./script
-import ./session
+import ./playing { play, play_lines, read_lines }
 
 fn steps_so_far() -> Int {
   runtime.read(:test_steps) else panic("tests count their steps")
 }
 
-// Returns the steps that it took to carry out the lines.
-fn play(edit group: Group, lines: Str) -> Int {
-  parsed = script.parse("devices {group.names.join(" ")}\n{lines}")
+// Returns the steps that it takes to carry out the lines, once they've been read.
+fn work_after(start: Str, text: Str) -> Int {
+  var group = play("devices aino eero liisa\n{start}")
+  lines = read_lines(group, text)
   before = steps_so_far()
-  for line in parsed.lines { expect session.run_line(edit group, line) is :done(_) }
+  play_lines(edit group, lines)
   steps_so_far() - before
-}
-
-fn work_after(start: Str, lines: Str) -> Int {
-  var group = Group(["aino", "eero", "liisa"], 1)
-  _ = play(edit group, start)
-  play(edit group, lines)
 }
 
 type Origin = blank | written | copied | copied_twice

@@ -1,0 +1,44 @@
+// Helpers for tests that play lines of script on a simulated group.
+import ./group { Group }
+import ./reports
+import ./script { Line }
+import ./session { Outcome, run_line }
+
+pub const members: List<Text> = ["aino", "eero", "liisa"]
+
+// Reads lines that go on from a group's script, and so don't begin with `devices`.
+pub fn read_lines(group: Group, text: Str) -> List<Line> {
+  script.parse("devices {group.names.join(" ")}\n{text}").lines
+}
+
+// Every line has to be accepted.
+pub fn play_lines(edit group: Group, lines: [Line]) {
+  for line in lines { expect run_line(edit group, line) is :done(_) }
+}
+
+// Plays a whole script, and returns the group as it leaves it.
+pub fn play(source: Str, seed: Int = 1) -> Group {
+  parsed = script.parse(source)
+  var group = Group(parsed.devices, seed)
+  play_lines(edit group, parsed.lines)
+  group
+}
+
+// Plays one more line, which may be refused.
+pub fn attempt(edit group: Group, line: Str) -> Outcome {
+  run_line(edit group, read_lines(group, line)[0])
+}
+
+// Returns the answer to a query, such as "chart yoke", which has to be the same on every device.
+pub fn ask(group: Group, query: Str) -> Text {
+  :query(_, asked) =
+    read_lines(group, "{group.names[0]}: {query}")[0].command else panic("expected a query")
+  answers = group.names.map(name => reports.answer(group.device(name), asked))
+  for answer in answers { expect answer == answers[0] }
+  answers[0].trim_end()
+}
+
+// Asks a query once all of a script's edits have reached every device.
+pub fn agreed(source: Str, seed: Int, query: Str) -> Text {
+  ask(play("{source}\nheal\nsettle", seed), query)
+}
