@@ -44,7 +44,7 @@ fn play(parsed: Script, options: Options, file_lines: Int) -> u8 {
   exit_code
 }
 
-fn main() -> u8 {
+pub fn main() -> u8 {
   options = cli.read<Options>("motifs") catch e { return cli.report(e) }
   contents = io.reader_or_stdin(options.script.path()).read_all() catch e {
     return io.report(2, "motifs: {e}")

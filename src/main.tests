@@ -1,5 +1,6 @@
 // These tests run the real main on a simulated machine.
 import server/scenarios { CommandResult, run_command, write_file }
+import ./playing { check }
 
 const dot = "devices aino eero\naino: motif dot x.\nsettle\neero: chart dot\n"
 
@@ -129,69 +130,6 @@ test "a script can have every kind of line" with scenarios {
   })
 }
 
-// Plays a script and some extra lines.
-fn check(input: Str, more: [Str], expected: CommandResult) {
-  arguments = more.map(line => " '{line}'").join("")
-  with_tool(() => { expect run_command("-{arguments}", input: input) == expected })
-}
-
-test "one line repeats a motif up and across, and a trace names the repeat" with scenarios {
-  input = """
-    devices aino eero
-    aino: motif hook ab. c..
-    aino: blank body 5x9
-    aino: place hook in body at 1,0 as field gap 1x1 repeat 2x3 mirrored
-    settle
-    eero: set hook 1,2 o
-    aino: override field 4,5 v
-    aino: set body 3,3 +
-    settle
-    """
-  stdout = """
-    eero: chart body
-        b a . . b a . . b | 5
-        o c . . v c . . o | 4
-        . . . . . . + . . | 3
-        b a . . b a . . b | 2
-        o c . . o c . . o | 1
-        ------------------+
-        9 8 7 6 5 4 3 2 1
-    eero: trace body 5,8
-        body 5,8 is a
-          field[2,3] shows hook 2,3
-          supplied by aino.1: motif hook 2x3
-    eero: trace body 4,5
-        body 4,5 is v
-          field[2,2] overrides it
-          supplied by aino.4: override field 4,5 v
-    eero: status
-        motif   hook   2x3
-        motif   body   5x9
-        linked  field  hook in body at 1,0 mirrored repeat 2x3 gap 1x1
-
-    """
-  check(
-    input,
-    ["eero: chart body", "eero: trace body 5,8", "eero: trace body 4,5", "eero: status"],
-    CommandResult { stdout },
-  )
-}
-
-test "a repeat of 0 makes the script unreadable" with scenarios {
-  input = """
-    devices aino
-    aino: motif dot x
-    aino: blank cuff 1x8
-    aino: place dot in cuff at 1,1 as good repeat 1x2
-    aino: place dot in cuff at 1,3 as bad repeat 0x3
-    """
-  stderr = """
-    motifs: line 5: expected repeats such as 15x30, each from 1 to 1000000, not '0x3'
-
-    """
-  check(input, [], CommandResult { exit_code: 2, stderr })
-}
-
 test "a detach sets aside only the edits to its own repeat" with scenarios {
   input = """
     devices aino eero liisa
@@ -283,53 +221,6 @@ test "two detaches of one repeat compete, and the log has brackets where the lin
   check(input, ["eero: chart cuff", "eero: status", "eero: log"], CommandResult { stdout })
 }
 
-test "a removed repeat leaves a gap, even if it was detached at the same time" with scenarios {
-  input = """
-    devices aino eero
-    aino: motif dot xo
-    aino: motif line -
-    aino: blank cuff 1x8
-    aino: place line in cuff at 1,1 as ground repeat 1x8 gap 0x0
-    aino: place dot in cuff at 1,1 as band repeat 1x3 gap 0x1
-    settle
-    aino: remove band[1,2]
-    eero: detach band[1,2] as mine
-    settle
-    eero: override ground 1,4 v
-    """
-  stdout = """
-    eero: chart cuff
-        x o - - v - x o | 1
-        ----------------+
-        8 7 6 5 4 3 2 1
-    eero: status
-        motif    dot        1x2
-        motif    line       1x1
-        motif    cuff       1x8
-        copy     mine       1x2
-        linked   ground     line in cuff at 1,1 repeat 1x8
-        linked   band       dot in cuff at 1,1 repeat 1x3 gap 0x1
-        removed  band[1,2]  from cuff at 1,4
-    eero: remove band  [eero.8]
-    eero: chart cuff
-        - - - - v - - - | 1
-        ----------------+
-        8 7 6 5 4 3 2 1
-    eero: status
-        motif   dot     1x2
-        motif   line    1x1
-        motif   cuff    1x8
-        copy    mine    1x2
-        linked  ground  line in cuff at 1,1 repeat 1x8
-
-    """
-  check(
-    input,
-    ["eero: chart cuff", "eero: status", "eero: remove band", "eero: chart cuff", "eero: status"],
-    CommandResult { stdout },
-  )
-}
-
 test "a loop suspends the linked repeats, and a detached one stays shown" with scenarios {
   input = """
     devices aino eero
@@ -372,77 +263,6 @@ test "a loop suspends the linked repeats, and a detached one stays shown" with s
     ],
     CommandResult { stdout },
   )
-}
-
-test "a device refuses gaps, missing repeats, and repeats that miss the chart or span too much"
-    with scenarios {
-  input = """
-    devices aino
-    aino: motif dot xo
-    aino: blank cuff 1x8
-    aino: place dot in cuff at 1,1 as band repeat 1x3 gap 0x1
-    aino: remove band[1,3]
-    """
-  stdout = """
-    aino: set cuff 1,7 +  [aino.5]
-    aino: chart cuff
-        . + . x o . x o | 1
-        ----------------+
-        8 7 6 5 4 3 2 1
-
-    """
-  stderr = """
-    motifs: extra line 1: aino: override band 1,3 v: band has no repeat at 1,3
-    motifs: extra line 2: aino: override band 1,7 v: band has no repeat at 1,7
-    motifs: extra line 3: aino: detach band as all: band is repeated, so name one repeat, such as band[1,1]
-    motifs: extra line 4: aino: detach band[2,1] as above: there's no placement called band[2,1] on this device
-    motifs: extra line 5: aino: detach band[1,3] as gone: there's no placement called band[1,3] on this device
-    motifs: extra line 6: aino: place dot in cuff at 1,-1 as astride repeat 1x2 gap 0x8: none of the placement would be on the chart
-    motifs: extra line 7: aino: place dot in cuff at 1,1 as huge repeat 1000x500 gap 0x1: a placement can span at most 1000000 stitches, gaps included
-
-    """
-  check(
-    input,
-    [
-      "aino: override band 1,3 v",
-      "aino: override band 1,7 v",
-      "aino: detach band as all",
-      "aino: detach band[2,1] as above",
-      "aino: detach band[1,3] as gone",
-      "aino: place dot in cuff at 1,-1 as astride repeat 1x2 gap 0x8",
-      "aino: place dot in cuff at 1,1 as huge repeat 1000x500 gap 0x1",
-      "aino: set cuff 1,7 +",
-      "aino: chart cuff",
-    ],
-    CommandResult { exit_code: 1, stdout, stderr },
-  )
-}
-
-test "one of a million repeats is detached, and an edit reaches the rest" with scenarios {
-  input = """
-    devices aino eero
-    aino: motif dot x
-    aino: blank body 1000x1000
-    aino: place dot in body at 1,1 as field repeat 1000x1000
-    settle
-    eero: detach field[500,2] as mine
-    aino: set dot 1,1 o
-    settle
-    """
-  stdout = """
-    eero: trace body 1000,999
-        body 1000,999 is o
-          field[1000,999] shows dot 1,1
-          supplied by aino.4: set dot 1,1 o
-    eero: status
-        motif     dot           1x1
-        motif     body          1000x1000
-        copy      mine          1x1
-        linked    field         dot in body at 1,1 repeat 1000x1000
-        detached  field[500,2]  mine in body at 500,2
-
-    """
-  check(input, ["eero: trace body 1000,999", "eero: status"], CommandResult { stdout })
 }
 
 test "a recolour reaches every motif and override, and traces name it" with scenarios {

@@ -1,5 +1,7 @@
-// Helpers for tests that play lines of script on a simulated group.
+// Helpers for tests that play scripts, on a simulated group or through the whole command.
+import server/scenarios { CommandResult, run_command }
 import ./group { Group }
+import ./main as command
 import ./reports
 import ./script { Line }
 import ./session { Outcome, run_line }
@@ -41,4 +43,12 @@ pub fn ask(group: Group, query: Str) -> Text {
 // Asks a query once all of a script's edits have reached every device.
 pub fn agreed(source: Str, seed: Int, query: Str) -> Text {
   ask(play("{source}\nheal\nsettle", seed), query)
+}
+
+// Gives the real main a script and some extra lines. The test has to say `with scenarios`.
+pub fn check(input: Str, more: [Str], expected: CommandResult) {
+  arguments = more.map(line => " '{line}'").join("")
+  scenarios.run(command.main, autostart: false, () => {
+    expect run_command("-{arguments}", input: input) == expected
+  })
 }

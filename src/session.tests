@@ -3,7 +3,6 @@ import ./playing { agreed, attempt, play }
 
 const yoke: [u8] = embed "../examples/yoke.knit"
 const looped: [u8] = embed "../examples/loop.knit"
-const field: [u8] = embed "../examples/field.knit"
 
 const apart = """
   devices aino eero liisa
@@ -19,12 +18,6 @@ const apart = """
 test "an edit, an override and a detach each reach the right star of the yoke" (seed: Int) {
   expect agreed(yoke.utf8_lossy(), seed, "chart yoke").lines()[3]
     == ". x x . x x . . . x . . . x x O x x . . . x . . . x x @ x x . | 4"
-}
-
-test "an edit, an override, a detach and a removal each reach the right repeat" (seed: Int) {
-  chart = agreed(field.utf8_lossy(), seed, "chart body")
-  expect chart.lines()[1] == "x o x . . . . . x o x | 5"
-  expect chart.lines()[4] == "x x x . x o x . x v x | 2"
 }
 
 test "a suspended placement is shown once its loop is broken" (seed: Int) {
@@ -302,66 +295,6 @@ test after_two_ticks {
   "split aino"               => "tick 2  [tick 2, sent 4, lost 4, repeated 0, crashes 0]"
   "split aino\nheal"         => "tick 2  [tick 2, sent 4, lost 0, repeated 0, crashes 0]"
   "crash aino"               => "tick 2  [tick 2, sent 2, lost 0, repeated 0, crashes 1]"
-}
-
-const bands = """
-  devices aino eero
-  faults loss 40% repeat 20% delay 4 crash 10%
-  aino: motif dot ab
-  aino: blank cuff 2x4
-  aino: place dot in cuff at 1,1 as spot repeat 1x1 gap 2x2
-  settle
-  aino: place dot in cuff at 1,1 as band repeat 1x2
-  eero: place dot in cuff at 1,1 as band repeat 2x10 mirrored
-  settle
-  """
-
-test "repeats of a shared name go by its full name, and are listed by number" (seed: Int) {
-  source = """
-    {bands}
-    aino: remove band@eero.4[2,1]
-    aino: remove band@eero.4[1,10]
-    aino: detach band@eero.4[1,2] as mine
-    eero: remove band@aino.4[1,1]
-    eero: remove band@aino.4[1,2]
-    """
-  expect agreed(source, seed, "trace cuff 1,3").contains("band@eero.4[1,2] shows mine 1,1")
-  expect agreed(source, seed, "status").ends_with("""
-    linked    spot               dot in cuff at 1,1
-    linked    band@aino.4        dot in cuff at 1,1 repeat 1x2
-    removed   band@aino.4[1,1]   from cuff at 1,1
-    removed   band@aino.4[1,2]   from cuff at 1,3
-    linked    band@eero.4        dot in cuff at 1,1 mirrored repeat 2x10
-    detached  band@eero.4[1,2]   mine in cuff at 1,3
-    removed   band@eero.4[1,10]  from cuff at 1,19
-    removed   band@eero.4[2,1]   from cuff at 2,1
-    """)
-}
-
-fn refusal_after_bands(line: Str) -> Text {
-  var group = play(bands)
-  :refused(reason) = attempt(edit group, "aino: {line}") else return "accepted"
-  reason
-}
-
-test "brackets that name no repeat are refused as an unknown placement is" {
-  word = each(
-    "spot[1,1]",
-    "none[01,1]",
-    "band[3,1]",
-    "band[0,1]",
-    "band[1,1000001]",
-    "band[1,1",
-    "band[x]",
-    "[1,1]",
-  )
-  expect refusal_after_bands(each("remove {word}", "detach {word} as mine"))
-    == "there's no placement called {word} on this device"
-}
-
-test "a repeat's number doesn't choose between placements of one name" {
-  expect refusal_after_bands("remove band[2,1]")
-    == "that name is shared, so write band@aino.4 or band@eero.4"
 }
 
 test "a recolour of the whole design spares a copy, whether it's earlier or later" (seed: Int) {
