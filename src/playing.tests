@@ -8,6 +8,18 @@ import ./session { Outcome, run_line }
 
 pub const members: List<Text> = ["aino", "eero", "liisa"]
 
+// A start for scripts in which members act at once: all have one cuff, and are then cut off.
+pub const apart = """
+  devices aino eero liisa
+  faults loss 40% repeat 20% delay 4 crash 10%
+  aino: motif pair ab
+  aino: blank cuff 1x4
+  aino: place pair in cuff at 1,3 as left
+  aino: place pair in cuff at 1,1 as right mirrored
+  settle
+  split aino | eero | liisa
+  """
+
 // Reads lines that go on from a group's script, and so don't begin with `devices`.
 pub fn read_lines(group: Group, text: Str) -> List<Line> {
   script.parse("devices {group.names.join(" ")}\n{text}").lines

@@ -1,19 +1,8 @@
 // Members who act at the same time, under many different runs of faults.
-import ./playing { agreed, attempt, play }
+import ./playing { agreed, apart, attempt, play }
 
 const yoke: [u8] = embed "../examples/yoke.knit"
 const looped: [u8] = embed "../examples/loop.knit"
-
-const apart = """
-  devices aino eero liisa
-  faults loss 40% repeat 20% delay 4 crash 10%
-  aino: motif pair ab
-  aino: blank cuff 1x4
-  aino: place pair in cuff at 1,3 as left
-  aino: place pair in cuff at 1,1 as right mirrored
-  settle
-  split aino | eero | liisa
-  """
 
 test "an edit, an override and a detach each reach the right star of the yoke" (seed: Int) {
   expect agreed(yoke.utf8_lossy(), seed, "chart yoke").lines()[3]
@@ -295,27 +284,6 @@ test after_two_ticks {
   "split aino"               => "tick 2  [tick 2, sent 4, lost 4, repeated 0, crashes 0]"
   "split aino\nheal"         => "tick 2  [tick 2, sent 4, lost 0, repeated 0, crashes 0]"
   "crash aino"               => "tick 2  [tick 2, sent 2, lost 0, repeated 0, crashes 1]"
-}
-
-test "a recolour of the whole design spares a copy, whether it's earlier or later" (seed: Int) {
-  for member in ["aino", "eero", "liisa"] {
-    source = "{apart}\neero: detach left as mine\n{member}: recolour a o"
-    expect agreed(source, seed, "chart cuff").starts_with("a b b o | 1")
-  }
-}
-
-test "a copy is recoloured by name, and the overrides on its placement aren't" (seed: Int) {
-  source = """
-    {apart}
-    eero: set pair 1,1 a
-    eero: detach left as mine
-    eero: override left 1,3 a
-    eero: recolour a o in mine
-    """
-  expect agreed(source, seed, "chart cuff").starts_with("o a a a | 1")
-  expect agreed(source, seed, "trace cuff 1,4")
-    == "cuff 1,4 is o\n  left shows mine 1,2\n  supplied by eero.8: recolour a o in mine"
-  expect agreed("{source}\neero: recolour a v", seed, "chart cuff").starts_with("o v v v | 1")
 }
 
 test "detaching an outer placement doesn't set aside an override on a nested one" (seed: Int) {
