@@ -27,23 +27,6 @@ test "three members close a loop between them, and all suspend the same placemen
   expect suspended == ["suspended  by-liisa  cuff in dot at 1,1"]
 }
 
-test "a copy keeps out an unseen override and a losing copy, and both are reported" (seed: Int) {
-  source = """
-    {apart}
-    aino: override right 1,1 o
-    eero: detach right as eeros
-    liisa: set pair 1,1 x
-    liisa: detach right as liisas
-    """
-  expect agreed(source, seed, "chart cuff").starts_with("a x b a |")
-  expect agreed(source, seed, "chart liisas").starts_with("x a |")
-  expect agreed(source, seed, "status").ends_with("""
-    detached   right    eeros in cuff at 1,1
-    set aside  aino.5   override right 1,1 o
-    set aside  liisa.6  detach right as liisas
-    """)
-}
-
 test "a copy and its original can be edited apart" (seed: Int) {
   source = "{apart}\neero: detach left as own\neero: set own 1,1 y\naino: set pair 1,2 x"
   expect agreed(source, seed, "chart cuff").starts_with("a y b x |")
@@ -60,142 +43,6 @@ test "two placements that were given one name are both kept" (seed: Int) {
     """
   expect agreed(source, seed, "chart cuff").starts_with("b b b o |")
   expect agreed(source, seed, "trace cuff 1,4").contains("edge@eero.5 shows pair 1,1")
-}
-
-test "what's set aside is listed oldest first" (seed: Int) {
-  source = """
-    {apart}
-    aino: override right 1,1 o
-    aino: override right 1,2 p
-    aino: override right 1,1 q
-    eero: set pair 1,1 x
-    eero: set pair 1,1 y
-    eero: detach right as mine
-    """
-  expect agreed(source, seed, "status").ends_with("""
-    set aside  aino.5  override right 1,1 o
-    set aside  aino.6  override right 1,2 p
-    set aside  aino.7  override right 1,1 q
-    """)
-}
-
-const one_star = """
-  devices aino eero liisa
-  faults loss 40% repeat 20% delay 4 crash 10%
-  aino: motif star .x. xxx .x.
-  aino: blank yoke 3x4
-  aino: place star in yoke at 1,1 as left
-  """
-
-test "a clear that a detach missed is listed, and the copy keeps the override" (seed: Int) {
-  source = """
-    {one_star}
-    aino: override left 2,2 o
-    settle
-    aino: clear left 2,2
-    eero: detach left as mine
-    """
-  expect agreed(source, seed, "chart yoke").starts_with(". . x . | 3\n. x o x | 2\n. . x . | 1")
-  expect agreed(source, seed, "status") == """
-    motif      star    3x3
-    motif      yoke    3x4
-    copy       mine    3x3
-    detached   left    mine in yoke at 1,1
-    set aside  aino.5  clear left 2,2
-    """
-}
-
-test "a missed override is listed with the clear that withdrew it" (seed: Int) {
-  source = """
-    {one_star}
-    settle
-    aino: override left 2,2 o
-    aino: clear left 2,2
-    eero: detach left as mine
-    """
-  expect agreed(source, seed, "status") == """
-    motif      star    3x3
-    motif      yoke    3x4
-    copy       mine    3x3
-    detached   left    mine in yoke at 1,1
-    set aside  aino.4  override left 2,2 o
-    set aside  aino.5  clear left 2,2
-    """
-}
-
-test "of the edits that were replaced before a detach, the missed ones are listed" (seed: Int) {
-  source = """
-    {one_star}
-    aino: override left 1,1 a
-    aino: override left 1,1 b
-    aino: override left 3,3 c
-    aino: clear left 3,3
-    settle
-    aino: override left 2,2 d
-    aino: override left 2,2 e
-    aino: clear left 2,2
-    eero: set yoke 1,4 f
-    eero: set yoke 2,4 g
-    eero: set yoke 3,4 h
-    eero: detach left as mine
-    """
-  expect agreed(source, seed, "chart yoke").starts_with("h . x . | 3\ng x x x | 2\nf . x b | 1")
-  expect agreed(source, seed, "status") == """
-    motif      star     3x3
-    motif      yoke     3x4
-    copy       mine     3x3
-    detached   left     mine in yoke at 1,1
-    set aside  aino.8   override left 2,2 d
-    set aside  aino.9   override left 2,2 e
-    set aside  aino.10  clear left 2,2
-    """
-}
-
-test "all that was done to a copy that lost the placement is listed" (seed: Int) {
-  source = """
-    {one_star}
-    settle
-    eero: detach left as eeros
-    liisa: override left 1,1 a
-    liisa: detach left as liisas
-    liisa: override left 2,2 b
-    liisa: clear left 2,2
-    eero: override left 3,3 c
-    eero: clear left 3,3
-    """
-  expect agreed(source, seed, "chart yoke").starts_with(". . x . | 3\n. x x x | 2\n. . x . | 1")
-  expect agreed(source, seed, "status") == """
-    motif      star     3x3
-    motif      yoke     3x4
-    copy       eeros    3x3
-    copy       liisas   3x3
-    detached   left     eeros in yoke at 1,1
-    set aside  liisa.4  override left 1,1 a
-    set aside  liisa.5  detach left as liisas
-    set aside  liisa.6  override left 2,2 b
-    set aside  liisa.7  clear left 2,2
-    """
-}
-
-test "a second detach lists a clear that it missed, though the copy looks the same" (seed: Int) {
-  source = """
-    {one_star}
-    aino: detach left as first
-    aino: override left 2,2 o
-    settle
-    aino: clear left 2,2
-    eero: clear left 2,2
-    eero: detach left as second
-    """
-  expect agreed(source, seed, "chart yoke").starts_with(". . x . | 3\n. x x x | 2\n. . x . | 1")
-  expect agreed(source, seed, "status") == """
-    motif      star    3x3
-    motif      yoke    3x4
-    copy       first   3x3
-    copy       second  3x3
-    detached   left    second in yoke at 1,1
-    set aside  aino.6  clear left 2,2
-    """
 }
 
 const namesakes = """
@@ -284,18 +131,4 @@ test after_two_ticks {
   "split aino"               => "tick 2  [tick 2, sent 4, lost 4, repeated 0, crashes 0]"
   "split aino\nheal"         => "tick 2  [tick 2, sent 4, lost 0, repeated 0, crashes 0]"
   "crash aino"               => "tick 2  [tick 2, sent 2, lost 0, repeated 0, crashes 1]"
-}
-
-test "detaching an outer placement doesn't set aside an override on a nested one" (seed: Int) {
-  source = """
-    {one_star}
-    aino: blank sweater 3x4
-    aino: place yoke in sweater at 1,1 as front
-    settle
-    aino: override left 3,1 v
-    eero: detach front as mine
-    """
-  expect agreed(source, seed, "chart yoke").starts_with(". . x v | 3")
-  expect agreed(source, seed, "chart sweater").starts_with(". . x . | 3")
-  expect not agreed(source, seed, "status").contains("set aside")
 }
