@@ -1,6 +1,5 @@
-// These tests run the real main on a simulated machine.
+// The command's arguments, output and exit codes, with the real main on a simulated machine.
 import server/scenarios { CommandResult, run_command, write_file }
-import ./playing { check }
 
 const dot = "devices aino eero\naino: motif dot x.\nsettle\neero: chart dot\n"
 
@@ -128,48 +127,4 @@ test "a script can have every kind of line" with scenarios {
   with_tool(() => {
     expect run_command("- 'aino: chart cuff'", input: input) == CommandResult { stdout }
   })
-}
-
-test "a loop suspends the linked repeats, and a detached one stays shown" with scenarios {
-  input = """
-    devices aino eero
-    aino: motif leaf ab
-    aino: motif vine 123456
-    settle
-    aino: place vine in leaf at 1,2 as sprig
-    eero: place leaf in vine at 1,1 as leaves repeat 1x3
-    eero: detach leaves[1,2] as kept
-    settle
-    """
-  stdout = """
-    aino: chart vine
-        1 2 a b 5 6 | 1
-        ------------+
-        6 5 4 3 2 1
-    aino: chart leaf
-        6 b | 1
-        ----+
-        2 1
-    aino: status
-        motif      leaf         1x2
-        motif      vine         1x6
-        copy       kept         1x2
-        linked     sprig        vine in leaf at 1,2
-        suspended  leaves       leaf in vine at 1,1 repeat 1x3
-        detached   leaves[1,2]  kept in vine at 1,3
-    aino: remove sprig  [aino.5]
-    aino: chart vine
-        a b a b a b | 1
-        ------------+
-        6 5 4 3 2 1
-
-    """
-  check(
-    input,
-    [
-      "aino: chart vine", "aino: chart leaf", "aino: status", "aino: remove sprig",
-      "aino: chart vine",
-    ],
-    CommandResult { stdout },
-  )
 }

@@ -1,5 +1,12 @@
 #!/bin/sh
-# Runs the built program on a whole sweater, and on a long loop of nested motifs.
+# Runs the built program on seven large jobs:
+# - a whole sweater, made by eight members
+# - a long loop of nested motifs
+# - a detach of the largest motif, under the longest delay
+# - edits after a million repeats
+# - recolours of the largest blank
+# - edits after a million stitches were written out or copied
+# - settling a long history under heavy loss and crashes
 set -e
 
 # Eight members tile a 400x400 body with 1,600 placements, and make 2,000 stitch edits that turn
