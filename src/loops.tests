@@ -22,6 +22,60 @@ test "three members close a loop between them, and all suspend the same placemen
   expect suspended == ["suspended  by-liisa  cuff in dot at 1,1"]
 }
 
+test "a suspended placement can't be detached, and comes back with its overrides" with scenarios {
+  input = """
+    devices aino eero liisa
+    aino: motif rose rr
+    aino: motif leaf ll
+    aino: motif vine vv
+    settle
+    aino: place rose in leaf at 1,2 as bud
+    eero: place leaf in vine at 1,2 as shoot
+    liisa: place vine in rose at 1,2 as stem
+    liisa: override stem 1,2 o
+    settle
+    """
+  stdout = """
+    eero: status
+        motif      rose   1x2
+        motif      leaf   1x2
+        motif      vine   1x2
+        linked     bud    rose in leaf at 1,2
+        linked     shoot  leaf in vine at 1,2
+        suspended  stem   vine in rose at 1,2
+    eero: chart rose
+        r r | 1
+        ----+
+        2 1
+    eero: detach bud as kept  [eero.6]
+    eero: chart rose
+        o r | 1
+        ----+
+        2 1
+    eero: chart leaf
+        r l | 1
+        ----+
+        2 1
+
+    """
+  stderr = """
+    motifs: extra line 2: eero: detach stem as mine: stem is suspended, and shows no stitches
+
+    """
+  check(
+    input,
+    [
+      "eero: status",
+      "eero: detach stem as mine",
+      "eero: chart rose",
+      "eero: detach bud as kept",
+      "eero: chart rose",
+      "eero: chart leaf",
+    ],
+    CommandResult { exit_code: 1, stdout, stderr },
+  )
+}
+
 test "a loop suspends the linked repeats, and a detached one stays shown" with scenarios {
   input = """
     devices aino eero

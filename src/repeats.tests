@@ -244,3 +244,46 @@ test "a repeat's number doesn't choose between placements of one name" {
   expect refusal_after_bands("remove band[2,1]")
     == "that name is shared, so write band@aino.4 or band@eero.4"
 }
+
+test "a repeat of a shared name is removed by the full name" with scenarios {
+  input = """
+    devices aino eero
+    aino: motif dot xo
+    aino: blank cuff 1x6
+    settle
+    aino: place dot in cuff at 1,1 as band repeat 1x2
+    eero: place dot in cuff at 1,1 as band repeat 1x3 mirrored
+    settle
+    """
+  stdout = """
+    aino: remove band@eero.3[1,1]  [aino.4]
+    aino: chart cuff
+        o x o x x o | 1
+        ------------+
+        6 5 4 3 2 1
+    aino: remove band@aino.3  [aino.5]
+    aino: log
+        aino.1: motif dot 1x2
+        aino.2: blank cuff 1x6
+        aino.3: place dot in cuff at 1,1 as band repeat 1x2
+        eero.3: place dot in cuff at 1,1 as band mirrored repeat 1x3
+        aino.4: remove band[1,1]
+        aino.5: remove band@aino.3
+
+    """
+  stderr = """
+    motifs: extra line 1: aino: remove band[1,3]: that name is shared, so write band@aino.3 or band@eero.3
+
+    """
+  check(
+    input,
+    [
+      "aino: remove band[1,3]",
+      "aino: remove band@eero.3[1,1]",
+      "aino: chart cuff",
+      "aino: remove band@aino.3",
+      "aino: log",
+    ],
+    CommandResult { exit_code: 1, stdout, stderr },
+  )
+}

@@ -1,5 +1,6 @@
+import server/scenarios { CommandResult }
 import ./group { Group }
-import ./playing { ask, play }
+import ./playing { ask, check, play }
 
 const cuff = """
   devices aino
@@ -22,6 +23,45 @@ test "a chart is numbered from its bottom right corner" {
     1 1
     1 0 9 8 7 6 5 4 3 2 1
     """
+}
+
+test "mirroring moves stitches and doesn't turn them, at any depth" with scenarios {
+  input = """
+    devices aino
+    aino: motif leaf a/ cd
+    aino: blank band 2x5
+    aino: place leaf in band at 1,1 as plain
+    aino: place leaf in band at 1,4 as turned mirrored flipped
+    aino: blank yoke 2x11
+    aino: place band in yoke at 1,1 as right
+    aino: place band in yoke at 1,7 as left mirrored
+    aino: override left 1,11 O
+    aino: override plain 1,1 i
+    aino: set leaf 1,1 z
+    """
+  stdout = """
+    aino: chart yoke
+        / a . c z . z c . a / | 2
+        O c . a / . / a . c i | 1
+        ----------------------+
+        1 1
+        1 0 9 8 7 6 5 4 3 2 1
+    aino: trace yoke 2,7
+        yoke 2,7 is z
+          left shows band 2,5
+          turned shows leaf 1,1
+          supplied by aino.10: set leaf 1,1 z
+    aino: trace yoke 1,11
+        yoke 1,11 is O
+          left overrides it
+          supplied by aino.8: override left 1,11 O
+
+    """
+  check(
+    input,
+    ["aino: chart yoke", "aino: trace yoke 2,7", "aino: trace yoke 1,11"],
+    CommandResult { stdout },
+  )
 }
 
 fn traces(group: Group, motif: Str, cells: [Str]) -> Text {

@@ -127,6 +127,40 @@ test "detaching an outer placement doesn't set aside an override on a nested one
   expect not agreed(source, seed, "status").contains("set aside")
 }
 
+test "an override that an outer detach didn't copy stays in its motif, unlisted" with scenarios {
+  input = """
+    devices aino eero
+    aino: motif star xx
+    aino: blank band 1x3
+    aino: place star in band at 1,1 as inner
+    aino: blank yoke 1x4
+    aino: place band in yoke at 1,1 as front
+    settle
+    aino: override inner 1,1 v
+    eero: detach front as mine
+    settle
+    """
+  stdout = """
+    aino: chart yoke
+        . . x x | 1
+        --------+
+        4 3 2 1
+    aino: chart band
+        . x v | 1
+        ------+
+        3 2 1
+    aino: status
+        motif     star   1x2
+        motif     band   1x3
+        motif     yoke   1x4
+        copy      mine   1x3
+        linked    inner  star in band at 1,1
+        detached  front  mine in yoke at 1,1
+
+    """
+  check(input, ["aino: chart yoke", "aino: chart band", "aino: status"], CommandResult { stdout })
+}
+
 test "a detach sets aside only the edits to its own repeat" with scenarios {
   input = """
     devices aino eero liisa
