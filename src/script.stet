@@ -3,7 +3,7 @@ import unicode
 import ./grid { Cell, Coordinate, Extent, max_stitches }
 import ./network { Delay, Faults, Percent, max_delay }
 import ./requests { Placing, Request, Target }
-import ./tiling { Count, Gap, Repeat, max_gap, max_repeats }
+import ./tiling { Count, Repeat, max_gap, max_repeats }
 
 pub type Query = chart(motif: Text) | trace(motif: Text, cell: Cell) | status | log
 
@@ -139,47 +139,44 @@ fn misuse(words: [Str]) -> Mistake {
   expected(wanted, words.join(" "))
 }
 
+// A word that can't be read is reported ahead of an option that's given twice or is missing.
 fn with_options(take placing: Placing, words: [Str]) -> Placing {
-  var rest = words
+  var rest = words, repeats_given = 0, gaps_given = 0
   while rest is [option, ..] {
     value = rest.get(1) else ""
     match option {
       "mirrored" => placing.is_mirrored = true
       "flipped" => placing.is_flipped = true
-      "repeat" => (placing.up.count, placing.across.count) = parse_counts(value)
-      "gap" => (placing.up.gap, placing.across.gap) = parse_gaps(value)
+      "repeat" => {
+        (placing.up.count, placing.across.count) =
+          parse_pair(value, 1, max_repeats, "repeats such as 15x30")
+        repeats_given += 1
+      }
+      "gap" => {
+        (placing.up.gap, placing.across.gap) = parse_pair(value, 0, max_gap, "gaps such as 0x1")
+        gaps_given += 1
+      }
       else => fail expected("repeat, gap, mirrored or flipped", option)
     }
 
     rest = rest[if option is "repeat" | "gap" { 2 } else { 1 }..]
   }
 
-  for option in ["repeat", "gap"] {
-    if words.count(word => word == option) > 1 {
-      fail Mistake { message: "{option} is given twice" }
-    }
-  }
-
-  if words.has("gap") and not words.has("repeat") { fail Mistake { message: "gap needs a repeat" } }
+  if repeats_given > 1 { fail Mistake { message: "repeat is given twice" } }
+  if gaps_given > 1 { fail Mistake { message: "gap is given twice" } }
+  if gaps_given > repeats_given { fail Mistake { message: "gap needs a repeat" } }
   placing
 }
 
-fn parse_counts(word: Str) -> (Count, Count) {
-  if number_pair(word, "x") is some((first, second))
-      and (Count.of(first), Count.of(second)) is (some(up), some(across)) {
+// Reads two numbers such as 15x30, for upward and then across.
+fn parse_pair(word: Str, low: Int, high: Int, wanted: Str) -> (Int, Int) {
+  claim if succeeds { low <= result.0 <= high and low <= result.1 <= high }
+
+  if number_pair(word, "x") is some((up, across)) and low <= up <= high and low <= across <= high {
     return (up, across)
   }
 
-  fail expected("repeats such as 15x30, each from 1 to {max_repeats}", word)
-}
-
-fn parse_gaps(word: Str) -> (Gap, Gap) {
-  if number_pair(word, "x") is some((first, second))
-      and (Gap.of(first), Gap.of(second)) is (some(rows), some(columns)) {
-    return (rows, columns)
-  }
-
-  fail expected("gaps such as 0x1, each from 0 to {max_gap}", word)
+  fail expected("{wanted}, each from {low} to {high}", word)
 }
 
 // A word that doesn't end in a repeat's number is all name, so it's the device that refuses it.

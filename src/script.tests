@@ -117,6 +117,13 @@ test "neither repeat nor gap is given twice, and a gap needs a repeat" {
   expect mistake("{place} gap 0x0") == "gap needs a repeat"
 }
 
+test "of several mistakes, a bad word is reported first, and then a second repeat" {
+  twice = "{place} gap 0x0 gap 0x0 repeat 2x2 repeat 2x2"
+  expect mistake("{twice} turned") == "expected repeat, gap, mirrored or flipped, not 'turned'"
+  expect mistake(twice) == "repeat is given twice"
+  expect mistake("{place} gap 0x0 gap 0x0") == "gap is given twice"
+}
+
 test "a recolour takes any two different stitches, and perhaps a motif" {
   expect command("aino: recolour . #") == :request("aino", :recolour('.', '#', none))
   expect command("aino: recolour ä Ä in in") == :request("aino", :recolour('ä', 'Ä', "in"))
