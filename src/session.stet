@@ -1,7 +1,7 @@
 // Carries out the lines of a script on a simulated group.
 import ./group { Group, Obstacle }
+import ./refusals { Refusal }
 import ./reports
-import ./requests { Refusal }
 import ./script { Line }
 
 pub type Outcome = done(transcript: Text) | refused(reason: Text)
