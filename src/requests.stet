@@ -64,7 +64,7 @@ pub fn action_for(chart: Chart, seen: Seen, request: Request) -> Action {
     :remove(target) => :remove(find_target(design, target).id, target.repeat)
     :override(name, cell, symbol) => {
       placement = find_placement(design, name)
-      repeat = pick_repeat(placement, name, cell)
+      repeat = pick_repeat(placement, name, :at(cell))
       check_shown(chart, placement, repeat, name)
       if not placement.frame(repeat).covers(cell) { fail Refusal.outside(cell, name) }
       check_visible(chart, design.motifs[placement.parent], cell, placement.id)
@@ -72,17 +72,13 @@ pub fn action_for(chart: Chart, seen: Seen, request: Request) -> Action {
     }
     :clear(name, cell) => {
       placement = find_placement(design, name)
-      repeat = pick_repeat(placement, name, cell)
+      repeat = pick_repeat(placement, name, :at(cell))
       if placement.override_at(repeat, cell) is none { fail Refusal.no_override(cell) }
       :override(placement.link(repeat), cell, none)
     }
     :detach(target, copy_name) => {
       placement = find_target(design, target)
-      if target.repeat is none and placement.tiling.is_repeated() {
-        fail Refusal.which_repeat(target.word)
-      }
-
-      repeat = target.repeat else first_repeat
+      repeat = pick_repeat(placement, target.word, target.choice())
       check_shown(chart, placement, repeat, target.word)
       check_new_motif(design, copy_name)
       :detach(placement.link(repeat), copy_name, chart.snapshot(placement, repeat), Frozen.of(seen))
@@ -146,33 +142,66 @@ fn find_placement(design: Design, name: Str) -> read Placement {
     if means_placement(design, name, id) { succeeds }
   }
 
-  match placements_called(design, name) {
+  only_placement(design, name, placements_called(design, name))
+}
+
+// Brackets are checked before the name. So if several placements share it, the member is only asked
+// to choose among them if one has that repeat, and is otherwise told that there's no such thing.
+fn find_target(design: Design, target: Target) -> read Placement {
+  from design
+
+  namesakes = placements_called(design, target.placement)
+  if target.repeat is some(repeat)
+      and namesakes.all(id => chosen_repeat(design.placements[id], :numbered(repeat)) is none) {
+    fail Refusal.no_placement(target.word)
+  }
+
+  only_placement(design, target.placement, namesakes)
+}
+
+fn only_placement(design: Design, name: Str, namesakes: [PlacementId]) -> read Placement {
+  from design
+
+  match namesakes {
     [] => fail Refusal.no_placement(name)
     [id] => design.placements[id]
     several => fail Refusal.ambiguous(several.map(id => placement_label(design, id)))
   }
 }
 
-fn find_target(design: Design, target: Target) -> read Placement {
-  from design
+// --- Choosing a repeat ---
 
-  if target.repeat is some(repeat) {
-    exists = placements_called(design, target.placement)
-      .any(id => design.placements[id].tiling.is_repeated() and design.placements[id].has(repeat))
+// How a member says which repeat they mean: by brackets, by a position, or not at all.
+type Choice = numbered(Repeat) | at(Cell) | unsaid
 
-    if not exists { fail Refusal.no_placement(target.word) }
-  }
-
-  find_placement(design, target.placement)
+fn Target.choice(self) -> Choice {
+  if @repeat is some(repeat) { :numbered(repeat) } else { :unsaid }
 }
 
-// Returns the repeat that an override or a clear is meant for.
-fn pick_repeat(placement: Placement, name: Str, cell: Cell) -> Repeat {
-  claim if succeeds { picks(placement, cell, result) }
-  claim if placement.repeat_at(cell) is some(repeat) { succeeds and result == repeat }
+// An ordinary placement takes no brackets, and otherwise means its one repeat.
+fn chosen_repeat(placement: Placement, choice: Choice) -> Repeat? {
+  if not placement.tiling.is_repeated() {
+    return if choice is :numbered(_) { none } else { first_repeat }
+  }
 
-  if not placement.tiling.is_repeated() { return first_repeat }
-  placement.repeat_at(cell) else fail Refusal.no_repeat_at(cell, name)
+  match choice {
+    :numbered(repeat) => if placement.has(repeat) { repeat } else { none }
+    :at(cell) => placement.repeat_at(cell)
+    :unsaid => none
+  }
+}
+
+fn pick_repeat(placement: Placement, word: Str, choice: Choice) -> Repeat {
+  claim if succeeds and choice is :at(cell) { picks(placement, cell, result) }
+  claim if choice is :at(cell) and placement.repeat_at(cell) is some(repeat) {
+    succeeds and result == repeat
+  }
+
+  chosen_repeat(placement, choice) else fail match choice {
+    :numbered(_) => Refusal.no_placement(word)
+    :at(cell) => Refusal.no_repeat_at(cell, word)
+    :unsaid => Refusal.which_repeat(word)
+  }
 }
 
 // --- Checks ---
