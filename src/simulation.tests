@@ -4,13 +4,10 @@ import random
 import ./device { Device }
 import ./grid { Cell }
 import ./group { Group }
-import ./model { Deed, Grid, Made, Mark, Model, Placed, Repeated }
+import ./model { Grid, Made, Mark, Model }
 import ./playing { attempt, members }
+import ./random_edits { Focus, Wish, choose }
 import ./reports
-
-// Clears seldom meet a detach, unless members do little else once they have a placement. And
-// they seldom change a copy that loses, unless they mostly work on the latest copies.
-type Focus = everything | detaching | repeating | recolouring | copies
 
 type Run {
   group: Group,
@@ -29,155 +26,13 @@ fn Run.known(self, held: Set<Text>) -> List<Made> {
   @made.filter(made => held.has(made.id)).sorted_by(made => made.order)
 }
 
-// Half are an a, so that different edits often put the same symbol in one place.
-fn letter(edit rng: random.Rng) -> Char {
-  if rng.chance(0.5) { 'a' } else { Char(u8(97 + rng.below(26))) }
-}
-
-fn new_motif(edit rng: random.Rng, name: Str, source: Str) -> (Text, Deed) {
-  (rows, columns) = (1 + rng.below(3), 1 + rng.below(4))
-  grid = List.filled_by(rows, _ => List.filled_by(columns, _ => Mark {
-    symbol: letter(edit rng),
-    source,
-  }))
-
-  words = grid.reversed().map(marks => marks.reversed().map(mark => "{mark.symbol}").join(""))
-  ("motif {name} {words.join(" ")}", :created(name, grid))
-}
-
-fn new_placement(edit rng: random.Rng, name: Str, motifs: [Text]) -> (Text, Deed)? {
-  (motif, parent) = (try rng.choice(motifs), try rng.choice(motifs))
-  (row, column) = (rng.below(3) - 1, rng.below(4) - 1)
-  (is_mirrored, is_flipped) = (rng.chance(0.5), rng.chance(0.5))
-  placed = Placed { name, motif, parent, row, column, is_mirrored, is_flipped }
-  line = "place {motif} in {parent} at {row + 1},{column + 1} as {name}{placed.orientation()}"
-  (line, :placed(placed))
-}
-
-// The old colour is one that the motif shows, so that there's usually something to change.
-fn new_recolour(edit rng: random.Rng, known: Model, motif: Str, mark: Mark) -> (Text, Deed)? {
-  marks = known.expand(motif, known.shown()).flat_map(row => row)
-  symbol = (try rng.choice(marks)).symbol
-  if symbol == mark.symbol { return none }
-  line = "recolour {symbol} {mark.symbol}"
-  if rng.chance(0.5) { return (line, :recoloured(none, symbol, mark)) }
-  ("{line} in {motif}", :recoloured(motif, symbol, mark))
-}
-
-fn name_among(edit rng: random.Rng, taken: [Text], fresh: Str) -> Text {
-  if rng.chance(0.05) and rng.choice(taken) is some(name) { name } else { fresh }
-}
-
-// Most are near the corner, where edits meet. The rest reach past every edge.
-fn position(edit rng: random.Rng) -> Int {
-  if rng.chance(0.8) { rng.below(2) } else { rng.below(6) - 1 }
-}
-
-// Now and then it's one that's suspended, or has been removed.
-fn choose_placement(edit rng: random.Rng, known: Model) -> Placed? {
-  (placements, shown) = (known.placements(), known.shown())
-  suspended = placements.filter(placed => not shown.has(placed))
-  if not suspended.is_empty() and rng.chance(0.2) { return rng.choice(suspended) }
-  if rng.chance(0.95) { return rng.choice(placements.first_items(3)) }
-  rng.choice(known.placings().filter(placed => known.is_removed(placed)))
-}
-
-// Returns a line of script and what it means. Few motifs and placements are in play at a time, so
-// that members often pick the same ones.
-fn choose(
-  edit rng: random.Rng,
-  focus: Focus,
-  known: Model,
-  fresh_name: Str,
-  source: Str,
-) -> (Text, Deed)? {
-  all = known.motifs()
-  name = name_among(edit rng, all, fresh_name)
-  if all.size < 3 { return new_motif(edit rng, name, source) }
-  motifs = if focus is :copies {
-    copy all.last_items(3)
-  } else {
-    all.first_items(3) + all.last_items(1)
-  }
-
-  mark = Mark { symbol: letter(edit rng), source }
-  if focus is :recolouring | :copies and rng.chance(0.25) {
-    motif = try rng.choice(motifs)
-    return new_recolour(edit rng, known, motif, mark)
-  }
-
-  (row, column) = (position(edit rng), position(edit rng))
-  cell = "{row + 1},{column + 1}"
-  is_focused = focus is :detaching and not known.placements().is_empty()
-  kind = if is_focused {
-    8 + rng.below(7)
-  } else {
-    rng.below(if focus is :copies { 22 } else { 16 })
-  }
-
-  if kind < 4 {
-    taken = known.placements().map(placed => placed.whole_name())
-    return new_placement(edit rng, name_among(edit rng, taken, fresh_name), motifs)
-  }
-
-  if kind < 7 {
-    motif = try rng.choice(motifs)
-    return ("set {motif} {cell} {mark.symbol}", :set(motif, row, column, mark))
-  }
-
-  placed = try choose_placement(edit rng, known)
-  (target, showing) = (placed.name, placed.motif)
-  match kind {
-    7..=10 =>
-      ("override {target} {cell} {mark.symbol}", :overrode(target, showing, row, column, mark))
-    13 if not is_focused => ("remove {target}", :removed(target))
-    11..=13 => ("clear {target} {cell}", :overrode(target, showing, row, column, none))
-    else => {
-      seen = known.look(placed, known.shown())
-      ("detach {target} as {name}", :detached(target, showing, name, seen))
-    }
-  }
-}
-
-// Has a new placement repeat, and lets the position pick the repeat of an override or a clear.
-fn with_repeats(edit rng: random.Rng, known: Model, line: Str, deed: Deed) -> (Text, Deed) {
-  target = line.words().list()[1]
-  whole = target.cut('[').0
-  unbracketed = line.replace(target, whole)
-  match deed {
-    :placed(placed) => {
-      counts = (1 + rng.below(2), 1 + rng.below(3))
-      if counts == (1, 1) { return (line, deed) }
-      gaps = (rng.below(3) / 2, rng.below(3) / 2)
-      repeated = Repeated(placed, known.expand(placed.motif, []), counts, gaps)
-      (line + repeated.words, :repeated(repeated))
-    }
-    :overrode(_, showing, row, column, mark) => {
-      picked = known.repeat_at(whole, row, column)
-      (
-        unbracketed,
-        :overrode(picked?.name else whole, picked?.motif else showing, row, column, mark),
-      )
-    }
-    :removed(_) if rng.chance(0.3) => (unbracketed, :removed(whole))
-    :detached(_, showing, name, seen) if rng.chance(0.1) =>
-      (unbracketed, :detached(whole, showing, name, seen))
-    else => (line, deed)
-  }
-}
-
 fn Run.act(edit self, member: Str) {
   held = held_by(@group.device(member)) catch _ { return }
   known = @known(held)
   time = (known.last()?.order.0 else 0) + 1
   id = "{member}.{time}"
-  chosen = choose(edit @rng, @focus, Model(known), "{member}-{time}", id) else return
-  (line, deed) = if @focus is :repeating | :recolouring | :copies {
-    with_repeats(edit @rng, Model(known), chosen.0, chosen.1)
-  } else {
-    chosen
-  }
-
+  wish = choose(edit @rng, @focus, Model(known), "{member}-{time}", id) else return
+  Wish { line, deed } = wish
   objection = Model(known).objection(deed)
   expect (attempt(edit @group, "{member}: {line}") is :done(_)) == (objection is none)
   if objection is some(reason) {
