@@ -1,10 +1,11 @@
 // Members act at random while their network and devices fail. After each step, every running device
 // has to show what the model does for the edits that it holds.
 import random
+import ./chart { Chart }
 import ./device { Device }
 import ./grid { Cell }
 import ./group { Group }
-import ./model { Grid, Made, Mark, Model }
+import ./model { Grid, Made, Mark, Model, Placed }
 import ./playing { attempt, members }
 import ./random_edits { Focus, Wish, choose }
 import ./reports
@@ -64,24 +65,50 @@ fn Run.step(edit self) {
   expect attempt(edit @group, line) is :done(_)
 }
 
-fn Run.check(edit self, member: Str) {
+// Compares a running device with the model, unless it holds the same edits as the last time.
+fn Run.inspect(edit self, member: Str) {
   device = copy (@group.device(member) catch _ { return })
-  held = held_by(device)
-  earlier = @once_held.get(member) else Set()
-  expect held.has_all(earlier)
+  (held, earlier) = (held_by(device), @once_held.get(member) else Set())
   if held == earlier { return }
+  expected = Model(@known(held))
+  check_holdings(held, earlier, expected)
   @once_held[member] = held
-  known = @known(held)
-  expect known.size == held.size
-  expect known.all(made => held.has_all(made.depends_on))
 
-  expected = Model(known)
-  shown = expected.shown()
-  chart = device.chart()
+  // Each query replays the history, so only one motif is printed and traced at a time.
+  motif = @rng.choice(expected.motifs()) else panic("the first edit makes a motif")
+  check_device(device, expected, motif)
+  @sights.extend(
+    conflict_sights(expected) + repeat_sights(expected) + trace_sights(expected, motif)
+  )
+}
+
+// --- What a device has to show ---
+
+// No edit is lost or made up, and none arrives without all that its maker held.
+fn check_holdings(held: Set<Text>, earlier: Set<Text>, expected: Model) {
+  expect held.has_all(earlier)
+  expect expected.made.size == held.size
+  expect expected.made.all(made => held.has_all(made.depends_on))
+}
+
+fn check_device(device: Device, expected: Model, motif: Str) {
+  (chart, shown) = (device.chart(), expected.shown())
+  check_suspensions(chart, expected, shown)
+  check_stitches(chart, expected, shown)
+  check_status(device, expected, shown)
+  grid = expected.expand(motif, shown)
+  check_drawing(device, motif, grid)
+  check_traces(device, expected, motif, grid)
+}
+
+fn check_suspensions(chart: Chart, expected: Model, shown: [Placed]) {
   suspended =
     chart.layout.suspended.map(inclusion => chart.design.placements[inclusion.placement].name)
   hidden = expected.placements().filter(placed => not shown.has(placed))
   expect suspended == Set.of(hidden.map(placed => placed.whole_name())).keys()
+}
+
+fn check_stitches(chart: Chart, expected: Model, shown: [Placed]) {
   expect chart.design.motifs.map((_, motif) => motif.name) == expected.motifs()
   for id, motif in chart.design.motifs {
     grid = List.filled_by(motif.extent.rows, row => List.filled_by(motif.extent.columns, column => {
@@ -92,26 +119,11 @@ fn Run.check(edit self, member: Str) {
     painted = expected.expand(motif.name, shown)
     expect grid == painted.map(marks => marks.map(mark => Mark { ..mark, route: [] }))
   }
+}
 
+fn check_status(device: Device, expected: Model, shown: [Placed]) {
   printed = reports.answer(device, :status)
-  status = printed.lines().map(line => line.words().list().join(" "))
-  expect status == expected.status(shown)
-
-  // Each query replays the history, so only one motif is printed and traced at a time.
-  if @rng.choice(expected.motifs()) is some(motif) {
-    grid = expected.expand(motif, shown)
-    check_drawing(device, motif, grid)
-    @check_traces(device, expected, motif, grid)
-  }
-
-  for line in printed.lines() {
-    if line.contains("[") or line.contains(" repeat ") {
-      @sights.add("repeats: {line.cut_text("  ").0}")
-    }
-  }
-
-  if not suspended.is_empty() { @sights.add("a suspension") }
-  @sights.extend(known.filter_map(made => expected.why_set_aside(made)))
+  expect printed.lines().map(line => line.words().list().join(" ")) == expected.status(shown)
 }
 
 fn check_drawing(device: Device, motif: Str, grid: Grid) {
@@ -123,32 +135,55 @@ fn check_drawing(device: Device, motif: Str, grid: Grid) {
   expect reports.answer(device, :chart(motif)).cut('-').0 == rows
 }
 
-fn Run.check_traces(edit self, device: Device, expected: Model, motif: Str, grid: Grid) {
+fn check_traces(device: Device, expected: Model, motif: Str, grid: Grid) {
   for up, marks in grid {
     for left, mark in marks {
       cell = Cell { row: up + 1, column: left + 1 }
       expect reports.answer(device, :trace(motif, cell))
         == "{motif} {cell} is {mark.symbol}\n{expected.account_of(mark)}"
-      if mark.route is [_, .., last] and last.ends_with("overrides it") {
-        @sights.add("a nested override")
-      }
-
-      if mark.route.count(line => line.contains(" shows ")) > 1 { @sights.add("a deep trace") }
-      if expected.account_of(mark).contains(": recolour ") and mark.route is [.., last] {
-        for way in ["shows", "overrides it", "copied by"] {
-          if last.contains(way) { @sights.add("recoloured: {way}") }
-        }
-      }
     }
   }
 }
 
-fn simulate_run(seed: Int, steps: Int, focus: Focus = :everything) -> Set<Text> {
+// --- What a run has met, so that the tests can tell that it tried enough ---
+
+fn conflict_sights(model: Model) -> List<Text> {
+  var sights = model.made.filter_map(made => model.why_set_aside(made))
+  if model.shown() != model.placements() { sights.push("a suspension") }
+  sights
+}
+
+fn repeat_sights(model: Model) -> List<Text> {
+  rows = model.status(model.shown()).filter(row => row.contains("[") or row.contains(" repeat "))
+  ["linked", "suspended", "detached", "removed", "set aside"]
+    .filter(state => rows.any(row => row.starts_with(state)))
+    .map(state => "repeats: {state}")
+}
+
+fn trace_sights(model: Model, motif: Str) -> List<Text> {
+  var sights = List<Text>()
+  for mark in model.expand(motif, model.shown()).flat_map(row => row) {
+    last = mark.route.last() else continue
+    if mark.route.size > 1 and last.ends_with("overrides it") { sights.push("a nested override") }
+    if mark.route.count(line => line.contains(" shows ")) > 1 { sights.push("a deep trace") }
+    if model.account_of(mark).contains(": recolour ") {
+      for way in ["shows", "overrides it", "copied by"] {
+        if last.contains(way) { sights.push("recoloured: {way}") }
+      }
+    }
+  }
+
+  sights
+}
+
+// --- The runs ---
+
+fn simulate_run(seed: Int, steps: Int, focus: Focus) -> Set<Text> {
   var run = Run { group: Group(members, seed), rng: random.new(seed), focus }
   expect attempt(edit run.group, "faults loss 30% repeat 20% delay 4 crash 10%") is :done(_)
   for _ in 0..steps {
     run.step()
-    for member in members { run.check(member) }
+    for member in members { run.inspect(member) }
   }
 
   for member in members {
@@ -158,19 +193,27 @@ fn simulate_run(seed: Int, steps: Int, focus: Focus = :everything) -> Set<Text> 
   expect attempt(edit run.group, "heal") is :done(_)
   expect attempt(edit run.group, "settle") is :done(_)
   for member in members {
-    run.check(member)
+    run.inspect(member)
     expect held_by(run.group.device(member)).size == run.made.size
   }
 
   run.sights
 }
 
-test "every device agrees with the model at every step" (seed: Int) { _ = simulate_run(seed, 80) }
+// The seeds are fixed, so that a test can say what its runs have to meet.
+fn simulate_many(steps: Int, focus: Focus) -> Set<Text> {
+  var sights = Set<Text>()
+  for seed in 0..20 { sights.add_all(simulate_run(seed, steps, focus)) }
+  sights
+}
+
+test "every device agrees with the model at every step" (seed: Int) {
+  _ = simulate_run(seed, 80, :everything)
+}
 
 test "longer runs agree too, and meet every kind of edit and conflict" {
   set_time_limit(120s)
-  var sights = Set<Text>()
-  for seed in 0..20 { sights.add_all(simulate_run(seed, 250)) }
+  sights = simulate_many(250, :everything)
   expect sights.keys().sorted() == [
     "a deep trace",
     "a knowing place",
@@ -205,8 +248,7 @@ test "longer runs agree too, and meet every kind of edit and conflict" {
 
 test "status lists just what each detach missed, in every way that an edit can miss one" {
   set_time_limit(120s)
-  var sights = Set<Text>()
-  for seed in 0..20 { sights.add_all(simulate_run(seed, 150, :detaching)) }
+  sights = simulate_many(150, :detaching)
   for kind in ["override", "clear"] {
     expect sights.has("an unseen {kind} before")
     expect sights.has("an unseen {kind} after")
@@ -221,8 +263,7 @@ test "repeats behave as so many placements of their own, however edits merge" (s
 
 test "longer runs with repeats agree too, and meet every state of a repeat" {
   set_time_limit(120s)
-  var sights = Set<Text>()
-  for seed in 0..20 { sights.add_all(simulate_run(seed, 200, :repeating)) }
+  sights = simulate_many(200, :repeating)
   for state in ["linked", "suspended", "detached", "removed", "set aside"] {
     expect sights.has("repeats: {state}")
   }
@@ -239,8 +280,7 @@ test "recolours act at their place in the order of edits, on every device" (seed
 
 test "longer runs with recolours agree too, and trace them to motifs, overrides and copies" {
   set_time_limit(120s)
-  var sights = Set<Text>()
-  for seed in 0..20 { sights.add_all(simulate_run(seed, 200, :recolouring)) }
+  sights = simulate_many(200, :recolouring)
   for way in ["shows", "overrides it", "copied by"] { expect sights.has("recoloured: {way}") }
 }
 
@@ -253,8 +293,7 @@ test "status lists just the changes to a copy that were made before it was known
 
 test "longer runs agree too, and change losing copies in every way, knowingly or not" {
   set_time_limit(120s)
-  var sights = Set<Text>()
-  for seed in 0..20 { sights.add_all(simulate_run(seed, 150, :copies)) }
+  sights = simulate_many(150, :copies)
   for kind in ["set", "recolour", "place"] {
     expect sights.has("a losing copy's {kind}")
     expect sights.has("a knowing {kind}")
