@@ -2,7 +2,16 @@
 import server/scenarios { CommandResult }
 import ./playing { agreed, apart, attempt, check, play }
 
+const cuff: [u8] = embed "../examples/cuff.knit"
 const yoke: [u8] = embed "../examples/yoke.knit"
+
+test "the README's first example ends with the chart that it shows" {
+  expect agreed(cuff.utf8_lossy(), 1, "chart cuff").starts_with("""
+    . x . . . x . . . x . | 3
+    x x x . x v x . x o x | 2
+    . x . . . x . . . x . | 1
+    """)
+}
 
 test "an edit, an override and a detach each reach the right star of the yoke" (seed: Int) {
   expect agreed(yoke.utf8_lossy(), seed, "chart yoke").lines()[3]
